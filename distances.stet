@@ -1,0 +1,41 @@
+// Ready-made distances for numbers and lists of them. None of them gives NaN, and each puts a value
+// at 0 from itself, even if it's NaN or infinite.
+
+pub module
+
+// The size of the difference. A NaN is infinitely far from any number.
+pub fn absolute(expected: F64, actual: F64) -> F64 {
+  if expected == actual or (expected.is_nan() and actual.is_nan()) { return 0.0 }
+  if expected.is_nan() or actual.is_nan() { return F64.infinity() }
+  (expected - actual).abs()
+}
+
+// The difference as a fraction of what was expected. Only 0 is close to an expected 0.
+pub fn relative(expected: F64, actual: F64) -> F64 {
+  fraction_of(absolute(expected, actual), expected.abs())
+}
+
+// The largest difference between items in the same place. Lists of different sizes are infinitely
+// far apart.
+pub fn largest_absolute(expected: [F64], actual: [F64]) -> F64 {
+  if expected.size != actual.size { return F64.infinity() }
+
+  var largest = 0.0
+  for at, item in expected { largest = max(largest, absolute(item, actual[at])) }
+  largest
+}
+
+// The largest difference as a fraction of the largest finite item that was expected, so that an
+// item near 0 doesn't make a small difference look huge.
+pub fn largest_relative(expected: [F64], actual: [F64]) -> F64 {
+  var scale = 0.0
+  for item in expected {
+    if item.is_finite() { scale = max(scale, item.abs()) }
+  }
+
+  fraction_of(largest_absolute(expected, actual), scale)
+}
+
+fn fraction_of(difference: F64, scale: F64) -> F64 {
+  if difference == 0.0 or not difference.is_finite() { difference } else { difference / scale }
+}
