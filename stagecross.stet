@@ -3,8 +3,39 @@
 
 pub module
 
+import ./crossing
+import ./mixing
+import ./report
 import ./wiring
 
 pub type Stage<Name: Owned, Value: Owned> = wiring.Stage<Name, Value>
 pub type Graph<Name: Key + Copy + Owned + Shown, Value: Owned> = wiring.Graph<Name, Value>
 pub type GraphError = wiring.GraphError
+pub type CompareError = mixing.CompareError
+pub type Report<Name: Copy + Owned + Shown> = report.Report<Name>
+pub type Finding<Name: Owned> = crossing.Finding<Name>
+pub type Label = crossing.Label
+pub type OnDrift = crossing.OnDrift
+
+pub data Options {
+  // A stage is an amplifier only if it magnifies drift more than this many times.
+  amplifier_gain: F64 = 2.0,
+} where amplifier_gain >= 1.0
+
+// Compares two implementations of a graph's stages.
+//
+// Each is given a stage's name and the results of its declared inputs, in order. It returns that
+// stage's result, which has to be the same whenever the inputs are, or none if it has no result for
+// them. It may use ports, and if it fails, `compare` stops and fails in the same way.
+pub fn compare<Name: Key + Copy + Owned + Shown, Value: Owned, E>(
+  graph: Graph<Name, Value>,
+  trusted: fn(Name, [read Value]) -> Value? fails E,
+  ported: fn(Name, [read Value]) -> Value? fails E,
+  options: Options = Options {},
+) -> Report<Name> fails CompareError | E {
+  standard = mixing.run_trusted(graph, trusted)
+  drifted = mixing.run_whole(graph, ported)
+  baselines = crossing.Baselines { trusted: standard.outcomes, ported: drifted }
+  findings = crossing.cross(graph, baselines, options.amplifier_gain, trusted, ported)
+  Report { answer: findings[graph.answer], findings }
+}

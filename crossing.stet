@@ -1,0 +1,139 @@
+// Runs each version of a stage on each version of its inputs, and labels the stage by the outcome.
+import ./mixing { CompareError, Implementation, Outcome, measure, run_stage }
+import ./wiring { Graph, Node }
+
+// A stage's part in the error. The first that applies is chosen.
+pub table Label        | is_source: Bool | is_amplifier: Bool {
+  // Both of the next two.
+  source_and_amplifier | true            | true
+  // The ported stage is out of tolerance even on trusted inputs.
+  source               | true            | false
+  // The trusted stage magnifies its inputs' drift, and ends out of tolerance.
+  amplifier            | false           | true
+  // The ported pipeline didn't get this far, since a stage before this one gave no result.
+  not_reached          | false           | false
+  // The ported pipeline's result is within tolerance here.
+  matches              | false           | false
+  // The two versions agree on trusted inputs, but not on drifted ones.
+  fragile              | false           | false
+  // The result is out of tolerance, but the stage only passes on the drift that it's given.
+  inherits             | false           | false
+}
+
+// What the crossing showed about one stage. Each error is a distance, by the stage's own measure.
+pub data Finding<Name: Owned> {
+  stage: Name,
+  label: Label,
+  tolerance: F64,
+  // The ported stage on trusted inputs, against the trusted result.
+  own_error: F64,
+  // The ported pipeline's result, against the trusted result.
+  total_error: F64,
+  // This is none if the ported pipeline didn't get as far as this stage.
+  on_drift: OnDrift?,
+}
+
+// How a stage behaves on drifted inputs, which are those that the ported pipeline gives it.
+pub data OnDrift {
+  // The trusted stage on drifted inputs, against the trusted result.
+  inherited_error: F64,
+  // The ported stage against the trusted stage, both on drifted inputs.
+  disagreement: F64,
+  // How many times the trusted stage magnifies the drift. It's none if there was no error in or
+  // out, or if both were infinite.
+  gain: F64?,
+}
+
+// How far a result is from the trusted one, and how far it may be.
+data Drift { error: F64, tolerance: F64 }
+
+// The outcomes of the two unmixed pipelines.
+internal data Baselines<Value: Owned> { trusted: [Outcome<Value>], ported: [Outcome<Value>] }
+
+// Returns a finding for each node.
+internal fn cross<Name: Key + Copy + Owned + Shown, Value: Owned, E>(
+  graph: Graph<Name, Value>,
+  baselines: Baselines<Value>,
+  amplifier_gain: F64,
+  trusted: Implementation<Name, Value, E>,
+  ported: Implementation<Name, Value, E>,
+) -> List<Finding<Name>> fails CompareError | E {
+  var findings = List<Finding<Name>>()
+  for at, node in graph.nodes {
+    stage = node.stage
+    own_error = measure(stage, baselines.trusted[at], run_stage(node, baselines.trusted, ported))
+    total_error = measure(stage, baselines.trusted[at], baselines.ported[at])
+    on_drift = feed_drift(node, at, baselines, findings, trusted)
+    label = label_for(stage.tolerance, own_error, total_error, on_drift, amplifier_gain)
+    findings.push(Finding {
+      stage: stage.name,
+      label,
+      tolerance: stage.tolerance,
+      own_error,
+      total_error,
+      on_drift,
+    })
+  }
+
+  findings
+}
+
+// Feeds the ported pipeline's inputs to a trusted stage. `earlier` has the findings for its inputs.
+fn feed_drift<Name: Owned + Shown, Value: Owned, E>(
+  node: Node<Name, Value>,
+  at: Size,
+  baselines: Baselines<Value>,
+  earlier: [Finding<Name>],
+  trusted: Implementation<Name, Value, E>,
+) -> OnDrift? fails CompareError | E {
+  if node.inputs.any(input => baselines.ported[input] is none) { return none }
+
+  outcome = run_stage(node, baselines.ported, trusted)
+  inherited_error = measure(node.stage, baselines.trusted[at], outcome)
+  drifts = node.inputs.map(input => drift_of(earlier[input]))
+  OnDrift {
+    inherited_error,
+    disagreement: measure(node.stage, outcome, baselines.ported[at]),
+    gain: gain_of(drifts, Drift { error: inherited_error, tolerance: node.stage.tolerance }),
+  }
+}
+
+fn drift_of<Name: Owned>(finding: Finding<Name>) -> Drift {
+  Drift { error: finding.total_error, tolerance: finding.tolerance }
+}
+
+// The result's drift over the sum of its inputs' drifts, so that adding errors up isn't a gain.
+// Results have different units, so each is counted in its own tolerances. A tolerance of 0 is no
+// unit, and if there's one of those, the plain distances are compared.
+fn gain_of(inputs: [Drift], output: Drift) -> F64? {
+  drifted = inputs.filter(input => input.error > 0.0)
+  has_units = output.tolerance > 0.0 and drifted.all(input => input.tolerance > 0.0)
+  gain = if has_units {
+    (output.error / output.tolerance) / drifted.sum(input => input.error / input.tolerance)
+  } else {
+    output.error / drifted.sum(input => input.error)
+  }
+
+  if gain.is_nan() { none } else { gain }
+}
+
+fn label_for(
+  tolerance: F64,
+  own_error: F64,
+  total_error: F64,
+  on_drift: OnDrift?,
+  amplifier_gain: F64,
+) -> Label {
+  is_source = own_error > tolerance
+  drift = on_drift else return if is_source { :source } else { :not_reached }
+  is_amplifier =
+    drift.inherited_error > tolerance and drift.gain is some(gain) and gain > amplifier_gain
+
+  if is_source {
+    return if is_amplifier { :source_and_amplifier } else { :source }
+  }
+
+  if is_amplifier { return :amplifier }
+  if total_error <= tolerance { return :matches }
+  if drift.disagreement > tolerance { :fragile } else { :inherits }
+}

@@ -1,0 +1,46 @@
+// Small calculations on numbers, in which each stage is a weighted sum of its inputs.
+import stagecross { Graph, Label, Options, Report, Stage, compare }
+import stagecross/distances
+
+// The ported stage adds `bias` to what the trusted one gives.
+pub data Sum { name: Text, terms: List<(Text, F64)> = [], bias: F64 = 0.0, tolerance: F64 = 1.0 }
+
+// The answer is the last stage, unless one is named "answer".
+pub fn graph_of(sums: [Sum]) -> Graph<Text, F64> {
+  stages = sums.map(sum => Stage<Text, F64> {
+    name: sum.name,
+    inputs: sum.terms.map(((input, _)) => input),
+    distance: distances.absolute,
+    tolerance: sum.tolerance,
+  })
+
+  answer = sums.find_where(sum => sum.name == "answer") else sums.size - 1
+  Graph.new(stages, sums[answer].name) catch e { panic("{e}") }
+}
+
+pub fn trusted_sum(sums: [Sum], name: Str, inputs: [read F64]) -> F64 {
+  var total = 0.0
+  for at, (_, weight) in named(sums, name).terms { total += weight * inputs[at] }
+  total
+}
+
+pub fn ported_sum(sums: [Sum], name: Str, inputs: [read F64]) -> F64 {
+  trusted_sum(sums, name, inputs) + named(sums, name).bias
+}
+
+fn named(sums: [Sum], name: Str) -> read Sum {
+  from sums
+
+  sums.first_where(sum => sum.name == name) else panic("every stage comes from sums")
+}
+
+pub fn compare_sums(sums: [Sum], options: Options = Options {}) -> Report<Text> {
+  compare(
+    graph_of(sums),
+    (name, inputs) => trusted_sum(sums, name, inputs),
+    (name, inputs) => ported_sum(sums, name, inputs),
+    options,
+  )
+}
+
+pub fn labels(report: Report<Text>) -> List<Label> { report.findings.map(finding => finding.label) }
