@@ -39,8 +39,8 @@ pub data OnDrift {
   inherited_error: F64,
   // The ported stage against the trusted stage, both on drifted inputs.
   disagreement: F64,
-  // How many times the trusted stage magnifies the drift. It's none if there was no error in or
-  // out, or if both were infinite.
+  // How many times the trusted stage magnifies the drift of all its inputs, or of one alone if
+  // that's more. It's none if no error went in and none came out, or if both were infinite.
   gain: F64?,
 }
 
@@ -58,12 +58,12 @@ internal fn cross<Name: Key + Copy + Owned + Shown, Value: Owned, E>(
   trusted: Implementation<Name, Value, E>,
   ported: Implementation<Name, Value, E>,
 ) -> List<Finding<Name>> fails CompareError | E {
-  var findings = List<Finding<Name>>()
+  var findings = List<Finding<Name>>(), scratch = copy baselines.trusted
   for at, node in graph.nodes {
     stage = node.stage
     own_error = measure(stage, baselines.trusted[at], run_stage(node, baselines.trusted, ported))
     total_error = measure(stage, baselines.trusted[at], baselines.ported[at])
-    on_drift = feed_drift(node, at, baselines, findings, trusted)
+    on_drift = feed_drift(node, at, baselines, findings, edit scratch, trusted)
     label = label_for(stage.tolerance, own_error, total_error, on_drift, amplifier_gain)
     findings.push(Finding {
       stage: stage.name,
@@ -79,24 +79,45 @@ internal fn cross<Name: Key + Copy + Owned + Shown, Value: Owned, E>(
 }
 
 // Feeds the ported pipeline's inputs to a trusted stage. `earlier` has the findings for its inputs.
+// `scratch` is a copy of the trusted outcomes, which is left as it was found.
 fn feed_drift<Name: Owned + Shown, Value: Owned, E>(
   node: Node<Name, Value>,
   at: Size,
   baselines: Baselines<Value>,
   earlier: [Finding<Name>],
+  edit scratch: List<Outcome<Value>>,
   trusted: Implementation<Name, Value, E>,
 ) -> OnDrift? fails CompareError | E {
   if node.inputs.any(input => baselines.ported[input] is none) { return none }
 
+  tolerance = node.stage.tolerance
   outcome = run_stage(node, baselines.ported, trusted)
   inherited_error = measure(node.stage, baselines.trusted[at], outcome)
-  drifts = node.inputs.map(input => drift_of(earlier[input]))
-  OnDrift {
-    inherited_error,
-    disagreement: measure(node.stage, outcome, baselines.ported[at]),
-    gain: gain_of(drifts, Drift { error: inherited_error, tolerance: node.stage.tolerance }),
+  disagreement = measure(node.stage, outcome, baselines.ported[at])
+  drifted = node.inputs.filter(input => earlier[input].total_error > 0.0)
+  drifts = drifted.map(input => drift_of(earlier[input]))
+  var gain = gain_of(drifts, Drift { error: inherited_error, tolerance })
+
+  // A large drift in an input that hardly matters would hide a small one that's magnified, so each
+  // drifted input is also fed alone.
+  uses_of = drifted.group_by(input => input)
+  if inherited_error > tolerance and uses_of.size > 1 {
+    for input, uses in uses_of {
+      scratch[input] = baselines.ported[input]
+      error = measure(node.stage, baselines.trusted[at], run_stage(node, scratch, trusted))
+      scratch[input] = baselines.trusted[input]
+
+      // Rounding alone can multiply a tiny drift, so one that stays within tolerance is left out.
+      if error <= tolerance { continue }
+      alone = gain_of(uses.map(_ => drift_of(earlier[input])), Drift { error, tolerance })
+      gain = greater(gain, alone)
+    }
   }
+
+  OnDrift { inherited_error, disagreement, gain }
 }
+
+fn greater(a: F64?, b: F64?) -> F64? { max(a else return b, b else return a) }
 
 fn drift_of<Name: Owned>(finding: Finding<Name>) -> Drift {
   Drift { error: finding.total_error, tolerance: finding.tolerance }
@@ -105,8 +126,7 @@ fn drift_of<Name: Owned>(finding: Finding<Name>) -> Drift {
 // The result's drift over the sum of its inputs' drifts, so that adding errors up isn't a gain.
 // Results have different units, so each is counted in its own tolerances. A tolerance of 0 is no
 // unit, and if there's one of those, the plain distances are compared.
-fn gain_of(inputs: [Drift], output: Drift) -> F64? {
-  drifted = inputs.filter(input => input.error > 0.0)
+fn gain_of(drifted: [Drift], output: Drift) -> F64? {
   has_units = output.tolerance > 0.0 and drifted.all(input => input.tolerance > 0.0)
   gain = if has_units {
     (output.error / output.tolerance) / drifted.sum(input => input.error / input.tolerance)

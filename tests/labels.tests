@@ -53,6 +53,28 @@ test "adding errors up, or changing units along with the tolerance, isn't amplif
   expect labels(report) == [:matches, :matches, :matches, :inherits, :inherits]
 }
 
+test "a large drift in one input doesn't hide the magnifying of another" {
+  report = compare_sums([
+    Sum { name: "small", bias: 0.25 },
+    Sum { name: "large", bias: 1024.0 },
+    Sum { name: "mix", terms: [("large", 0.0), ("small", 64.0)] },
+    Sum { name: "sum", terms: [("small", 1.0), ("large", 1.0), ("mix", 1.0)] },
+  ])
+
+  expect labels(report) == [:matches, :source, :amplifier, :inherits]
+  expect report.findings[2].on_drift?.gain == 64.0
+}
+
+test "an input that's magnified but does no harm, or is listed three times, makes no amplifier" {
+  report = compare_sums([
+    Sum { name: "small", bias: 0.0625 },
+    Sum { name: "large", bias: 8.0 },
+    Sum { name: "mix", terms: [("small", 8.0), ("large", 1.0), ("large", 1.0), ("large", 1.0)] },
+  ])
+
+  expect labels(report) == [:matches, :source, :inherits]
+}
+
 test "with tolerances of 0, plain distances are compared" {
   zero = each(0.0, -0.0)
   report = compare_sums([
