@@ -1,11 +1,14 @@
 // What a comparison found.
 import ./crossing { Finding }
+import ./search { Replacement }
 
 pub data Report<Name: Copy + Owned + Shown> {
   // A finding for each stage, in the order that they run.
   findings: List<Finding<Name>>,
   // The finding for the stage that gives the final answer.
   answer: Finding<Name>,
+  // Ways to bring the final answer within tolerance. There are none if it already is.
+  replacements: List<Replacement<Name>>,
 }
 
 // Whether the ported pipeline's final answer is within tolerance as it stands.

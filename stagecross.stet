@@ -6,6 +6,7 @@ pub module
 import ./crossing
 import ./mixing
 import ./report
+import ./search
 import ./wiring
 
 pub type Stage<Name: Owned, Value: Owned> = wiring.Stage<Name, Value>
@@ -16,6 +17,7 @@ pub type Report<Name: Copy + Owned + Shown> = report.Report<Name>
 pub type Finding<Name: Owned> = crossing.Finding<Name>
 pub type Label = crossing.Label
 pub type OnDrift = crossing.OnDrift
+pub type Replacement<Name: Owned> = search.Replacement<Name>
 
 pub data Options {
   // A stage is an amplifier only if it magnifies drift more than this many times.
@@ -37,5 +39,9 @@ pub fn compare<Name: Key + Copy + Owned + Shown, Value: Owned, E>(
   drifted = mixing.run_whole(graph, ported)
   baselines = crossing.Baselines { trusted: standard.outcomes, ported: drifted }
   findings = crossing.cross(graph, baselines, options.amplifier_gain, trusted, ported)
-  Report { answer: findings[graph.answer], findings }
+  answer = findings[graph.answer]
+  if answer.total_error <= answer.tolerance { return Report { findings, answer, replacements: [] } }
+
+  replacements = search.Search { graph, standard, findings }.find(trusted, ported)
+  Report { findings, answer, replacements }
 }

@@ -44,3 +44,7 @@ pub fn compare_sums(sums: [Sum], options: Options = Options {}) -> Report<Text> 
 }
 
 pub fn labels(report: Report<Text>) -> List<Label> { report.findings.map(finding => finding.label) }
+
+pub fn sets(report: Report<Text>) -> List<List<Text>> {
+  report.replacements.map(replacement => replacement.stages)
+}

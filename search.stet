@@ -1,0 +1,117 @@
+// Looks for sets of ported stages whose replacement by the trusted ones mends the final answer.
+//
+// Errors can cancel, so replacing more stages isn't always better. Nothing is assumed here about a
+// pipeline that hasn't been run.
+import ./crossing { Finding }
+import ./mixing { CompareError, Implementation, Run, measure, run_mixed }
+import ./wiring { Graph }
+
+// With the trusted versions of these stages, and the ported versions of the rest, the final answer
+// is within tolerance. If any one of them is put back, it isn't.
+pub data Replacement<Name: Owned> {
+  // In the order that they run.
+  stages: List<Name>,
+  // The final answer's distance from the trusted one.
+  answer_error: F64,
+  // For each of `stages`, what that distance was with just that stage put back.
+  put_back_errors: List<F64>,
+}
+
+// What every trial is judged against. `standard` is the run in which every stage was trusted.
+internal data Search<Name: Key + Copy + Owned + Shown, Value: Owned> {
+  graph: read Graph<Name, Value>,
+  standard: read Run<Name, Value>,
+  findings: [Finding<Name>],
+}
+
+// A mixed run, and how far its answer was from the trusted one.
+data Trial<Name: Owned, Value: Owned> { run: Run<Name, Value>, answer_error: F64 }
+
+// Returns a replacement set for a port whose answer is out of tolerance.
+internal fn Search.find<Name: Key + Copy + Owned + Shown, Value: Owned, E>(
+  self,
+  trusted: Implementation<Name, Value, E>,
+  ported: Implementation<Name, Value, E>,
+) -> List<Replacement<Name>> fails CompareError | E {
+  start = @put_back(@standard, [], trusted, ported)
+  if not @passes(start) {
+    panic("run_trusted checks that the trusted answer matches itself")
+  }
+
+  [@minimize(@narrow(start, trusted, ported), trusted, ported)]
+}
+
+fn Search.passes(self, trial: Trial<Name, Value>) -> Bool {
+  trial.answer_error <= @graph.nodes[@graph.answer].stage.tolerance
+}
+
+// Runs `base` again with the ported versions of some more stages.
+fn Search.put_back<Name: Key + Copy + Owned + Shown, Value: Owned, E>(
+  self,
+  base: Run<Name, Value>,
+  names: [Name],
+  trusted: Implementation<Name, Value, E>,
+  ported: Implementation<Name, Value, E>,
+) -> Trial<Name, Value> fails CompareError | E {
+  is_put_back = Set.of(names)
+  replaced = base.replaced.filter(name => not is_put_back.has(name))
+  run = run_mixed(@graph, base, replaced, trusted, ported)
+  answer = @graph.answer
+  answer_error =
+    measure(@graph.nodes[answer].stage, @standard.outcomes[answer], run.outcomes[answer])
+  Trial { run, answer_error }
+}
+
+// Puts back ever smaller groups of stages while the answer still passes, which finds k stages among
+// n in about k log n runs. The first group is every stage that isn't a source.
+fn Search.narrow<Name: Key + Copy + Owned + Shown, Value: Owned, E>(
+  self,
+  take start: Trial<Name, Value>,
+  trusted: Implementation<Name, Value, E>,
+  ported: Implementation<Name, Value, E>,
+) -> Trial<Name, Value> fails CompareError | E {
+  sound = @findings.filter(finding => not finding.label.is_source).map(finding => finding.stage)
+  only_sources = @put_back(start.run, sound, trusted, ported)
+  var best = if @passes(only_sources) { only_sources } else { start }
+
+  likeliest_last = @findings.sorted_by(suspicion).map(finding => finding.stage)
+  var group_size = best.run.replaced.size
+  while group_size > 1 {
+    group_size = group_size.ceil_div(2)
+    is_replaced = Set.of(best.run.replaced)
+    candidates = likeliest_last.filter(name => is_replaced.has(name))
+    for group in candidates.chunks(group_size) {
+      trial = @put_back(best.run, group, trusted, ported)
+      if @passes(trial) { best = trial }
+    }
+  }
+
+  best
+}
+
+// A stage's own error, counted in its tolerances.
+fn suspicion<Name: Owned>(finding: Finding<Name>) -> F64 {
+  if finding.own_error == 0.0 { 0.0 } else { finding.own_error / finding.tolerance.abs() }
+}
+
+// Puts back single stages until none can be. Once one has been, a stage that was needed before may
+// not be any more, so they're all tried again.
+fn Search.minimize<Name: Key + Copy + Owned + Shown, Value: Owned, E>(
+  self,
+  take start: Trial<Name, Value>,
+  trusted: Implementation<Name, Value, E>,
+  ported: Implementation<Name, Value, E>,
+) -> Replacement<Name> fails CompareError | E {
+  var best = start, put_back_errors = List<F64>()
+  while put_back_errors.size < best.run.replaced.size {
+    trial = @put_back(best.run, [best.run.replaced[put_back_errors.size]], trusted, ported)
+    if @passes(trial) {
+      best = trial
+      put_back_errors.clear()
+    } else {
+      put_back_errors.push(trial.answer_error)
+    }
+  }
+
+  Replacement { stages: best.run.replaced, answer_error: best.answer_error, put_back_errors }
+}

@@ -1,0 +1,91 @@
+import stagecross { Graph, Replacement, Stage, compare }
+import stagecross/distances
+import ./helpers { Sum, compare_sums, graph_of, ported_sum, sets, trusted_sum }
+
+// Stages named "a", "b" and so on, with these biases, and an answer that adds them up.
+fn total_of(biases: [F64]) -> List<Sum> {
+  var sums =
+    List.filled_by(biases.size, at => Sum { name: "{Char(u8(97 + at))}", bias: biases[at] })
+  terms = sums.map(sum => (sum.name, 1.0))
+  sums.push(Sum { name: "answer", terms })
+  sums
+}
+
+test "a port that passes needs no replacement, even if it has sources" {
+  report = compare_sums(total_of([4.0, -4.0]))
+  expect report.passes() and report.sources() == ["a", "b"] and report.replacements.is_empty()
+}
+
+test "a set holds the stages that are needed, with the errors that were measured" {
+  expect compare_sums(total_of([4.0, 0.25, 8.0])).replacements
+    == [Replacement<Text> { stages: ["a", "c"], answer_error: 0.25, put_back_errors: [4.25, 8.25] }]
+}
+
+test "a source that doesn't harm the answer isn't replaced" {
+  report = compare_sums([
+    Sum { name: "damped", bias: 64.0 },
+    Sum { name: "harmful", bias: 2.0 },
+    Sum { name: "plot", terms: [("harmful", 1.0)], bias: 99.0 },
+    Sum { name: "answer", terms: [("damped", 0.0), ("harmful", 1.0)] },
+  ])
+
+  expect report.sources() == ["damped", "harmful", "plot"] and sets(report) == [["harmful"]]
+}
+
+test "a stage within tolerance is replaced if its error is magnified" {
+  report = compare_sums([Sum { name: "a", bias: 0.25 }, Sum { name: "b", terms: [("a", 16.0)] }])
+  expect report.sources().is_empty() and sets(report) == [["a"]]
+}
+
+test "a stage that gives no result is replaced" {
+  sums = total_of([0.0, 0.0])
+  report = compare(graph_of(sums), (_, _) => 0.0, (name, _) => if name == "b" { none } else { 0.0 })
+  expect sets(report) == [["b"]] and report.replacements[0].put_back_errors == [F64.infinity()]
+}
+
+// Stages can go back only in the order c, b, a, which is the opposite of how they are tried.
+test "a stage is tried again after another has been put back" {
+  sums = total_of([2.0, 4.0, 8.0, 16.0])
+  report = compare(
+    graph_of(sums),
+    (name, inputs) => verdict_on(trusted_sum(sums, name, inputs)),
+    (name, inputs) => if name == "answer" {
+      verdict_on(inputs.sum(x => x))
+    } else {
+      ported_sum(sums, name, inputs)
+    },
+  )
+
+  expect sets(report) == [["d"]]
+}
+
+fn verdict_on(total: F64) -> F64 {
+  if [0.0, 8.0, 12.0, 14.0].has(total) { 0.0 } else { 99.0 }
+}
+
+test "one wrong stage in a long chain is found in few runs" {
+  size = 1024
+  stages = List.filled_by(size, at => Stage<Int, F64> {
+    name: at,
+    inputs: if at == 0 { [] } else { [at - 1] },
+    distance: distances.absolute,
+    tolerance: if at == size - 1 { 0.125 } else { 1.0 },
+  })
+
+  var trusted_calls = 0, ported_calls = 0
+  report = compare(
+    Graph.new(stages, size - 1),
+    (_, inputs) => {
+      trusted_calls += 1
+      inputs.sum(x => x)
+    },
+    (name, inputs) => {
+      ported_calls += 1
+      inputs.sum(x => x) + if name == 300 { 0.5 } else { 0.0 }
+    },
+  )
+
+  expect report.sources().is_empty()
+  expect report.replacements.map(replacement => replacement.stages) == [[300]]
+  expect trusted_calls + ported_calls <= size * 25
+}
