@@ -7,8 +7,11 @@ pub data Report<Name: Copy + Owned + Shown> {
   findings: List<Finding<Name>>,
   // The finding for the stage that gives the final answer.
   answer: Finding<Name>,
-  // Ways to bring the final answer within tolerance. There are none if it already is.
+  // Ways to bring the final answer within tolerance, smallest first. There are none if it already
+  // is.
   replacements: List<Replacement<Name>>,
+  // Whether a limit in Options ended the search for more of those.
+  stopped_early: Bool,
 }
 
 // Whether the ported pipeline's final answer is within tolerance as it stands.

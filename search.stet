@@ -27,18 +27,69 @@ internal data Search<Name: Key + Copy + Owned + Shown, Value: Owned> {
 // A mixed run, and how far its answer was from the trusted one.
 data Trial<Name: Owned, Value: Owned> { run: Run<Name, Value>, answer_error: F64 }
 
-// Returns a replacement set for a port whose answer is out of tolerance.
+// The sets that a search found, and whether a limit stopped it before it ran out of things to try.
+internal data Found<Name: Owned> { replacements: List<Replacement<Name>>, stopped_early: Bool }
+
+// Returns at least one replacement set, for a port whose answer is out of tolerance.
+//
+// A new set has to leave out a stage of each set that's been found. So each attempt keeps some
+// stages ported, and leads on to attempts that also keep one stage of a set that it has to avoid.
+// This is Reiter's hitting-set tree.
 internal fn Search.find<Name: Key + Copy + Owned + Shown, Value: Owned, E>(
   self,
+  max_replacements: Size,
+  max_attempts: Size,
   trusted: Implementation<Name, Value, E>,
   ported: Implementation<Name, Value, E>,
-) -> List<Replacement<Name>> fails CompareError | E {
-  start = @put_back(@standard, [], trusted, ported)
-  if not @passes(start) {
-    panic("run_trusted checks that the trusted answer matches itself")
+) -> Found<Name> fails CompareError | E {
+  var replacements = List<Replacement<Name>>(), attempts = Attempts<Name>.new(@graph.names())
+  for _ in 0..max_attempts {
+    if replacements.size >= max_replacements { break }
+    kept = attempts.next() else break
+    if replacements.first_where(found => not kept.any(name => found.stages.has(name)))
+        is some(found) {
+      attempts.branch(kept, found.stages)
+      continue
+    }
+
+    start = @put_back(@standard, kept, trusted, ported)
+    if not @passes(start) { continue }
+    replacement = @minimize(@narrow(start, trusted, ported), trusted, ported)
+    attempts.branch(kept, replacement.stages)
+    replacements.push(replacement)
   }
 
-  [@minimize(@narrow(start, trusted, ported), trusted, ported)]
+  replacements.sort_by(replacement => replacement.stages.size)
+  Found { replacements, stopped_early: not attempts.waiting.is_empty() }
+}
+
+// The sets of stages to keep ported, smallest first. Each is offered once.
+type Attempts<Name: Key + Copy + Owned> {
+  // A set is always listed in this order, so that it has only one spelling.
+  ranks: Map<Name, Size>,
+  waiting: Deque<List<Name>>,
+  seen: Set<List<Name>>,
+}
+
+// The first attempt keeps nothing ported.
+fn Attempts.new(names: [Name]) -> Attempts<Name> {
+  var attempts = Attempts<Name> { ranks: Map(), waiting: Deque(), seen: Set() }
+  for rank, name in names { attempts.ranks[name] = rank }
+  attempts.waiting.push_back([])
+  attempts
+}
+
+fn Attempts.next(edit self) -> List<Name>? { @waiting.pop_front() }
+
+// Adds an attempt for each of `choices`, which keeps that stage as well as those in `kept`.
+fn Attempts.branch(edit self, kept: [Name], choices: [Name]) {
+  for choice in choices {
+    wider =
+      (kept + [choice]).sorted_by(name => @ranks.get(name) else panic("a set holds only stages"))
+    if @seen.has(wider) { continue }
+    @seen.add(wider)
+    @waiting.push_back(wider)
+  }
 }
 
 fn Search.passes(self, trial: Trial<Name, Value>) -> Bool {

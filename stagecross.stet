@@ -22,7 +22,12 @@ pub type Replacement<Name: Owned> = search.Replacement<Name>
 pub data Options {
   // A stage is an amplifier only if it magnifies drift more than this many times.
   amplifier_gain: F64 = 2.0,
-} where amplifier_gain >= 1.0
+  // The search stops once it has this many replacement sets.
+  max_replacements: Size = 5,
+  // It also stops after this many attempts at one. An attempt that finds nothing costs at most one
+  // mixed run, and the first always finds a set.
+  max_attempts: Size = 100,
+} where amplifier_gain >= 1.0 and max_replacements >= 1 and max_attempts >= 1
 
 // Compares two implementations of a graph's stages.
 //
@@ -40,8 +45,11 @@ pub fn compare<Name: Key + Copy + Owned + Shown, Value: Owned, E>(
   baselines = crossing.Baselines { trusted: standard.outcomes, ported: drifted }
   findings = crossing.cross(graph, baselines, options.amplifier_gain, trusted, ported)
   answer = findings[graph.answer]
-  if answer.total_error <= answer.tolerance { return Report { findings, answer, replacements: [] } }
+  if answer.total_error <= answer.tolerance {
+    return Report { findings, answer, replacements: [], stopped_early: false }
+  }
 
-  replacements = search.Search { graph, standard, findings }.find(trusted, ported)
-  Report { findings, answer, replacements }
+  searcher = search.Search { graph, standard, findings }
+  found = searcher.find(options.max_replacements, options.max_attempts, trusted, ported)
+  Report { findings, answer, replacements: found.replacements, stopped_early: found.stopped_early }
 }

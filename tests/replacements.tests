@@ -1,4 +1,4 @@
-import stagecross { Graph, Replacement, Stage, compare }
+import stagecross { Graph, Options, Replacement, Stage, compare }
 import stagecross/distances
 import ./helpers { Sum, compare_sums, graph_of, ported_sum, sets, trusted_sum }
 
@@ -61,6 +61,20 @@ test "a stage is tried again after another has been put back" {
 
 fn verdict_on(total: F64) -> F64 {
   if [0.0, 8.0, 12.0, 14.0].has(total) { 0.0 } else { 99.0 }
+}
+
+test "each way to mend the answer is proposed, smallest first" {
+  report = compare_sums(total_of([0.25, 0.25, 0.375, 0.625]))
+  expect sets(report) == [["d"], ["b", "c"], ["a", "c"], ["a", "b"]] and not report.stopped_early
+}
+
+test "a limit stops the search, and the report says so" {
+  sums = total_of([0.5, 0.5, 0.5])
+  expect sets(compare_sums(sums)).size == 3
+
+  options = each(Options { max_replacements: 1 }, Options { max_attempts: 1 })
+  report = compare_sums(sums, options)
+  expect sets(report) == [["c"]] and report.stopped_early
 }
 
 test "one wrong stage in a long chain is found in few runs" {
