@@ -1,4 +1,6 @@
 // What a comparison found.
+import printf
+import unicode
 import ./crossing { Finding }
 import ./search { Replacement }
 
@@ -26,3 +28,41 @@ pub fn Report.sources(self) -> List<Name> {
 pub fn Report.amplifiers(self) -> List<Name> {
   @findings.filter(finding => finding.label.is_amplifier).map(finding => finding.stage)
 }
+
+// A table of the findings, and then the verdict and each replacement set.
+Report<Name: Copy + Owned + Shown> is Shown {
+  fn text(self) -> Text {
+    var rows: List<List<Text>> = [
+      ["stage", "label", "tolerance", "own", "inherited", "total", "gain"],
+    ]
+    for finding in @findings { rows.push(row_for(finding)) }
+
+    var out = unicode.format_table(rows, [:left, :left, :right, :right, :right, :right, :right])
+    verdict = if @passes() { "within" } else { "outside" }
+    out.add("\nThe answer is off by {number(@answer.total_error)}, which is {verdict} tolerance.")
+    for replacement in @replacements {
+      names = replacement.stages.map(name => "{name}").join(" + ")
+      out.add("\nWith trusted {names}, it's off by {number(replacement.answer_error)}.")
+    }
+
+    if @stopped_early {
+      out.add("\nThe search reached a limit, so there may be other sets.")
+    }
+
+    out
+  }
+}
+
+fn row_for<Name: Owned + Shown>(finding: Finding<Name>) -> List<Text> {
+  [
+    "{finding.stage}",
+    finding.label.name.replace("_", " "),
+    number(finding.tolerance),
+    number(finding.own_error),
+    number(finding.on_drift?.inherited_error),
+    number(finding.total_error),
+    number(finding.on_drift?.gain),
+  ]
+}
+
+fn number(value: F64?) -> Text { printf.format_double(value else return "-", 'g', 3) }
