@@ -94,6 +94,7 @@ fn run_order<Name: Owned + Shown, Value: Owned>(
     fail :cycle(cycle.nodes.map(at => "{nodes[at].stage.name}"))
   }
 
+  // allow(slow-guard): the list that's checked has one item.
   is_needed = needs.reached([answer])
   order.sorted_by(at => not is_needed[at]).map(at => Size(at))
 }
