@@ -1,0 +1,60 @@
+// Compares calculations far larger than most real ones, and checks what's found.
+import stagecross { Graph, Report, Stage, compare }
+import stagecross/distances
+
+// Each stage adds up its inputs, and the last one is the answer. A ported stage is off by 1 if it's
+// wrong.
+fn compare_sums(
+  size: Size,
+  inputs_of: fn(Int) -> List<Int>,
+  is_wrong: fn(Int) -> Bool,
+) -> Report<Int> {
+  stages = List.filled_by(size, name => Stage<Int, F64> {
+    name,
+    inputs: inputs_of(name),
+    distance: distances.absolute,
+    tolerance: 0.5,
+  })
+
+  compare(
+    Graph.new(stages.reversed(), size - 1),
+    (_, inputs) => inputs.sum(x => x),
+    (name, inputs) => inputs.sum(x => x) + if is_wrong(name) { 1.0 } else { 0.0 },
+  )
+}
+
+fn previous(name: Int) -> List<Int> {
+  if name == 0 { [] } else { [name - 1] }
+}
+
+fn check<E>(title: Str, wrong: [Int], run: fn() -> Report<Int> fails E) {
+  started = Clock.monotonic()
+  report = run()
+  Console.print("{title}: {Clock.monotonic() - started}")
+  if report.sources().sorted() != wrong or not report.amplifiers().is_empty() {
+    panic("{title}: wrong labels")
+  }
+
+  if report.replacements.map(found => found.stages.sorted()) != [copy wrong] {
+    panic("{title}: wrong replacement sets")
+  }
+}
+
+fn main() {
+  few = [7, 50_000, 99_000]
+  check("a chain of 100,000 stages, 3 wrong", few, () => {
+    compare_sums(100_000, previous, name => few.has(name))
+  })
+
+  check("a chain of 1,000 stages, all wrong", List.filled_by(1000, name => name), () => {
+    compare_sums(1000, previous, _ => true)
+  })
+
+  check("a stage with 20,000 inputs, 200 wrong", List.filled_by(200, at => at * 100), () => {
+    compare_sums(
+      20_001,
+      name => if name == 20_000 { List.filled_by(20_000, input => input) } else { [] },
+      name => name % 100 == 0 and name < 20_000,
+    )
+  })
+}
