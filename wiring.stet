@@ -41,13 +41,43 @@ pub type Graph<Name: Key + Copy + Owned + Shown, Value: Owned> {
   internal readonly nodes: List<Node<Name, Value>>,
   internal readonly answer: Size,
 }
+  claim @answer < @nodes.size and is_linked(@nodes)
+  claim every at, node in @nodes {
+    every input in node.inputs { input < at }
+  }
+
+// Each name means one node, each tolerance is usable, and each node's inputs are the ones that its
+// stage declares.
+spec fn is_linked<Name: Key + Owned, Value: Owned>(nodes: [Node<Name, Value>]) -> Bool {
+  every at, node in nodes {
+    (every other in 0..at { nodes[other].stage.name != node.stage.name })
+      and node.stage.tolerance.is_finite()
+      and node.stage.tolerance >= 0.0
+      and node.inputs.size == node.stage.inputs.size
+      and every slot, input in node.inputs {
+        input < nodes.size and nodes[input].stage.name == node.stage.inputs[slot]
+      }
+  }
+}
 
 // Checks the stages, which may be in any order. `answer` names the one that gives the final answer.
 pub fn Graph.new(stages: [Stage<Name, Value>], answer: Name) -> Graph<Name, Value>
     fails GraphError {
+  claim if succeeds { result.nodes[result.answer].stage.name == answer }
+  claim if succeeds { result.nodes.size == stages.size }
+  claim if succeeds {
+    every node in result.nodes {
+      any stage in stages { identical(node.stage, stage) }
+    }
+  }
+
   (declared, declared_answer) = link(stages, answer)
   ordered = run_order(declared, declared_answer).map(at => stages[at])
   (nodes, answer_position) = link(ordered, answer)
+  for at, node in nodes {
+    if node.inputs.any(input => input >= at) { panic("run_order puts a stage after its inputs") }
+  }
+
   Graph { nodes, answer: answer_position }
 }
 
@@ -59,8 +89,21 @@ fn link<Name: Key + Copy + Owned + Shown, Value: Owned>(
   stages: [Stage<Name, Value>],
   answer: Name,
 ) -> (List<Node<Name, Value>>, Size) fails GraphError {
+  claim if succeeds { result.0.size == stages.size and is_linked(result.0) }
+  claim if succeeds {
+    every at, node in result.0 { identical(node.stage, stages[at]) }
+  }
+
+  claim if succeeds { result.1 < stages.size and stages[result.1].name == answer }
+
   var positions = Map<Name, Size>()
   for at, stage in stages {
+    invariant every name, position in positions { position < at and stages[position].name == name }
+    invariant every done in 0..at { positions.get(stages[done].name) == done }
+    invariant every done in 0..at {
+      stages[done].tolerance.is_finite() and stages[done].tolerance >= 0.0
+    }
+
     if positions.has(stage.name) { fail :duplicate_stage("{stage.name}") }
 
     // An infinite tolerance would accept a stage that gave no result at all.
@@ -72,9 +115,16 @@ fn link<Name: Key + Copy + Owned + Shown, Value: Owned>(
   }
 
   var nodes = List<Node<Name, Value>>()
-  for stage in stages {
+  for at, stage in stages {
+    invariant nodes.size == at
+    invariant every done, node in nodes {
+      identical(node.stage, stages[done]) and point_to(stages, node.inputs, node.stage.inputs)
+    }
+
     var inputs = List<Size>()
-    for input in stage.inputs {
+    for slot, input in stage.inputs {
+      invariant point_to(stages, inputs, stage.inputs[..slot])
+
       inputs.push(positions.get(input) else fail :unknown_input("{stage.name}", "{input}"))
     }
 
@@ -84,11 +134,24 @@ fn link<Name: Key + Copy + Owned + Shown, Value: Owned>(
   (nodes, positions.get(answer) else fail :unknown_answer("{answer}"))
 }
 
+spec fn point_to<Name: Key + Owned, Value: Owned>(
+  stages: [Stage<Name, Value>],
+  positions: [Size],
+  names: [Name],
+) -> Bool {
+  positions.size == names.size
+    and every slot, at in positions { at < stages.size and stages[at].name == names[slot] }
+}
+
 // Returns the nodes' positions in the order that a Graph keeps them.
 fn run_order<Name: Owned + Shown, Value: Owned>(
   nodes: [Node<Name, Value>],
   answer: Size,
 ) -> List<Size> fails GraphError {
+  claim if succeeds {
+    result.size == nodes.size and every at in result { at < nodes.size }
+  }
+
   needs = graph.Graph.of(nodes, (edges, node) => for input in node.inputs { edges.add(input) })
   order = needs.reverse_toposort() catch cycle {
     fail :cycle(cycle.nodes.map(at => "{nodes[at].stage.name}"))

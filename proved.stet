@@ -1,0 +1,42 @@
+// This file is only here for its proofs. Generic code is proved for the types and functions that
+// it's given, so this gives it implementations and distances about which nothing is known.
+import ./stagecross { Graph, Options, Report, Stage, compare }
+
+pub type Answer = value(Int) | no_result | broke
+pub data Broke {}
+
+// A proof can assume only that each of these gives the same answer to the same arguments.
+pub port Unknown {
+  trusted(name: Int, inputs: [read Int]) pure -> Answer
+  ported(name: Int, inputs: [read Int]) pure -> Answer
+}
+
+fn unwrap(answer: Answer) -> Int? fails Broke {
+  match answer {
+    :value(number) => number
+    :no_result => none
+    :broke => fail Broke {}
+  }
+}
+
+fn look_up(expected: Int, actual: Int, distances: Map<(Int, Int), F64>) -> F64 {
+  distances.get((expected, actual)) else F64.nan()
+}
+
+pub fn stage_with_any_distance(
+  name: Int,
+  inputs: List<Int>,
+  distances: Map<(Int, Int), F64>,
+  tolerance: F64,
+) -> Stage<Int, Int> {
+  Stage { name, inputs, distance: look_up(_, _, distances), tolerance }
+}
+
+pub fn compare_any(stages: [Stage<Int, Int>], answer: Int, options: Options) -> Report<Int> {
+  compare(
+    Graph.new(stages, answer),
+    (name, inputs) => unwrap(Unknown.trusted(name, inputs)),
+    (name, inputs) => unwrap(Unknown.ported(name, inputs)),
+    options,
+  )
+}
