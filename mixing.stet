@@ -1,4 +1,5 @@
 // Runs pipelines in which some stages are trusted and the rest are ported.
+import ./meaning { every_name, follows, is_genuine, is_match, only_inputs_matter, value_of }
 import ./wiring { Graph, Node, Stage }
 
 // One version of the calculation. Given a stage's name and its inputs' results, it returns that
@@ -37,6 +38,9 @@ internal fn run_stage<Name: Owned, Value: Owned, E>(
   outcomes: [Outcome<Value>],
   implementation: Implementation<Name, Value, E>,
 ) -> Outcome<Value> fails E {
+  proved require every at in node.inputs { at < outcomes.size }
+  claim if succeeds { follows(node, outcomes, result, implementation) }
+
   var inputs = List<read Value>()
   for at in node.inputs {
     some(outcome) = outcomes[at] else return none
@@ -51,8 +55,21 @@ internal fn run_whole<Name: Key + Copy + Owned + Shown, Value: Owned, E>(
   graph: Graph<Name, Value>,
   implementation: Implementation<Name, Value, E>,
 ) -> List<Outcome<Value>> fails E {
+  claim if succeeds {
+    result.size == graph.nodes.size
+      and every at, node in graph.nodes { follows(node, result[..at], result[at], implementation) }
+  }
+
   var outcomes = List<Outcome<Value>>()
-  for node in graph.nodes { outcomes.push(run_stage(node, outcomes, implementation)) }
+  for at, node in graph.nodes {
+    invariant outcomes.size == at
+    invariant every done in 0..at {
+      follows(graph.nodes[done], outcomes[..done], outcomes[done], implementation)
+    }
+
+    outcomes.push(run_stage(node, outcomes, implementation))
+  }
+
   outcomes
 }
 
@@ -65,16 +82,39 @@ internal fn run_mixed<Name: Key + Copy + Owned + Shown, Value: Owned, E>(
   trusted: Implementation<Name, Value, E>,
   ported: Implementation<Name, Value, E>,
 ) -> Run<Name, Value> fails E {
+  spec is_base_genuine = is_genuine(graph, base, trusted, ported)
+
+  claim if succeeds and is_base_genuine {
+    result.replaced == old replaced and is_genuine(graph, result, trusted, ported)
+  }
+
   was_replaced = Set.of(base.replaced)
   is_replaced = Set.of(replaced)
   var outcomes = List<Outcome<Value>>(), is_stale = List<Bool>()
   for at in 0..graph.answer + 1 {
+    invariant outcomes.size == at and is_stale.size == at
+    invariant every done in 0..at {
+      is_stale[done]
+        or (done < base.outcomes.size and identical(outcomes[done], base.outcomes[done]))
+    }
+
+    invariant if is_base_genuine {
+      every done in 0..at {
+        if replaced.has(graph.nodes[done].stage.name) {
+          follows(graph.nodes[done], outcomes[..done], outcomes[done], trusted)
+        } else {
+          follows(graph.nodes[done], outcomes[..done], outcomes[done], ported)
+        }
+      }
+    }
+
     node = graph.nodes[at]
     is_trusted = is_replaced.has(node.stage.name)
     must_run =
       is_trusted != was_replaced.has(node.stage.name) or node.inputs.any(input => is_stale[input])
 
     outcome = if not must_run {
+      proof if is_base_genuine { only_inputs_matter(node, base.outcomes[..at], outcomes) }
       base.outcomes[at]
     } else if is_trusted {
       run_stage(node, outcomes, trusted)
@@ -96,6 +136,11 @@ internal fn measure<Name: Owned + Shown, Value: Owned>(
   expected: Outcome<Value>,
   actual: Outcome<Value>,
 ) -> F64 fails CompareError {
+  claim if succeeds { result >= 0.0 }
+  claim if succeeds and expected is not none and stage.tolerance.is_finite() {
+    (result <= stage.tolerance) == is_match(stage, value_of(expected), value_of(actual))
+  }
+
   if expected is none and actual is none { return 0.0 }
   some(wanted) = expected else return F64.infinity()
   some(found) = actual else return F64.infinity()
@@ -111,8 +156,23 @@ internal fn run_trusted<Name: Key + Copy + Owned + Shown, Value: Owned, E>(
   graph: Graph<Name, Value>,
   trusted: Implementation<Name, Value, E>,
 ) -> Run<Name, Value> fails CompareError | E {
+  claim if succeeds {
+    result.replaced == every_name(graph) and result.outcomes.size == graph.nodes.size
+  }
+
+  claim if succeeds {
+    every at, node in graph.nodes {
+      follows(node, result.outcomes[..at], result.outcomes[at], trusted)
+        and is_match(node.stage, value_of(result.outcomes[at]), value_of(result.outcomes[at]))
+    }
+  }
+
   outcomes = run_whole(graph, trusted)
   for at, node in graph.nodes {
+    invariant every done in 0..at {
+      is_match(graph.nodes[done].stage, value_of(outcomes[done]), value_of(outcomes[done]))
+    }
+
     if outcomes[at] is none { fail CompareError.no_trusted_result("{node.stage.name}") }
     if measure(node.stage, outcomes[at], outcomes[at]) > node.stage.tolerance {
       fail CompareError.far_from_itself("{node.stage.name}")

@@ -1,0 +1,134 @@
+// What the package's claims mean by a pipeline's results, and by a match. None of this is compiled.
+// It works every result out from scratch, and calls none of the code that it judges.
+import ./mixing { Implementation, Outcome, Run }
+import ./wiring { Graph, Node, Stage }
+
+// The results of a node's inputs.
+internal spec fn given<Name: Owned, Value: Owned>(
+  node: Node<Name, Value>,
+  results: [Value?],
+) -> [Value?] {
+  node.inputs.map(at => if at < results.size { results[at] } else { none })
+}
+
+// What a stage gives for these inputs, which is nothing if one of them is missing or if it fails.
+internal spec fn applied<Name: Owned, Value: Owned, E>(
+  name: Name,
+  inputs: [Value?],
+  implementation: Implementation<Name, Value, E>,
+) -> Value? {
+  opaque
+
+  if any input in inputs { input is none } { return none }
+  implementation(name, inputs.filter_map(input => input)) catch _ { none }
+}
+
+// The results of the first `count` stages, if those in `replaced` are trusted and the rest ported.
+internal spec fn pipeline<Name: Key + Copy + Owned + Shown, Value: Owned, E>(
+  graph: Graph<Name, Value>,
+  replaced: [Name],
+  count: Int,
+  trusted: Implementation<Name, Value, E>,
+  ported: Implementation<Name, Value, E>,
+) -> [Value?] {
+  if count <= 0 or count > graph.nodes.size { return [] }
+  earlier = pipeline(graph, replaced, count - 1, trusted, ported)
+  node = graph.nodes[count - 1]
+  if replaced.has(node.stage.name) {
+    earlier + [applied(node.stage.name, given(node, earlier), trusted)]
+  } else {
+    earlier + [applied(node.stage.name, given(node, earlier), ported)]
+  }
+}
+
+internal spec fn every_name<Name: Key + Copy + Owned + Shown, Value: Owned>(
+  graph: Graph<Name, Value>,
+) -> [Name] {
+  graph.nodes.map(node => node.stage.name)
+}
+
+// A missing result never matches, and nor does one whose distance is NaN.
+internal spec fn is_match<Name: Owned, Value: Owned>(
+  stage: Stage<Name, Value>,
+  expected: Value?,
+  actual: Value?,
+) -> Bool {
+  expected is some(wanted)
+    and actual is some(found)
+    and stage.distance(wanted, found) <= stage.tolerance
+}
+
+// Whether the final answer is within tolerance when these stages are replaced.
+internal spec fn passes_with<Name: Key + Copy + Owned + Shown, Value: Owned, E>(
+  graph: Graph<Name, Value>,
+  replaced: [Name],
+  trusted: Implementation<Name, Value, E>,
+  ported: Implementation<Name, Value, E>,
+) -> Bool {
+  expected = pipeline(graph, every_name(graph), graph.answer + 1, trusted, ported)
+  actual = pipeline(graph, replaced, graph.answer + 1, trusted, ported)
+  is_match(graph.nodes[graph.answer].stage, expected.last() else none, actual.last() else none)
+}
+
+internal spec fn value_of<Value: Owned>(outcome: Outcome<Value>) -> Value? {
+  if outcome is some(frozen) { frozen.value } else { none }
+}
+
+// Whether the outcome at `at` is what this implementation gives for the outcomes before it.
+internal spec fn follows<Name: Owned, Value: Owned, E>(
+  node: Node<Name, Value>,
+  earlier: [Outcome<Value>],
+  outcome: Outcome<Value>,
+  implementation: Implementation<Name, Value, E>,
+) -> Bool {
+  identical(
+    value_of(outcome),
+    applied(node.stage.name, given(node, earlier.map(value_of)), implementation),
+  )
+}
+
+// Whether each of a run's outcomes comes from the version of the stage that the run says it does.
+internal spec fn is_genuine<Name: Key + Copy + Owned + Shown, Value: Owned, E>(
+  graph: Graph<Name, Value>,
+  run: Run<Name, Value>,
+  trusted: Implementation<Name, Value, E>,
+  ported: Implementation<Name, Value, E>,
+) -> Bool {
+  graph.answer < run.outcomes.size <= graph.nodes.size and every at, outcome in run.outcomes {
+    if run.replaced.has(graph.nodes[at].stage.name) {
+      follows(graph.nodes[at], run.outcomes[..at], outcome, trusted)
+    } else {
+      follows(graph.nodes[at], run.outcomes[..at], outcome, ported)
+    }
+  }
+}
+
+// A genuine run has the results that it would have had if nothing had been reused.
+internal proof fn is_as_from_scratch<Name: Key + Copy + Owned + Shown, Value: Owned, E>(
+  graph: Graph<Name, Value>,
+  run: Run<Name, Value>,
+  count: Int,
+  trusted: Implementation<Name, Value, E>,
+  ported: Implementation<Name, Value, E>,
+) {
+  require is_genuine(graph, run, trusted, ported), 0 <= count <= run.outcomes.size
+  claim identical(
+    pipeline(graph, run.replaced, count, trusted, ported),
+    run.outcomes[..count].map(value_of),
+  )
+
+  if count > 0 { is_as_from_scratch(graph, run, count - 1, trusted, ported) }
+}
+
+// What a stage is given depends on nothing but its inputs.
+internal proof fn only_inputs_matter<Name: Owned, Value: Owned>(
+  node: Node<Name, Value>,
+  before: [Outcome<Value>],
+  now: [Outcome<Value>],
+) {
+  require every at in node.inputs {
+    at < before.size and at < now.size and identical(before[at], now[at])
+  }
+
+  claim identical(given(node, before.map(value_of)), given(node, now.map(value_of)))
+}
