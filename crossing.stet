@@ -1,4 +1,5 @@
 // Runs each version of a stage on each version of its inputs, and labels the stage by the outcome.
+import ./meaning { applied, given, is_match, value_of }
 import ./mixing { CompareError, Implementation, Outcome, measure, run_stage }
 import ./wiring { Graph, Node }
 
@@ -58,8 +59,22 @@ internal fn cross<Name: Key + Copy + Owned + Shown, Value: Owned, E>(
   trusted: Implementation<Name, Value, E>,
   ported: Implementation<Name, Value, E>,
 ) -> List<Finding<Name>> fails CompareError | E {
+  proved require baselines.trusted.size == graph.nodes.size
+    and baselines.ported.size == graph.nodes.size
+  proved require every outcome in baselines.trusted { outcome is not none }
+  claim if succeeds {
+    result.size == graph.nodes.size and every at, finding in result {
+      is_faithful(finding, graph.nodes[at], at, baselines, ported)
+    }
+  }
+
   var findings = List<Finding<Name>>(), scratch = copy baselines.trusted
   for at, node in graph.nodes {
+    invariant findings.size == at
+    invariant every done, finding in findings {
+      is_faithful(finding, graph.nodes[done], done, baselines, ported)
+    }
+
     stage = node.stage
     own_error = measure(stage, baselines.trusted[at], run_stage(node, baselines.trusted, ported))
     total_error = measure(stage, baselines.trusted[at], baselines.ported[at])
@@ -76,6 +91,23 @@ internal fn cross<Name: Key + Copy + Owned + Shown, Value: Owned, E>(
   }
 
   findings
+}
+
+// Whether a finding is right about the stage being a source, and about its result being a match.
+spec fn is_faithful<Name: Key + Owned, Value: Owned, E>(
+  finding: Finding<Name>,
+  node: Node<Name, Value>,
+  at: Size,
+  baselines: Baselines<Value>,
+  ported: Implementation<Name, Value, E>,
+) -> Bool {
+  if at >= baselines.trusted.size or at >= baselines.ported.size { return false }
+  expected = value_of(baselines.trusted[at])
+  own = applied(node.stage.name, given(node, baselines.trusted.map(value_of)), ported)
+  finding.stage == node.stage.name
+    and finding.label.is_source == not is_match(node.stage, expected, own)
+    and (finding.total_error <= finding.tolerance)
+      == is_match(node.stage, expected, value_of(baselines.ported[at]))
 }
 
 // Feeds the ported pipeline's inputs to a trusted stage. `earlier` has the findings for its inputs.

@@ -70,6 +70,19 @@ internal spec fn passes_with<Name: Key + Copy + Owned + Shown, Value: Owned, E>(
   is_match(graph.nodes[graph.answer].stage, expected.last() else none, actual.last() else none)
 }
 
+// Whether the ported version of the stage at `at` matches the trusted one on trusted inputs.
+internal spec fn matches_on_trusted_inputs<Name: Key + Copy + Owned + Shown, Value: Owned, E>(
+  graph: Graph<Name, Value>,
+  at: Size,
+  trusted: Implementation<Name, Value, E>,
+  ported: Implementation<Name, Value, E>,
+) -> Bool {
+  node = graph.nodes.get(at) else return false
+  inputs = given(node, pipeline(graph, every_name(graph), at, trusted, ported))
+  name = node.stage.name
+  is_match(node.stage, applied(name, inputs, trusted), applied(name, inputs, ported))
+}
+
 internal spec fn value_of<Value: Owned>(outcome: Outcome<Value>) -> Value? {
   if outcome is some(frozen) { frozen.value } else { none }
 }
@@ -103,6 +116,20 @@ internal spec fn is_genuine<Name: Key + Copy + Owned + Shown, Value: Owned, E>(
   }
 }
 
+// Whether this is the all-trusted run, and each of its results matches itself.
+internal spec fn is_standard<Name: Key + Copy + Owned + Shown, Value: Owned, E>(
+  graph: Graph<Name, Value>,
+  run: Run<Name, Value>,
+  trusted: Implementation<Name, Value, E>,
+) -> Bool {
+  run.replaced == every_name(graph)
+    and run.outcomes.size == graph.nodes.size
+    and every at, node in graph.nodes {
+      follows(node, run.outcomes[..at], run.outcomes[at], trusted)
+        and is_match(node.stage, value_of(run.outcomes[at]), value_of(run.outcomes[at]))
+    }
+}
+
 // A genuine run has the results that it would have had if nothing had been reused.
 internal proof fn is_as_from_scratch<Name: Key + Copy + Owned + Shown, Value: Owned, E>(
   graph: Graph<Name, Value>,
@@ -118,6 +145,18 @@ internal proof fn is_as_from_scratch<Name: Key + Copy + Owned + Shown, Value: Ow
   )
 
   if count > 0 { is_as_from_scratch(graph, run, count - 1, trusted, ported) }
+}
+
+internal proof fn standard_is_genuine<Name: Key + Copy + Owned + Shown, Value: Owned, E>(
+  graph: Graph<Name, Value>,
+  standard: Run<Name, Value>,
+  trusted: Implementation<Name, Value, E>,
+  ported: Implementation<Name, Value, E>,
+) {
+  require is_standard(graph, standard, trusted)
+  claim is_genuine(graph, standard, trusted, ported)
+
+  prove every at, node in graph.nodes { standard.replaced[at] == node.stage.name }
 }
 
 // What a stage is given depends on nothing but its inputs.

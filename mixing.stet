@@ -1,5 +1,5 @@
 // Runs pipelines in which some stages are trusted and the rest are ported.
-import ./meaning { every_name, follows, is_genuine, is_match, only_inputs_matter, value_of }
+import ./meaning { follows, is_genuine, is_match, is_standard, only_inputs_matter, value_of }
 import ./wiring { Graph, Node, Stage }
 
 // One version of the calculation. Given a stage's name and its inputs' results, it returns that
@@ -156,16 +156,7 @@ internal fn run_trusted<Name: Key + Copy + Owned + Shown, Value: Owned, E>(
   graph: Graph<Name, Value>,
   trusted: Implementation<Name, Value, E>,
 ) -> Run<Name, Value> fails CompareError | E {
-  claim if succeeds {
-    result.replaced == every_name(graph) and result.outcomes.size == graph.nodes.size
-  }
-
-  claim if succeeds {
-    every at, node in graph.nodes {
-      follows(node, result.outcomes[..at], result.outcomes[at], trusted)
-        and is_match(node.stage, value_of(result.outcomes[at]), value_of(result.outcomes[at]))
-    }
-  }
+  claim if succeeds { is_standard(graph, result, trusted) }
 
   outcomes = run_whole(graph, trusted)
   for at, node in graph.nodes {

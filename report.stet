@@ -21,6 +21,16 @@ pub fn Report.passes(self) -> Bool { @answer.total_error <= @answer.tolerance }
 
 // The stages that introduce error.
 pub fn Report.sources(self) -> List<Name> {
+  claim every finding in @findings {
+    if finding.label.is_source {
+      any name in result { identical(name, finding.stage) }
+    }
+  }
+
+  claim every name in result {
+    any finding in @findings { finding.label.is_source and identical(name, finding.stage) }
+  }
+
   @findings.filter(finding => finding.label.is_source).map(finding => finding.stage)
 }
 

@@ -4,6 +4,10 @@
 pub module
 
 import ./crossing
+import ./meaning {
+  is_as_from_scratch, matches_on_trusted_inputs, only_inputs_matter, passes_with,
+  standard_is_genuine,
+}
 import ./mixing
 import ./report
 import ./search
@@ -40,11 +44,34 @@ pub fn compare<Name: Key + Copy + Owned + Shown, Value: Owned, E>(
   ported: fn(Name, [read Value]) -> Value? fails E,
   options: Options = Options {},
 ) -> Report<Name> fails CompareError | E {
+  // A stage is labeled a source exactly when it doesn't match on trusted inputs.
+  claim if succeeds {
+    result.findings.size == graph.nodes.size and every at, finding in result.findings {
+      finding.stage == graph.nodes[at].stage.name
+        and finding.label.is_source == not matches_on_trusted_inputs(graph, at, trusted, ported)
+    }
+  }
+
+  claim if succeeds { result.passes() == passes_with(graph, [], trusted, ported) }
+
   standard = mixing.run_trusted(graph, trusted)
-  drifted = mixing.run_whole(graph, ported)
-  baselines = crossing.Baselines { trusted: standard.outcomes, ported: drifted }
+  drifted = mixing.Run<Name, Value> { replaced: [], outcomes: mixing.run_whole(graph, ported) }
+  baselines = crossing.Baselines { trusted: standard.outcomes, ported: drifted.outcomes }
   findings = crossing.cross(graph, baselines, options.amplifier_gain, trusted, ported)
+  proof standard_is_genuine(graph, standard, trusted, ported)
+  prove every at, finding in findings {
+    finding.label.is_source == not matches_on_trusted_inputs(graph, at, trusted, ported)
+  } by {
+    is_as_from_scratch(graph, standard, at, trusted, ported)
+    only_inputs_matter(graph.nodes[at], standard.outcomes[..at], standard.outcomes)
+  }
+
   answer = findings[graph.answer]
+  prove (answer.total_error <= answer.tolerance) == passes_with(graph, [], trusted, ported) by {
+    is_as_from_scratch(graph, standard, graph.answer + 1, trusted, ported)
+    is_as_from_scratch(graph, drifted, graph.answer + 1, trusted, ported)
+  }
+
   if answer.total_error <= answer.tolerance {
     return Report { findings, answer, replacements: [], stopped_early: false }
   }
