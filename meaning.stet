@@ -70,6 +70,18 @@ internal spec fn passes_with<Name: Key + Copy + Owned + Shown, Value: Owned, E>(
   is_match(graph.nodes[graph.answer].stage, expected.last() else none, actual.last() else none)
 }
 
+// Whether replacing these stages passes, and putting back any one of them doesn't.
+internal spec fn is_minimal_mend<Name: Key + Copy + Owned + Shown, Value: Owned, E>(
+  graph: Graph<Name, Value>,
+  stages: [Name],
+  trusted: Implementation<Name, Value, E>,
+  ported: Implementation<Name, Value, E>,
+) -> Bool {
+  passes_with(graph, stages, trusted, ported) and every stage in stages {
+    not passes_with(graph, stages.filter(other => other != stage), trusted, ported)
+  }
+}
+
 // Whether the ported version of the stage at `at` matches the trusted one on trusted inputs.
 internal spec fn matches_on_trusted_inputs<Name: Key + Copy + Owned + Shown, Value: Owned, E>(
   graph: Graph<Name, Value>,

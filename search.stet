@@ -3,6 +3,9 @@
 // Errors can cancel, so replacing more stages isn't always better. Nothing is assumed here about a
 // pipeline that hasn't been run.
 import ./crossing { Finding }
+import ./meaning {
+  is_as_from_scratch, is_genuine, is_minimal_mend, is_standard, passes_with, standard_is_genuine,
+}
 import ./mixing { CompareError, Implementation, Run, measure, run_mixed }
 import ./wiring { Graph }
 
@@ -42,8 +45,27 @@ internal fn Search.find<Name: Key + Copy + Owned + Shown, Value: Owned, E>(
   trusted: Implementation<Name, Value, E>,
   ported: Implementation<Name, Value, E>,
 ) -> Found<Name> fails CompareError | E {
+  spec is_ready = is_standard(@graph, @standard, trusted)
+
+  claim if succeeds and is_ready {
+    every found in result.replacements { is_minimal_mend(@graph, found.stages, trusted, ported) }
+  }
+
+  claim if succeeds and is_ready and max_replacements > 0 and max_attempts > 0 {
+    result.replacements.size > 0
+  }
+
+  proof if is_ready { standard_is_genuine(@graph, @standard, trusted, ported) }
   var replacements = List<Replacement<Name>>(), attempts = Attempts<Name>.new(@graph.names())
-  for _ in 0..max_attempts {
+  for attempt in 0..max_attempts {
+    invariant if is_ready {
+      every found in replacements { is_minimal_mend(@graph, found.stages, trusted, ported) }
+    }
+
+    invariant if is_ready and replacements.size == 0 {
+      attempt == 0 and attempts.waiting.size == 1 and attempts.waiting[0].size == 0
+    }
+
     if replacements.size >= max_replacements { break }
     kept = attempts.next() else break
     if replacements.first_where(found => not kept.any(name => found.stages.has(name)))
@@ -53,6 +75,13 @@ internal fn Search.find<Name: Key + Copy + Owned + Shown, Value: Owned, E>(
     }
 
     start = @put_back(@standard, kept, trusted, ported)
+
+    // With nothing kept, this is the trusted run, whose answer matches itself.
+    prove if is_ready and kept.size == 0 { @passes(start) } by {
+      prove start.run.replaced == @standard.replaced
+      is_as_from_scratch(@graph, @standard, @graph.answer + 1, trusted, ported)
+    }
+
     if not @passes(start) { continue }
     replacement = @minimize(@narrow(start, trusted, ported), trusted, ported)
     attempts.branch(kept, replacement.stages)
@@ -96,6 +125,18 @@ fn Search.passes(self, trial: Trial<Name, Value>) -> Bool {
   trial.answer_error <= @graph.nodes[@graph.answer].stage.tolerance
 }
 
+// Whether a trial's verdict is the one that a run from scratch would get.
+spec fn Search.is_sound<Name: Key + Copy + Owned + Shown, Value: Owned, E>(
+  self,
+  trial: Trial<Name, Value>,
+  trusted: Implementation<Name, Value, E>,
+  ported: Implementation<Name, Value, E>,
+) -> Bool {
+  is_standard(@graph, @standard, trusted)
+    and is_genuine(@graph, trial.run, trusted, ported)
+    and @passes(trial) == passes_with(@graph, trial.run.replaced, trusted, ported)
+}
+
 // Runs `base` again with the ported versions of some more stages.
 fn Search.put_back<Name: Key + Copy + Owned + Shown, Value: Owned, E>(
   self,
@@ -104,12 +145,26 @@ fn Search.put_back<Name: Key + Copy + Owned + Shown, Value: Owned, E>(
   trusted: Implementation<Name, Value, E>,
   ported: Implementation<Name, Value, E>,
 ) -> Trial<Name, Value> fails CompareError | E {
+  spec is_ready =
+    is_standard(@graph, @standard, trusted) and is_genuine(@graph, base, trusted, ported)
+
+  claim if succeeds and is_ready {
+    result.run.replaced == base.replaced.filter(name => not names.has(name))
+      and @is_sound(result, trusted, ported)
+  }
+
   is_put_back = Set.of(names)
   replaced = base.replaced.filter(name => not is_put_back.has(name))
   run = run_mixed(@graph, base, replaced, trusted, ported)
   answer = @graph.answer
   answer_error =
     measure(@graph.nodes[answer].stage, @standard.outcomes[answer], run.outcomes[answer])
+  proof if is_ready {
+    standard_is_genuine(@graph, @standard, trusted, ported)
+    is_as_from_scratch(@graph, @standard, answer + 1, trusted, ported)
+    is_as_from_scratch(@graph, run, answer + 1, trusted, ported)
+  }
+
   Trial { run, answer_error }
 }
 
@@ -121,17 +176,25 @@ fn Search.narrow<Name: Key + Copy + Owned + Shown, Value: Owned, E>(
   trusted: Implementation<Name, Value, E>,
   ported: Implementation<Name, Value, E>,
 ) -> Trial<Name, Value> fails CompareError | E {
-  sound = @findings.filter(finding => not finding.label.is_source).map(finding => finding.stage)
-  only_sources = @put_back(start.run, sound, trusted, ported)
+  spec is_ready = @is_sound(old start, trusted, ported) and @passes(old start)
+
+  claim if succeeds and is_ready { @is_sound(result, trusted, ported) and @passes(result) }
+
+  others = @findings.filter(finding => not finding.label.is_source).map(finding => finding.stage)
+  only_sources = @put_back(start.run, others, trusted, ported)
   var best = if @passes(only_sources) { only_sources } else { start }
 
   likeliest_last = @findings.sorted_by(suspicion).map(finding => finding.stage)
   var group_size = best.run.replaced.size
   while group_size > 1 {
+    invariant if is_ready { @is_sound(best, trusted, ported) and @passes(best) }
+
     group_size = group_size.ceil_div(2)
     is_replaced = Set.of(best.run.replaced)
     candidates = likeliest_last.filter(name => is_replaced.has(name))
     for group in candidates.chunks(group_size) {
+      invariant if is_ready { @is_sound(best, trusted, ported) and @passes(best) }
+
       trial = @put_back(best.run, group, trusted, ported)
       if @passes(trial) { best = trial }
     }
@@ -153,9 +216,32 @@ fn Search.minimize<Name: Key + Copy + Owned + Shown, Value: Owned, E>(
   trusted: Implementation<Name, Value, E>,
   ported: Implementation<Name, Value, E>,
 ) -> Replacement<Name> fails CompareError | E {
+  spec is_ready = @is_sound(old start, trusted, ported) and @passes(old start)
+
+  claim if succeeds and is_ready { is_minimal_mend(@graph, result.stages, trusted, ported) }
+
   var best = start, put_back_errors = List<F64>()
   while put_back_errors.size < best.run.replaced.size {
-    trial = @put_back(best.run, [best.run.replaced[put_back_errors.size]], trusted, ported)
+    invariant if is_ready { @is_sound(best, trusted, ported) and @passes(best) }
+    invariant if is_ready {
+      every at, stage in best.run.replaced {
+        if at < put_back_errors.size {
+          not passes_with(
+            @graph,
+            best.run.replaced.filter(other => other != stage),
+            trusted,
+            ported,
+          )
+        }
+      }
+    }
+
+    stage = best.run.replaced[put_back_errors.size]
+    trial = @put_back(best.run, [stage], trusted, ported)
+    prove if is_ready {
+      trial.run.replaced == best.run.replaced.filter(other => other != stage)
+    }
+
     if @passes(trial) {
       best = trial
       put_back_errors.clear()

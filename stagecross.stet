@@ -5,7 +5,7 @@ pub module
 
 import ./crossing
 import ./meaning {
-  is_as_from_scratch, matches_on_trusted_inputs, only_inputs_matter, passes_with,
+  is_as_from_scratch, is_minimal_mend, matches_on_trusted_inputs, only_inputs_matter, passes_with,
   standard_is_genuine,
 }
 import ./mixing
@@ -53,6 +53,13 @@ pub fn compare<Name: Key + Copy + Owned + Shown, Value: Owned, E>(
   }
 
   claim if succeeds { result.passes() == passes_with(graph, [], trusted, ported) }
+
+  // Each set passes, and doesn't with any one of its stages put back. A port that's wrong gets one.
+  claim if succeeds {
+    every found in result.replacements { is_minimal_mend(graph, found.stages, trusted, ported) }
+  }
+
+  claim if succeeds { result.replacements.is_empty() == result.passes() }
 
   standard = mixing.run_trusted(graph, trusted)
   drifted = mixing.Run<Name, Value> { replaced: [], outcomes: mixing.run_whole(graph, ported) }
