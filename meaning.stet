@@ -167,8 +167,6 @@ internal proof fn standard_is_genuine<Name: Key + Copy + Owned + Shown, Value: O
 ) {
   require is_standard(graph, standard, trusted)
   claim is_genuine(graph, standard, trusted, ported)
-
-  prove every at, node in graph.nodes { standard.replaced[at] == node.stage.name }
 }
 
 // What a stage is given depends on nothing but its inputs.

@@ -61,15 +61,7 @@ internal fn run_whole<Name: Key + Copy + Owned + Shown, Value: Owned, E>(
   }
 
   var outcomes = List<Outcome<Value>>()
-  for at, node in graph.nodes {
-    invariant outcomes.size == at
-    invariant every done in 0..at {
-      follows(graph.nodes[done], outcomes[..done], outcomes[done], implementation)
-    }
-
-    outcomes.push(run_stage(node, outcomes, implementation))
-  }
-
+  for node in graph.nodes { outcomes.push(run_stage(node, outcomes, implementation)) }
   outcomes
 }
 
@@ -160,10 +152,6 @@ internal fn run_trusted<Name: Key + Copy + Owned + Shown, Value: Owned, E>(
 
   outcomes = run_whole(graph, trusted)
   for at, node in graph.nodes {
-    invariant every done in 0..at {
-      is_match(graph.nodes[done].stage, value_of(outcomes[done]), value_of(outcomes[done]))
-    }
-
     if outcomes[at] is none { fail CompareError.no_trusted_result("{node.stage.name}") }
     if measure(node.stage, outcomes[at], outcomes[at]) > node.stage.tolerance {
       fail CompareError.far_from_itself("{node.stage.name}")

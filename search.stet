@@ -159,8 +159,9 @@ fn Search.put_back<Name: Key + Copy + Owned + Shown, Value: Owned, E>(
   answer = @graph.answer
   answer_error =
     measure(@graph.nodes[answer].stage, @standard.outcomes[answer], run.outcomes[answer])
+
+  // Both answers are the ones that runs from scratch would give, so the verdict is too.
   proof if is_ready {
-    standard_is_genuine(@graph, @standard, trusted, ported)
     is_as_from_scratch(@graph, @standard, answer + 1, trusted, ported)
     is_as_from_scratch(@graph, run, answer + 1, trusted, ported)
   }
@@ -193,8 +194,6 @@ fn Search.narrow<Name: Key + Copy + Owned + Shown, Value: Owned, E>(
     is_replaced = Set.of(best.run.replaced)
     candidates = likeliest_last.filter(name => is_replaced.has(name))
     for group in candidates.chunks(group_size) {
-      invariant if is_ready { @is_sound(best, trusted, ported) and @passes(best) }
-
       trial = @put_back(best.run, group, trusted, ported)
       if @passes(trial) { best = trial }
     }

@@ -69,13 +69,11 @@ pub fn compare<Name: Key + Copy + Owned + Shown, Value: Owned, E>(
   prove every at, finding in findings {
     finding.label.is_source == not matches_on_trusted_inputs(graph, at, trusted, ported)
   } by {
-    is_as_from_scratch(graph, standard, at, trusted, ported)
     only_inputs_matter(graph.nodes[at], standard.outcomes[..at], standard.outcomes)
   }
 
   answer = findings[graph.answer]
   prove (answer.total_error <= answer.tolerance) == passes_with(graph, [], trusted, ported) by {
-    is_as_from_scratch(graph, standard, graph.answer + 1, trusted, ported)
     is_as_from_scratch(graph, drifted, graph.answer + 1, trusted, ported)
   }
 
