@@ -65,6 +65,17 @@ test "a large drift in one input doesn't hide the magnifying of another" {
   expect report.findings[2].on_drift?.gain == 64.0
 }
 
+test "an input that's NaN doesn't hide the magnifying of another" {
+  report = compare_sums([
+    Sum { name: "small", bias: 0.25 },
+    Sum { name: "broken", bias: F64.nan() },
+    Sum { name: "mix", terms: [("small", 64.0), ("broken", 1.0)] },
+  ])
+
+  expect labels(report) == [:matches, :source, :amplifier]
+  expect report.findings[2].on_drift?.gain == 64.0
+}
+
 test "an input that's magnified but does no harm, or is listed three times, makes no amplifier" {
   report = compare_sums([
     Sum { name: "small", bias: 0.0625 },
