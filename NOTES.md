@@ -1,7 +1,7 @@
 # Notes
 
 ## Open questions
-- **What is an amplifier?** SPEC.md doesn't say. Here it's a stage whose trusted version, fed drifted inputs, ends out of tolerance and more than doubles their drift. Results have different units, so drift is counted in each result's own tolerances.
+- **What is an amplifier?** SPEC.md doesn't say. Here it's a stage whose trusted version, fed drifted inputs, ends out of tolerance and more than doubles their drift. Results have different units, so drift is counted in each result's own tolerances. The factor of 2 is an option.
 - **Which way does a replacement go?** Here the trusted stage stands in for the ported one, and "putting back" restores the ported one.
 - **How many replacement sets?** There can be exponentially many, so the search proposes a few, and the caller sets how hard it looks.
 
@@ -12,3 +12,15 @@
 4. A stage receives only the results of its declared inputs, in the order that they were declared.
 5. A port whose answer is out of tolerance always gets a replacement set.
 6. A missing result, or a distance that isn't a number, never counts as a match.
+
+## Other rules
+- A graph is refused if it has a cycle, two stages with one name, an input or an answer that isn't a stage, or a tolerance that's negative, infinite or NaN.
+- A comparison fails if a trusted stage gives no result for trusted inputs, if a trusted result doesn't match itself, or if a distance is negative.
+- A distance is given the expected result first. One that's NaN is reported as infinite, as is a missing result.
+- A stage isn't run if one of its inputs has no result. A panic in a stage isn't caught.
+- A stage may list the same input twice, and then receives it twice.
+- Findings are in running order. Stages that the answer doesn't need come last, and are labeled but never proposed for replacement.
+- A port whose answer is within tolerance gets no replacement sets, even if it has sources.
+- If a stage inherits too much error from several drifted inputs, each is also fed to it alone. Its gain is the greatest of these, leaving out any that end within tolerance.
+- If a stage or one of its drifted inputs has a tolerance of 0, its gain compares plain distances.
+- A trusted stage that gives no result for drifted inputs has an infinite inherited error, so it's an amplifier unless their drift was infinite too.

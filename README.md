@@ -1,2 +1,82 @@
 # stagecross
-Crosses the stages of a ported calculation with those of a trusted one, to separate the errors that a stage introduces from those that it inherits or magnifies.
+You've ported a long calculation, its final numbers differ, and every intermediate value looks slightly wrong. This Stet package crosses the ported stages with the trusted ones, to separate the errors that a stage introduces from those that it inherits or magnifies. It then finds the stages that you'd have to replace with their trusted versions to bring the answer within tolerance.
+
+Add it to your project with `stet add PATH/TO/THIS/FOLDER lab/stagecross`.
+
+```stet
+import lab/stagecross { Graph, Stage, compare }
+import lab/stagecross/distances
+
+type Step = radius | area | excess
+
+fn stage(name: Step, inputs: List<Step>) -> Stage<Step, F64> {
+  Stage { name, inputs, distance: distances.relative, tolerance: 1e-3 }
+}
+
+fn calculate(step: Step, inputs: [read F64], pi: F64) -> F64 {
+  match step {
+    :radius => 10.0
+    :area => pi * inputs[0] * inputs[0]
+    :excess => inputs[0] - 314.0
+  }
+}
+
+fn main() {
+  stages = [stage(:radius, []), stage(:area, [:radius]), stage(:excess, [:area])]
+  report = compare(
+    Graph.new(stages, answer: :excess),
+    trusted: (step, inputs) => calculate(step, inputs, 3.14159265),
+    ported: (step, inputs) => calculate(step, inputs, 22.0 / 7.0),
+  )
+
+  Console.print("{report}")
+}
+```
+```
+stage   label      tolerance       own  inherited     total      gain
+radius  matches        0.001         0          0         0         -
+area    matches        0.001  0.000403          0  0.000403         -
+excess  amplifier      0.001         0      0.794     0.794  1.97e+03
+
+The answer is off by 0.794, which is outside tolerance.
+With trusted area, it's off by 0.
+```
+demo/main.stet is a longer example, with lists of numbers and a stage that's a source.
+
+## What you supply
+- **The stages,** in any order. A name can be a case, a text or a number. Results are all of one type of your choice, so use a variant if they differ. If there are several final numbers, end with a stage that gathers them.
+- **A distance and a tolerance** for each stage. `distances` has `absolute` and `relative`, and for lists `largest_absolute` and `largest_relative`. A result matches if its distance from the trusted one is at most the tolerance.
+- **Both implementations.** Each gets a stage's name and the results of its inputs, and has to give the same result whenever those are the same. It can use ports, say to run the old program. If a stage has no result for its inputs, return `none`, which never matches. If it fails, `compare` stops with that failure.
+
+## What you get
+`report.findings` has each stage's label and three distances from the trusted result: its **own** error (the ported stage on trusted inputs), its **inherited** error (the trusted stage on the ported pipeline's drifted inputs) and its **total** error (the ported pipeline). `report.sources()` and `report.amplifiers()` list names.
+
+| The first label that applies | Meaning |
+|-|-|
+| `source_and_amplifier` | Both of the next two. |
+| `source` | Its own error is out of tolerance. |
+| `amplifier` | Its inherited error is out of tolerance, and its gain is over 2. |
+| `not_reached` | The ported pipeline gave no result for one of its inputs. |
+| `matches` | Its total error is within tolerance. |
+| `fragile` | The two versions agree on trusted inputs, but not on drifted ones. |
+| `inherits` | It's out of tolerance, but only passes on the drift that it's given. |
+
+**Gain** is the inherited error divided by the sum of the inputs' errors, each counted in its own stage's tolerances. So a stage also gains if its tolerance is much tighter than its inputs'.
+
+`report.replacements` has sets of stages whose trusted versions bring the answer within tolerance, smallest first. Putting back any one stage of a set fails. As above, a set may hold a stage that matches, if its small error is magnified later. When errors cancel each other, there may be other or smaller sets that the search doesn't find.
+
+A fourth argument, `Options { amplifier_gain: 2.0, max_replacements: 5, max_attempts: 100 }`, sets the gain that counts and how long the search goes on. `report.stopped_early` says whether a limit ended it.
+
+Labeling costs four runs of each stage, and one more for each drifted input of a stage that inherits too much error from several. Finding k stages among n typically takes about k log n mixed runs, and each repeats only the stages that a change reaches. Results are shared and never copied.
+
+## What's proved
+These hold for every graph, whenever `compare` returns a report:
+- A stage is labeled a source exactly when it doesn't match on trusted inputs, and `sources()` lists just those stages.
+- With each proposed set replaced, a run from scratch is within tolerance. With any one of its stages put back, it isn't.
+- `passes()` is true exactly when the ported answer is within tolerance. If it's false, there's at least one set.
+- Each stage's result is what its implementation gives for the results of its declared inputs, in their declared order.
+- In all of these, a missing result or a distance that's NaN counts as out of tolerance.
+
+The proofs suppose that an implementation always gives the same result for the same inputs. They're checked with Int names and results for any such implementations and any distance (proved.stet), and for the demo. meaning.stet defines their terms. That a stage runs after its inputs is checked whenever a graph is made.
+
+The rest is only tested: the labels other than source, the errors and gains that are reported, the search for further sets, the ready-made distances, the printed report, and which graphs and comparisons are refused. Tests on generated calculations compare reports with a plain model, and also check that each proposed set was really run, and that no call is given an undeclared input. test/large.stet compares up to 100,000 stages.
