@@ -24,3 +24,5 @@
 - If a stage inherits too much error from several drifted inputs, each is also fed to it alone. Its gain is the greatest of these, leaving out any that end within tolerance.
 - If a stage or one of its drifted inputs has a tolerance of 0, its gain compares plain distances.
 - A trusted stage that gives no result for drifted inputs has an infinite inherited error, so it's an amplifier unless their drift was infinite too.
+- If neither version gives a result for drifted inputs, their disagreement is 0, so the stage isn't fragile. Its total error is still infinite.
+- A stage that's put out of tolerance by inputs whose distances are all 0, since those can't see what changed, has an infinite gain.

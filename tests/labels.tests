@@ -1,4 +1,5 @@
-import stagecross { OnDrift, Options, compare }
+import stagecross { Graph, Label, OnDrift, Options, Stage, compare }
+import stagecross/distances
 import ./helpers { Sum, compare_sums, graph_of, labels, ported_sum, trusted_sum }
 
 test "an error is blamed on its source, and not on the stages that carry or magnify it" {
@@ -25,6 +26,35 @@ test "an error of exactly the tolerance matches" {
 
   past_limit = compare_sums([Sum { name: "a", bias: 1.0 + F64.epsilon() }])
   expect labels(past_limit) == [:source] and not past_limit.passes()
+}
+
+test "each distance is given the expected result first" {
+  first = Stage<Text, F64> { name: "a", distance: distances.relative, tolerance: 0.5 }
+  report = compare(
+    Graph.new([first, Stage { ..first, name: "b", inputs: ["a"] }], "b"),
+    (name, inputs) => if name == "a" { 4.0 } else { inputs[0] },
+    (name, inputs) => if name == "a" { 12.0 } else { inputs[0] + 1.5 },
+  )
+
+  // The trusted result is 4. On the drifted 12, the trusted stage gives 12 and the ported one 13.5.
+  expect report.answer.own_error == 0.375 and report.answer.total_error == 2.375
+  expect report.answer.on_drift == OnDrift { inherited_error: 2.0, disagreement: 0.125, gain: 1.0 }
+  expect report.replacements[0].answer_error == 0.375
+  expect report.replacements[0].put_back_errors == [2.375]
+}
+
+fn scaled(bias: F64, weight: F64) -> List<Sum> {
+  [Sum { name: "a", bias }, Sum { name: "b", terms: [("a", weight)] }]
+}
+
+test "drift that's magnified to exactly the tolerance makes no amplifier" {
+  expect labels(compare_sums(scaled(0.25, 4.0))) == [:matches, :matches]
+  expect labels(compare_sums(scaled(0.25 + F64.epsilon(), 4.0))) == [:matches, :amplifier]
+}
+
+test "an amplifier has to more than double its drift" {
+  expect labels(compare_sums(scaled(1.0, 2.0))) == [:matches, :inherits]
+  expect labels(compare_sums(scaled(1.0, 2.0 + 2.0 * F64.epsilon()))) == [:matches, :amplifier]
 }
 
 test "an amplifier can spoil the answer when there's no source" {
@@ -86,6 +116,44 @@ test "an input that's magnified but does no harm, or is listed three times, make
   expect labels(report) == [:matches, :source, :inherits]
 }
 
+// The answer multiplies the drift of "small" by 4, and adds that of "large".
+fn mix_of(small: F64, large: F64) -> List<Sum> {
+  [
+    Sum { name: "small", bias: small },
+    Sum { name: "large", bias: large },
+    Sum { name: "mix", terms: [("small", 4.0), ("large", 1.0)] },
+  ]
+}
+
+test "an input that ends exactly at the tolerance when it's fed alone is left out of the gain" {
+  at_limit = compare_sums(mix_of(0.25, 5.75)).answer
+  expect at_limit.label == :inherits and at_limit.on_drift?.gain == 1.125
+
+  past_limit = compare_sums(mix_of(0.25 + F64.epsilon(), 5.75)).answer
+  expect past_limit.label == :amplifier and past_limit.on_drift?.gain == 4.0
+}
+
+test "inputs aren't fed alone if together they end exactly at the tolerance" {
+  mix = compare_sums(mix_of(1.0, -3.0)).answer
+  expect mix.label == :matches
+  expect mix.on_drift == OnDrift { inherited_error: 1.0, disagreement: 0.0, gain: 0.25 }
+}
+
+test "one drifted input with a tolerance of 0 makes the gain compare plain distances" {
+  report = compare_sums([
+    Sum { name: "exact", bias: 0.5, tolerance: 0.0 },
+    Sum { name: "loose", bias: 0.5, tolerance: 8.0 },
+    Sum { name: "steady", tolerance: 0.0 },
+    Sum { name: "one", terms: [("exact", 4.0)], tolerance: 0.25 },
+    Sum { name: "both", terms: [("exact", 1.0), ("loose", 1.0)], tolerance: 0.5 },
+    Sum { name: "undrifted", terms: [("steady", 1.0), ("loose", 1.0)], tolerance: 2.0 },
+    Sum { name: "answer", terms: [("one", 0.0), ("both", 0.0), ("undrifted", 0.0)] },
+  ])
+
+  expect report.amplifiers() == ["one"]
+  expect report.findings[3..6].map(finding => finding.on_drift?.gain) == [4.0, 1.0, 4.0]
+}
+
 test "with tolerances of 0, plain distances are compared" {
   zero = each(0.0, -0.0)
   report = compare_sums([
@@ -117,6 +185,32 @@ test "a ported stage that goes wrong only on drifted inputs is fragile, and not 
   )
 
   expect labels(report) == [:matches, :fragile, :inherits]
+}
+
+// On the drifted 0.75, which the trusted stage "b" passes on, the ported one gives `on_drift`.
+fn label_if_drift_gives(on_drift: F64) -> Label {
+  sums = chain(0.75)
+  report = compare(
+    graph_of(sums),
+    (name, inputs) => trusted_sum(sums, name, inputs),
+    (name, inputs) => {
+      if name == "b" and inputs[0] != 0.0 { on_drift } else { ported_sum(sums, name, inputs) }
+    },
+  ) catch e {
+    panic("{e}")
+  }
+
+  report.findings[1].label
+}
+
+test "a stage whose result is within tolerance matches, even if its versions disagree on drift" {
+  expect label_if_drift_gives(-1.0) == :matches
+  expect label_if_drift_gives(-1.25) == :fragile
+}
+
+test "versions that disagree by exactly the tolerance aren't fragile" {
+  expect label_if_drift_gives(1.75) == :inherits
+  expect label_if_drift_gives(1.75 + F64.epsilon()) == :fragile
 }
 
 test "a ported stage that gives NaN or nothing is a source, and later ones are still checked" {
@@ -153,6 +247,35 @@ test "a trusted stage that refuses drifted inputs is an amplifier" {
   )
 
   expect labels(report) == [:matches, :amplifier, :not_reached]
+}
+
+test "versions that both refuse an input agree, though the missing result doesn't match" {
+  report = compare(
+    graph_of(scaled(0.0, 1.0)),
+    (_, inputs) => if inputs.any(x => x.is_nan()) { none } else { 0.0 },
+    (name, inputs) => if name == "a" { F64.nan() } else if inputs[0].is_nan() { none } else { 0.0 },
+  )
+
+  expect labels(report) == [:source, :inherits] and not report.passes()
+  expect report.answer.on_drift
+    == OnDrift { inherited_error: F64.infinity(), disagreement: 0.0, gain: none }
+}
+
+fn gap_in_size(expected: F64, actual: F64) -> F64 { (expected.abs() - actual.abs()).abs() }
+
+test "a stage that's harmed by a change which its input's distance can't see is an amplifier" {
+  stages = [
+    Stage<Text, F64> { name: "a", distance: gap_in_size, tolerance: 1.0 },
+    Stage<Text, F64> { name: "b", inputs: ["a"], distance: distances.absolute, tolerance: 1.0 },
+  ]
+
+  report = compare(
+    Graph.new(stages, "b"),
+    (_, inputs) => inputs.sum(x => x) + 3.0,
+    (name, inputs) => if name == "a" { -3.0 } else { inputs[0] + 3.0 },
+  )
+
+  expect labels(report) == [:matches, :amplifier] and report.answer.on_drift?.gain == F64.infinity()
 }
 
 data Crashed {}
