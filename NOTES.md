@@ -21,6 +21,7 @@
 - A stage may list the same input twice, and then receives it twice.
 - Findings are in running order. Stages that the answer doesn't need come last, and are labeled but never proposed for replacement.
 - A port whose answer is within tolerance gets no replacement sets, even if it has sources.
+- If replacing all the sources mends the answer, one proposed set has only sources, however low the limits are.
 - If a stage inherits too much error from several drifted inputs, each is also fed to it alone. Its gain is the greatest of these, leaving out any that end within tolerance.
 - If a stage or one of its drifted inputs has a tolerance of 0, its gain compares plain distances.
 - A trusted stage that gives no result for drifted inputs has an infinite inherited error, so it's an amplifier unless their drift was infinite too.

@@ -1,13 +1,15 @@
 // Checks reports on generated calculations against a plain model, which shares no code with the
 // package and runs every pipeline from scratch.
-import stagecross { Graph, Options, Report, Stage, compare }
+import random
+import stagecross { CompareError, Finding, Graph, Label, OnDrift, Options, Report, Stage, compare }
 
-type Formula = sum | difference | product | remainder
+type Formula = sum | difference | product | remainder | not_negative
 type Flaw = sound | plus(Small) | minus(Small) | wrong_if_odd | stops_if_odd
+type Gauge = plain | lopsided | coarse | nan_if_far | never_zero
 type Small = Int where 0 <= it <= 3
 
 // Each pick chooses one of the earlier stages as an input.
-data Step { picks: Picks, formula: Formula, flaw: Flaw, tolerance: Small }
+data Step { picks: Picks, formula: Formula, flaw: Flaw, gauge: Gauge, tolerance: Small }
 type Picks = List<u8> where it.size <= 3
 type Steps = List<Step> where 1 <= it.size <= 7
 
@@ -24,6 +26,7 @@ fn compute(step: Step, is_trusted: Bool, numbers: [Int]) -> Int? {
     :difference => 2 * (numbers.first() else 0) - numbers.sum()
     :product => numbers.sum() * 5
     :remainder => numbers.sum() % 3
+    :not_negative => if numbers.sum() < 0 { return none } else { numbers.sum() }
   }
 
   if is_trusted { return exact }
@@ -37,19 +40,140 @@ fn compute(step: Step, is_trusted: Bool, numbers: [Int]) -> Int? {
   }
 }
 
+fn gauged(gauge: Gauge, expected: Int, actual: Int) -> F64 {
+  gap = F64((expected - actual).abs())
+  match gauge {
+    :plain => gap
+    :lopsided => if actual < expected { gap / 2.0 } else { gap }
+    :coarse => F64((expected / 2 - actual / 2).abs())
+    :nan_if_far => if gap > 5.0 { F64.nan() } else { gap }
+    :never_zero => max(gap, 1.0)
+  }
+}
+
 // The model.
-fn result_of(steps: [Step], replaced: [Int], stage: Int) -> Int? {
+fn result_on(step: Step, is_trusted: Bool, inputs: [Int?]) -> Int? {
   var numbers = List<Int>()
-  for input in inputs_of(steps, stage) { numbers.push(try result_of(steps, replaced, input)) }
-  compute(steps[stage], replaced.has(stage), numbers)
+  for input in inputs { numbers.push(try input) }
+  compute(step, is_trusted, numbers)
+}
+
+fn result_of(steps: [Step], replaced: [Int], stage: Int) -> Int? {
+  inputs = inputs_of(steps, stage).map(input => result_of(steps, replaced, input))
+  result_on(steps[stage], replaced.has(stage), inputs)
 }
 
 fn all_stages(steps: [Step]) -> List<Int> { List.filled_by(steps.size, stage => stage) }
 
+fn trusted_result(steps: [Step], stage: Int) -> Int? { result_of(steps, all_stages(steps), stage) }
+
+fn distance_of(step: Step, expected: Int?, actual: Int?) -> F64 {
+  if expected is none and actual is none { return 0.0 }
+  wanted = expected else return F64.infinity()
+  distance = gauged(step.gauge, wanted, actual else return F64.infinity())
+  if distance.is_nan() { F64.infinity() } else { distance }
+}
+
 fn error_of(steps: [Step], replaced: [Int], stage: Int) -> F64 {
-  expected = result_of(steps, all_stages(steps), stage) else panic("trusted stages don't stop")
-  actual = result_of(steps, replaced, stage) else return F64.infinity()
-  F64((expected - actual).abs())
+  distance_of(steps[stage], trusted_result(steps, stage), result_of(steps, replaced, stage))
+}
+
+// The trusted stage's error when only the inputs in `fed` come from the ported pipeline.
+fn error_if_fed(steps: [Step], stage: Int, fed: [Int]) -> F64 {
+  inputs = inputs_of(steps, stage).map(input => {
+    if fed.has(input) { result_of(steps, [], input) } else { trusted_result(steps, input) }
+  })
+
+  distance_of(steps[stage], trusted_result(steps, stage), result_on(steps[stage], true, inputs))
+}
+
+fn drifted_inputs(steps: [Step], stage: Int) -> List<Int> {
+  inputs_of(steps, stage).filter(input => error_of(steps, [], input) != 0.0)
+}
+
+// The drifted inputs that are also fed to a stage one at a time.
+fn fed_alone(steps: [Step], stage: Int) -> List<Int> {
+  drifted = Set.of(drifted_inputs(steps, stage)).keys()
+  is_too_much = error_of(steps, [stage], stage) > F64(steps[stage].tolerance)
+  if is_too_much and drifted.size >= 2 { drifted } else { [] }
+}
+
+// How many times `error` is the drift of these inputs.
+fn ratio(steps: [Step], stage: Int, error: F64, drifted: [Int]) -> F64 {
+  if (drifted + [stage]).any(each => steps[each].tolerance == 0) {
+    return error / drifted.sum(input => error_of(steps, [], input))
+  }
+
+  drift = drifted.sum(input => error_of(steps, [], input) / F64(steps[input].tolerance))
+  error / F64(steps[stage].tolerance) / drift
+}
+
+fn on_drift_of(steps: [Step], stage: Int) -> OnDrift? {
+  if inputs_of(steps, stage).any(input => result_of(steps, [], input) is none) { return none }
+
+  inherited_error = error_of(steps, [stage], stage)
+  drifted = drifted_inputs(steps, stage)
+  var gains: List<F64> = [ratio(steps, stage, inherited_error, drifted)]
+  for input in fed_alone(steps, stage) {
+    error = error_if_fed(steps, stage, [input])
+    if error > F64(steps[stage].tolerance) {
+      gains.push(ratio(steps, stage, error, drifted.filter(each => each == input)))
+    }
+  }
+
+  OnDrift {
+    inherited_error,
+    disagreement: distance_of(
+      steps[stage],
+      result_of(steps, [stage], stage),
+      result_of(steps, [], stage),
+    ),
+    gain: gains.filter(gain => not gain.is_nan()).max_by(gain => gain),
+  }
+}
+
+// The table of labels in README.md.
+table label_of(
+  is_source: Bool,
+  magnifies: Bool,
+  is_reached: Bool,
+  ends_within: Bool,
+  disagrees: Bool,
+) -> Label {
+  true | true | _     | _    | _    => :source_and_amplifier
+  true | _    | _     | _    | _    => :source
+  _    | true | _     | _    | _    => :amplifier
+  _    | _    | false | _    | _    => :not_reached
+  _    | _    | _     | true | _    => :matches
+  _    | _    | _     | _    | true => :fragile
+  _    | _    | _     | _    | _    => :inherits
+}
+
+fn finding_of(steps: [Step], stage: Int, amplifier_gain: F64) -> Finding<Int> {
+  tolerance = F64(steps[stage].tolerance)
+  own_error = error_of(steps, all_stages(steps).filter(other => other != stage), stage)
+  total_error = error_of(steps, [], stage)
+  on_drift = on_drift_of(steps, stage)
+  label = label_of(
+    is_source: own_error > tolerance,
+    magnifies: on_drift is some(drift)
+      and drift.inherited_error > tolerance
+      and drift.gain is some(gain)
+      and gain > amplifier_gain,
+    is_reached: on_drift is not none,
+    ends_within: total_error <= tolerance,
+    disagrees: on_drift?.disagreement is some(disagreement) and disagreement > tolerance,
+  )
+
+  Finding { stage, label, tolerance, own_error, total_error, on_drift }
+}
+
+// Why the comparison is refused, if that's the fault of this stage.
+fn refusal_at(steps: [Step], stage: Int) -> CompareError? {
+  if inputs_of(steps, stage).any(input => trusted_result(steps, input) is none) { return none }
+  if trusted_result(steps, stage) is none { return :no_trusted_result("{stage}") }
+  if error_of(steps, all_stages(steps), stage) <= F64(steps[stage].tolerance) { return none }
+  :far_from_itself("{stage}")
 }
 
 fn leads_to(steps: [Step], stage: Int, goal: Int) -> Bool {
@@ -57,7 +181,9 @@ fn leads_to(steps: [Step], stage: Int, goal: Int) -> Bool {
 }
 
 // The package's side.
-fn gap(expected: Traced, actual: Traced) -> F64 { F64((expected.number - actual.number).abs()) }
+fn gap(expected: Traced, actual: Traced, gauge: Gauge) -> F64 {
+  gauged(gauge, expected.number, actual.number)
+}
 
 fn traced(steps: [Step], is_trusted: Bool, stage: Int, inputs: [read Traced]) -> Traced? {
   expect inputs.map(input => input.stage) == inputs_of(steps, stage)
@@ -69,60 +195,61 @@ fn traced(steps: [Step], is_trusted: Bool, stage: Int, inputs: [read Traced]) ->
   Traced { number, stage, trusted }
 }
 
-// Returns the report, and the trusted stages behind each answer that was really computed.
-fn run_comparison(steps: [Step], answer: Int) -> (Report<Int>, List<Set<Int>>) {
+// A report, the trusted stages behind each answer that was really computed, and how many times an
+// implementation was called.
+data Observed { report: Report<Int>, computed: List<Set<Int>>, calls: Int }
+
+fn run_comparison(steps: [Step], answer: Int, options: Options) -> Observed {
   stages = all_stages(steps).reversed().map(stage => Stage<Int, Traced> {
     name: stage,
     inputs: inputs_of(steps, stage),
-    distance: gap,
+    distance: gap(_, _, steps[stage].gauge),
     tolerance: F64(steps[stage].tolerance),
   })
 
   var by_trusted = List<Set<Int>>(), by_ported = List<Set<Int>>()
+  var trusted_calls = 0, ported_calls = 0
   report = compare(
-    Graph.new(stages, answer),
+    Graph.new(stages, answer) catch e { panic("{e}") },
     (stage, inputs) => {
+      trusted_calls += 1
       value = try traced(steps, true, stage, inputs)
       if stage == answer { by_trusted.push(value.trusted) }
       value
     },
     (stage, inputs) => {
+      ported_calls += 1
       value = try traced(steps, false, stage, inputs)
       if stage == answer { by_ported.push(value.trusted) }
       value
     },
-    Options { max_replacements: 1000, max_attempts: 1000 },
+    options,
   )
 
-  (report, by_trusted + by_ported)
+  Observed { report, computed: by_trusted + by_ported, calls: trusted_calls + ported_calls }
 }
 
-fn check_findings(steps: [Step], report: Report<Int>) {
-  expect report.findings.map(finding => finding.stage).sorted() == all_stages(steps)
-  for finding in report.findings {
-    stage = finding.stage
-    own_error = error_of(steps, all_stages(steps).filter(other => other != stage), stage)
-    expect finding.own_error == own_error
-    expect report.sources().has(stage) == (own_error > F64(steps[stage].tolerance))
-    expect finding.total_error == error_of(steps, [], stage)
+fn check_findings(steps: [Step], answer: Int, options: Options, report: Report<Int>) {
+  order = report.findings.map(finding => finding.stage)
+  expect order.sorted() == all_stages(steps)
+  expected = order.map(stage => finding_of(steps, stage, options.amplifier_gain))
+  expect report.findings == expected
+  expect report.answer == finding_of(steps, answer, options.amplifier_gain)
+  expect report.sources() == named(expected, [:source, :source_and_amplifier])
+  expect report.amplifiers() == named(expected, [:amplifier, :source_and_amplifier])
 
-    inputs = inputs_of(steps, stage)
-    expect (finding.on_drift is none) == inputs.any(input => result_of(steps, [], input) is none)
-    if finding.on_drift is some(drift) {
-      expect drift.inherited_error == error_of(steps, [stage], stage)
-    }
-
-    // A stage can't magnify what it isn't given.
-    if inputs.all(input => error_of(steps, [], input) == 0.0) {
-      expect not report.amplifiers().has(stage)
-    }
+  // A stage can't magnify what it isn't given.
+  for stage in report.amplifiers() {
+    expect inputs_of(steps, stage)
+      .any(input => { result_of(steps, [], input) != trusted_result(steps, input) })
   }
 }
 
-fn check_replacements(steps: [Step], answer: Int) {
-  (report, computed) = run_comparison(steps, answer)
-  check_findings(steps, report)
+fn named(findings: [Finding<Int>], labels: [Label]) -> List<Int> {
+  findings.filter(finding => labels.has(finding.label)).map(finding => finding.stage)
+}
 
+fn check_replacements(steps: [Step], answer: Int, report: Report<Int>, computed: [Set<Int>]) {
   tolerance = F64(steps[answer].tolerance)
   expect report.passes() == (error_of(steps, [], answer) <= tolerance)
   expect report.replacements.is_empty() == report.passes() and not report.stopped_early
@@ -137,12 +264,92 @@ fn check_replacements(steps: [Step], answer: Int) {
     })
 
     expect found.put_back_errors.all(error => error > tolerance)
+    expect report.findings.map(finding => finding.stage).filter(stage => found.stages.has(stage))
+      == found.stages
+  }
+
+  expect report.replacements.map(found => found.stages.size).is_sorted()
+}
+
+// A search that's cut short proposes some of the full search's sets, and says if it left any out.
+fn check_limits(steps: [Step], answer: Int, full: Report<Int>) {
+  for limit in 1..=3 {
+    few_sets =
+      run_comparison(steps, answer, Options { ..unlimited, max_replacements: limit }).report
+    few_tries = run_comparison(steps, answer, Options { ..unlimited, max_attempts: limit }).report
+    expect few_sets.replacements.size == min(limit, full.replacements.size)
+    expect 1 <= few_tries.replacements.size <= limit
+    for report in [few_sets, few_tries] {
+      expect report.replacements.all(found => full.replacements.has(found))
+      expect report.stopped_early or report.replacements == full.replacements
+
+      sources = report.sources()
+      if error_of(steps, sources, answer) <= F64(steps[answer].tolerance) {
+        expect report.replacements.any(found => found.stages.all(stage => sources.has(stage)))
+      }
+    }
   }
 }
 
-test "a report agrees with the model" (steps: Steps, pick: u8) {
-  check_replacements(steps, steps.size - 1)
-  check_replacements(steps, Int(pick) % steps.size)
+const unlimited = Options { max_replacements: 1000, max_attempts: 1000 }
+
+// Returns the report, or none if the comparison was rightly refused.
+fn checked_report(steps: [Step], answer: Int, amplifier_gain: F64) -> Report<Int>? {
+  options = Options { ..unlimited, amplifier_gain }
+  refusals = all_stages(steps).filter_map(stage => refusal_at(steps, stage))
+  Observed { report, computed, calls } = run_comparison(steps, answer, options) catch e {
+    expect refusals.has(e)
+    return none
+  }
+
+  expect refusals.is_empty()
+  check_findings(steps, answer, options, report)
+  check_replacements(steps, answer, report, computed)
+  if not report.passes() { check_limits(steps, answer, report) }
+
+  // A port that passes needs no search, so this is the cost of labeling.
+  if report.passes() {
+    expect calls <= 4 * steps.size + all_stages(steps).sum(stage => fed_alone(steps, stage).size)
+  }
+
+  report
+}
+
+test "a report agrees with the model" (steps: Steps, pick: u8, extra_gain: Small) {
+  _ = checked_report(steps, steps.size - 1, 2.0)
+  _ = checked_report(steps, Int(pick) % steps.size, 1.0 + F64(extra_gain))
+}
+
+fn random_step(edit rng: random.Rng) -> Step {
+  bias = rng.below(4)
+  flaws: List<Flaw> = [:sound, :plus(bias), :plus(1), :minus(bias), :wrong_if_odd, :stops_if_odd]
+  Step {
+    picks: rng.bytes(rng.below(4)),
+    formula: Formula.all[rng.below(Formula.all.size)],
+    flaw: flaws[rng.below(flaws.size)],
+    gauge: Gauge.all[rng.below(Gauge.all.size)],
+    tolerance: rng.below(4),
+  }
+}
+
+// Generated inputs lean toward small, sound calculations, and a quick run tries only a few. These
+// are the same on every run, and are shown to reach each kind of outcome.
+test "reports with every label agree with the model" {
+  var rng = random.new(1), seen = List<Label>(), refused = 0, with_several_sets = 0
+  for _ in 0..2000 {
+    var steps = List<Step>()
+    for _ in 0..6 { steps.push(random_step(edit rng)) }
+    some(report) = checked_report(steps, 5, 2.0) else {
+      refused += 1
+      continue
+    }
+
+    for finding in report.findings { seen.push(finding.label) }
+    if report.replacements.size > 1 { with_several_sets += 1 }
+  }
+
+  expect Label.all.all(label => seen.count(each => each == label) >= 20)
+  expect refused >= 20 and with_several_sets >= 20
 }
 
 type Biases = List<Small> where 1 <= it.size <= 6
@@ -150,7 +357,8 @@ type Biases = List<Small> where 1 <= it.size <= 6
 // Each stage adds its bias to the result of the one before.
 test "when errors only add up, every minimal set is found" (biases: Biases, tolerance: Small) {
   steps = List.filled_by(biases.size, at => {
-    Step { picks: [u8(max(at - 1, 0))], formula: :sum, flaw: :plus(biases[at]), tolerance }
+    picks: Picks = [u8(max(at - 1, 0))]
+    Step { picks, formula: :sum, flaw: :plus(biases[at]), gauge: :plain, tolerance }
   })
 
   var minimal = Set<List<Int>>()
@@ -162,6 +370,6 @@ test "when errors only add up, every minimal set is found" (biases: Biases, tole
     }
   }
 
-  (report, _) = run_comparison(steps, steps.size - 1)
+  report = run_comparison(steps, steps.size - 1, unlimited).report
   expect Set.of(report.replacements.map(found => found.stages)) == minimal
 }

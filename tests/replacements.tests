@@ -68,6 +68,57 @@ test "each way to mend the answer is proposed, smallest first" {
   expect sets(report) == [["d"], ["b", "c"], ["a", "c"], ["a", "b"]] and not report.stopped_early
 }
 
+test "a smaller set goes first even if it's found later" {
+  sums = [
+    Sum { name: "a", bias: 0.875 },
+    Sum { name: "b", bias: 0.375, tolerance: 0.25 },
+    Sum { name: "c", bias: 0.375, tolerance: 0.25 },
+    Sum { name: "answer", terms: [("a", 1.0), ("b", 1.0), ("c", 1.0)] },
+  ]
+
+  expect sets(compare_sums(sums, Options { max_replacements: 1 })) == [["b", "c"]]
+  expect sets(compare_sums(sums)) == [["a"], ["b", "c"]]
+}
+
+test "if replacing the sources is enough, the first set found has only sources" {
+  // If stages were only put back by halves, "d" would go back with "c", which partly cancels it.
+  sums = total_of([0.75, 0.75, -0.75, 1.25])
+  expect sets(compare_sums(sums, Options { max_replacements: 1 })) == [["d"]]
+}
+
+test "of two stages that would each do, the one that uses more of its tolerance is found first" {
+  tight = each(0.5, 0.0, -0.0)
+  sums = [
+    Sum { name: "tight", bias: 0.625, tolerance: tight },
+    Sum { name: "loose", bias: 0.875, tolerance: 0.75 },
+    Sum { name: "answer", terms: [("tight", 1.0), ("loose", 1.0)] },
+  ]
+
+  expect sets(compare_sums(sums, Options { max_replacements: 1 })) == [["tight"]]
+}
+
+test "by default the search stops at 5 sets or 100 attempts" {
+  many_sets = compare_sums(total_of(List.filled(9, 0.125)))
+  expect many_sets.replacements.size == 5 and many_sets.stopped_early
+
+  // One attempt finds the only set, and then there's one for each of its stages.
+  expect not compare_sums(all_wrong(99)).stopped_early
+  expect compare_sums(all_wrong(100)).stopped_early
+}
+
+fn all_wrong(size: Size) -> List<Sum> {
+  List.filled_by(size, at => {
+    Sum { name: "{at}", terms: if at == 0 { [] } else { [("{at - 1}", 1.0)] }, bias: 2.0 }
+  })
+}
+
+test "no attempt is made twice" {
+  // Any three of the six can stay ported, and there are 57 ways to keep up to four.
+  options = Options { max_replacements: 100, max_attempts: 57 }
+  report = compare_sums(total_of(List.filled(6, 0.3125)), options)
+  expect report.replacements.size == 20 and not report.stopped_early
+}
+
 test "a limit stops the search, and the report says so" {
   sums = total_of([0.5, 0.5, 0.5])
   expect sets(compare_sums(sums)).size == 3
