@@ -160,13 +160,23 @@ fn drift_of<Name: Owned>(finding: Finding<Name>) -> Drift {
 // unit, and if there's one of those, the plain distances are compared.
 fn gain_of(drifted: [Drift], output: Drift) -> F64? {
   has_units = output.tolerance > 0.0 and drifted.all(input => input.tolerance > 0.0)
-  gain = if has_units {
-    (output.error / output.tolerance) / drifted.sum(input => input.error / input.tolerance)
+  came_out = if has_units { output.error / output.tolerance } else { output.error }
+  went_in =
+    drifted.sum(input => if has_units { input.error / input.tolerance } else { input.error })
+  gain = if came_out.is_finite() and went_in.is_finite() {
+    came_out / went_in
   } else {
-    output.error / drifted.sum(input => input.error)
+    // Finite errors may have overflowed, so each is compared with the result's before it's counted.
+    1.0 / drifted.sum(input => share_of(input, output, has_units))
   }
 
   if gain.is_nan() { none } else { gain }
+}
+
+// An input's drift as a fraction of the result's.
+fn share_of(input: Drift, output: Drift, has_units: Bool) -> F64 {
+  share = input.error / output.error
+  if has_units and share > 0.0 { share * (output.tolerance / input.tolerance) } else { share }
 }
 
 fn label_for(

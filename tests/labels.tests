@@ -166,6 +166,46 @@ test "with tolerances of 0, plain distances are compared" {
   expect labels(report) == [:source, :inherits, :amplifier, :inherits]
 }
 
+test "errors too large to count in tolerances still have their true gain" {
+  (bias, tolerance) = each((1.5e302, 1e-6), (1e303, 1e-6), (1.0, 1e-320), (1e307, 0.0))
+  weight = each(0.125, 1.5, 2.0, 10.0)
+  report = compare_sums([
+    Sum { name: "a", bias, tolerance },
+    Sum { name: "b", terms: [("a", weight)], tolerance },
+  ])
+
+  expect report.answer.label == if weight > 2.0 { :amplifier } else { :inherits }
+  expect report.answer.on_drift?.gain is some(gain) and distances.relative(weight, gain) < 1e-12
+}
+
+test "a huge error is still counted in its own stage's tolerances" {
+  report = compare_sums([
+    Sum { name: "a", bias: 1e308, tolerance: 0.25 },
+    Sum { name: "b", terms: [("a", 1.0)], tolerance: 0.0625 },
+  ])
+
+  expect report.answer.label == :amplifier and report.answer.on_drift?.gain == 4.0
+}
+
+test "drifts too large to add up still have their true gain" {
+  report = compare_sums([
+    Sum { name: "a", bias: 1e308, tolerance: 0.0 },
+    Sum { name: "b", terms: [("a", 0.75), ("a", 0.75)], tolerance: 0.0 },
+  ])
+
+  expect report.answer.on_drift?.gain is some(gain) and distances.relative(0.75, gain) < 1e-12
+}
+
+test "a stage that turns a huge drift into an infinite one is an amplifier" {
+  report = compare_sums([
+    Sum { name: "a", bias: 1e303, tolerance: each(1e-6, 1e-320) },
+    Sum { name: "b", terms: [("a", 1e10)], tolerance: 1e-6 },
+    Sum { name: "c", terms: [("b", 1e10)], tolerance: 1e-6 },
+  ])
+
+  expect labels(report) == [:source, :amplifier, :inherits]
+}
+
 fn chain(first_bias: F64) -> List<Sum> {
   [
     Sum { name: "a", bias: first_bias },
