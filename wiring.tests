@@ -32,6 +32,7 @@ test "a tolerance is finite and not negative" {
   tolerance = each(-1e-300, F64.nan(), F64.infinity())
   expect Graph.new([stage("a", [], tolerance)], "a") fails :bad_tolerance("a")
   expect Graph.new([stage("a", [], 0.0)], "a") succeeds
+  expect Graph.new([stage("a", [], F64.max_value())], "a") succeeds
 }
 
 test "an error names the stages at fault" {

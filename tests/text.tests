@@ -23,3 +23,22 @@ test "a report shows what couldn't be measured, and that its search was cut shor
     The search reached a limit, so there may be other sets.
     """
 }
+
+test "a report shows each set with its own error, and a label in plain words" {
+  report = compare_sums([
+    Sum { name: "a", bias: 0.25 },
+    Sum { name: "b", terms: [("a", 4.0)], bias: 0.75, tolerance: 0.25 },
+    Sum { name: "c", terms: [("b", 1.0)] },
+  ])
+
+  expect "{report}" == """
+    stage  label                 tolerance   own  inherited  total  gain
+    a      matches                       1  0.25          0   0.25     -
+    b      source and amplifier       0.25  0.75          1   1.75    16
+    c      inherits                      1     0       1.75   1.75  0.25
+
+    The answer is off by 1.75, which is outside tolerance.
+    With trusted b, it's off by 1.
+    With trusted a, it's off by 0.75.
+    """
+}
