@@ -1,5 +1,5 @@
 // Runs each version of a stage on each version of its inputs, and labels the stage by the outcome.
-import ./meaning { applied, given, is_match, value_of }
+import ./meaning { applied, error_between, given, has_true_errors, is_match, value_of }
 import ./mixing { CompareError, Implementation, Outcome, measure, run_stage }
 import ./wiring { Graph, Node }
 
@@ -68,12 +68,26 @@ internal fn cross<Name: Key + Copy + Owned + Shown, Value: Owned, E>(
     }
   }
 
+  spec expected = baselines.trusted.map(value_of)
+  spec actual = baselines.ported.map(value_of)
+  claim if succeeds {
+    every at, finding in result {
+      has_true_errors(finding, graph.nodes[at], at, expected, actual, trusted, ported)
+    }
+  }
+
   var findings = List<Finding<Name>>(), scratch = copy baselines.trusted
   for at, node in graph.nodes {
     invariant findings.size == at
     invariant every done, finding in findings {
       is_faithful(finding, graph.nodes[done], done, baselines, ported)
     }
+
+    invariant every done, finding in findings {
+      has_true_errors(finding, graph.nodes[done], done, expected, actual, trusted, ported)
+    }
+
+    invariant scratch.size == graph.nodes.size
 
     stage = node.stage
     own_error = measure(stage, baselines.trusted[at], run_stage(node, baselines.trusted, ported))
@@ -120,6 +134,21 @@ fn feed_drift<Name: Owned + Shown, Value: Owned, E>(
   edit scratch: List<Outcome<Value>>,
   trusted: Implementation<Name, Value, E>,
 ) -> OnDrift? fails CompareError | E {
+  spec inputs = given(node, baselines.ported.map(value_of))
+  spec inherited = applied(node.stage.name, inputs, trusted)
+
+  proved require at < baselines.trusted.size and at < baselines.ported.size
+  proved require at <= scratch.size and every input in node.inputs { input < at }
+  claim scratch.size == (old scratch).size
+  claim if succeeds {
+    (result is none) == any input in inputs { input is none }
+  }
+
+  claim if succeeds and result is some(drift) {
+    drift.inherited_error == error_between(node.stage, value_of(baselines.trusted[at]), inherited)
+      and drift.disagreement == error_between(node.stage, inherited, value_of(baselines.ported[at]))
+  }
+
   if node.inputs.any(input => baselines.ported[input] is none) { return none }
 
   tolerance = node.stage.tolerance

@@ -1,5 +1,6 @@
 // What the package's claims mean by a pipeline's results, and by a match. None of this is compiled.
 // It works every result out from scratch, and calls none of the code that it judges.
+import ./crossing { Finding }
 import ./mixing { Implementation, Outcome, Run }
 import ./wiring { Graph, Node, Stage }
 
@@ -56,6 +57,45 @@ internal spec fn is_match<Name: Owned, Value: Owned>(
   expected is some(wanted)
     and actual is some(found)
     and stage.distance(wanted, found) <= stage.tolerance
+}
+
+// The error that's reported for a result. It's infinite if the distance is NaN, or if just one of
+// the two is missing.
+internal spec fn error_between<Name: Owned, Value: Owned>(
+  stage: Stage<Name, Value>,
+  expected: Value?,
+  actual: Value?,
+) -> F64 {
+  if expected is none and actual is none { return 0.0 }
+  some(wanted) = expected else return F64.infinity()
+  some(found) = actual else return F64.infinity()
+  distance = stage.distance(wanted, found)
+  if distance.is_nan() { F64.infinity() } else { distance }
+}
+
+// Whether a finding has the true errors of the node at `at`. `expected` has the trusted pipeline's
+// results, and `actual` has the ported pipeline's.
+internal spec fn has_true_errors<Name: Key + Owned, Value: Owned, E>(
+  finding: Finding<Name>,
+  node: Node<Name, Value>,
+  at: Size,
+  expected: [Value?],
+  actual: [Value?],
+  trusted: Implementation<Name, Value, E>,
+  ported: Implementation<Name, Value, E>,
+) -> Bool {
+  if at >= expected.size or at >= actual.size { return false }
+  stage = node.stage
+  own = applied(stage.name, given(node, expected), ported)
+  inherited = applied(stage.name, given(node, actual), trusted)
+  finding.tolerance == stage.tolerance
+    and finding.own_error == error_between(stage, expected[at], own)
+    and finding.total_error == error_between(stage, expected[at], actual[at])
+    and (finding.on_drift is none) == (any input in given(node, actual) { input is none })
+    and if finding.on_drift is some(drift) {
+      drift.inherited_error == error_between(stage, expected[at], inherited)
+        and drift.disagreement == error_between(stage, inherited, actual[at])
+    }
 }
 
 // Whether the final answer is within tolerance when these stages are replaced.

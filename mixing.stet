@@ -1,5 +1,7 @@
 // Runs pipelines in which some stages are trusted and the rest are ported.
-import ./meaning { follows, is_genuine, is_match, is_standard, only_inputs_matter, value_of }
+import ./meaning {
+  error_between, follows, is_genuine, is_match, is_standard, only_inputs_matter, value_of,
+}
 import ./wiring { Graph, Node, Stage }
 
 // One version of the calculation. Given a stage's name and its inputs' results, it returns that
@@ -129,6 +131,10 @@ internal fn measure<Name: Owned + Shown, Value: Owned>(
   actual: Outcome<Value>,
 ) -> F64 fails CompareError {
   claim if succeeds { result >= 0.0 }
+  claim if succeeds {
+    result == error_between(stage, value_of(expected), value_of(actual))
+  }
+
   claim if succeeds and expected is not none and stage.tolerance.is_finite() {
     (result <= stage.tolerance) == is_match(stage, value_of(expected), value_of(actual))
   }

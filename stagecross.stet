@@ -5,8 +5,8 @@ pub module
 
 import ./crossing
 import ./meaning {
-  is_as_from_scratch, is_minimal_mend, matches_on_trusted_inputs, only_inputs_matter, passes_with,
-  standard_is_genuine,
+  every_name, has_true_errors, is_as_from_scratch, is_minimal_mend, matches_on_trusted_inputs,
+  only_inputs_matter, passes_with, pipeline, standard_is_genuine,
 }
 import ./mixing
 import ./report
@@ -44,6 +44,9 @@ pub fn compare<Name: Key + Copy + Owned + Shown, Value: Owned, E>(
   ported: fn(Name, [read Value]) -> Value? fails E,
   options: Options = Options {},
 ) -> Report<Name> fails CompareError | E {
+  spec expected = pipeline(graph, every_name(graph), graph.nodes.size, trusted, ported)
+  spec actual = pipeline(graph, [], graph.nodes.size, trusted, ported)
+
   // A stage is labeled a source exactly when it doesn't match on trusted inputs.
   claim if succeeds {
     result.findings.size == graph.nodes.size and every at, finding in result.findings {
@@ -52,6 +55,14 @@ pub fn compare<Name: Key + Copy + Owned + Shown, Value: Owned, E>(
     }
   }
 
+  // Each error is the one that runs from scratch would give.
+  claim if succeeds {
+    every at, finding in result.findings {
+      has_true_errors(finding, graph.nodes[at], at, expected, actual, trusted, ported)
+    }
+  }
+
+  claim if succeeds { identical(result.answer, result.findings[graph.answer]) }
   claim if succeeds { result.passes() == passes_with(graph, [], trusted, ported) }
 
   // Each set passes, and doesn't with any one of its stages put back. A port that's wrong gets one.
@@ -72,6 +83,8 @@ pub fn compare<Name: Key + Copy + Owned + Shown, Value: Owned, E>(
     only_inputs_matter(graph.nodes[at], standard.outcomes[..at], standard.outcomes)
   }
 
+  proof is_as_from_scratch(graph, standard, graph.nodes.size, trusted, ported)
+  proof is_as_from_scratch(graph, drifted, graph.nodes.size, trusted, ported)
   answer = findings[graph.answer]
   prove (answer.total_error <= answer.tolerance) == passes_with(graph, [], trusted, ported) by {
     is_as_from_scratch(graph, drifted, graph.answer + 1, trusted, ported)
