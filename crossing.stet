@@ -1,5 +1,7 @@
 // Runs each version of a stage on each version of its inputs, and labels the stage by the outcome.
-import ./meaning { applied, error_between, given, has_true_errors, is_match, value_of }
+import ./meaning {
+  applied, error_between, given, has_true_errors, is_match, is_rightly_labeled, value_of,
+}
 import ./mixing { CompareError, Implementation, Outcome, measure, run_stage }
 import ./wiring { Graph, Node }
 
@@ -76,6 +78,10 @@ internal fn cross<Name: Key + Copy + Owned + Shown, Value: Owned, E>(
     }
   }
 
+  claim if succeeds {
+    every finding in result { is_rightly_labeled(finding, amplifier_gain) }
+  }
+
   var findings = List<Finding<Name>>(), scratch = copy baselines.trusted
   for at, node in graph.nodes {
     invariant findings.size == at
@@ -87,6 +93,7 @@ internal fn cross<Name: Key + Copy + Owned + Shown, Value: Owned, E>(
       has_true_errors(finding, graph.nodes[done], done, expected, actual, trusted, ported)
     }
 
+    invariant every finding in findings { is_rightly_labeled(finding, amplifier_gain) }
     invariant scratch.size == graph.nodes.size
 
     stage = node.stage

@@ -98,6 +98,33 @@ internal spec fn has_true_errors<Name: Key + Owned, Value: Owned, E>(
     }
 }
 
+// Whether a finding's label is the one that README.md gives to its errors and its gain.
+internal spec fn is_rightly_labeled<Name: Owned>(
+  finding: Finding<Name>,
+  amplifier_gain: F64,
+) -> Bool {
+  tolerance = finding.tolerance
+  is_source = finding.own_error > tolerance
+  magnifies = finding.on_drift is some(drift)
+    and drift.inherited_error > tolerance
+    and drift.gain is some(gain)
+    and gain > amplifier_gain
+  is_blameless = not is_source and not magnifies
+  ends_within = finding.total_error <= tolerance
+  disagrees = finding.on_drift is some(drift) and drift.disagreement > tolerance
+  is_reached = finding.on_drift is not none
+
+  match finding.label {
+    :source_and_amplifier => is_source and magnifies
+    :source => is_source and not magnifies
+    :amplifier => not is_source and magnifies
+    :not_reached => is_blameless and not is_reached
+    :matches => is_blameless and is_reached and ends_within
+    :fragile => is_blameless and is_reached and not ends_within and disagrees
+    :inherits => is_blameless and is_reached and not ends_within and not disagrees
+  }
+}
+
 // Whether the final answer is within tolerance when these stages are replaced.
 internal spec fn passes_with<Name: Key + Copy + Owned + Shown, Value: Owned, E>(
   graph: Graph<Name, Value>,

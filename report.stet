@@ -36,6 +36,19 @@ pub fn Report.sources(self) -> List<Name> {
 
 // The stages that magnify the error that they're given.
 pub fn Report.amplifiers(self) -> List<Name> {
+  claim every finding in @findings {
+    if finding.label == :amplifier or finding.label == :source_and_amplifier {
+      any name in result { identical(name, finding.stage) }
+    }
+  }
+
+  claim every name in result {
+    any finding in @findings {
+      (finding.label == :amplifier or finding.label == :source_and_amplifier)
+        and identical(name, finding.stage)
+    }
+  }
+
   @findings.filter(finding => finding.label.is_amplifier).map(finding => finding.stage)
 }
 

@@ -5,8 +5,9 @@ pub module
 
 import ./crossing
 import ./meaning {
-  every_name, has_true_errors, is_as_from_scratch, is_minimal_mend, matches_on_trusted_inputs,
-  only_inputs_matter, passes_with, pipeline, standard_is_genuine,
+  every_name, given, has_true_errors, is_as_from_scratch, is_match, is_minimal_mend,
+  is_rightly_labeled, matches_on_trusted_inputs, only_inputs_matter, passes_with, pipeline,
+  standard_is_genuine,
 }
 import ./mixing
 import ./report
@@ -59,6 +60,26 @@ pub fn compare<Name: Key + Copy + Owned + Shown, Value: Owned, E>(
   claim if succeeds {
     every at, finding in result.findings {
       has_true_errors(finding, graph.nodes[at], at, expected, actual, trusted, ported)
+    }
+  }
+
+  claim if succeeds {
+    every finding in result.findings { is_rightly_labeled(finding, options.amplifier_gain) }
+  }
+
+  // Whatever the rules for labels say, a result that's wrong or missing is never called a match.
+  claim if succeeds {
+    every at, finding in result.findings {
+      if finding.label == :matches { is_match(graph.nodes[at].stage, expected[at], actual[at]) }
+    }
+  }
+
+  // And drift is never blamed at a stage that the ported pipeline gives just the trusted inputs.
+  claim if succeeds {
+    every at, finding in result.findings {
+      if identical(given(graph.nodes[at], actual), given(graph.nodes[at], expected)) {
+        finding.label == :matches or finding.label == :source
+      }
     }
   }
 
