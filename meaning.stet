@@ -2,6 +2,7 @@
 // It works every result out from scratch, and calls none of the code that it judges.
 import ./crossing { Finding }
 import ./mixing { Implementation, Outcome, Run }
+import ./search { Replacement }
 import ./wiring { Graph, Node, Stage }
 
 // The results of a node's inputs.
@@ -147,6 +148,33 @@ internal spec fn is_minimal_mend<Name: Key + Copy + Owned + Shown, Value: Owned,
   passes_with(graph, stages, trusted, ported) and every stage in stages {
     not passes_with(graph, stages.filter(other => other != stage), trusted, ported)
   }
+}
+
+// The final answer's error when these stages are replaced.
+internal spec fn answer_error_with<Name: Key + Copy + Owned + Shown, Value: Owned, E>(
+  graph: Graph<Name, Value>,
+  replaced: [Name],
+  trusted: Implementation<Name, Value, E>,
+  ported: Implementation<Name, Value, E>,
+) -> F64 {
+  expected = pipeline(graph, every_name(graph), graph.answer + 1, trusted, ported)
+  actual = pipeline(graph, replaced, graph.answer + 1, trusted, ported)
+  error_between(graph.nodes[graph.answer].stage, expected.last() else none, actual.last() else none)
+}
+
+// Whether a set has the answer's true error, and its true error with each stage put back.
+internal spec fn has_true_answer_errors<Name: Key + Copy + Owned + Shown, Value: Owned, E>(
+  graph: Graph<Name, Value>,
+  found: Replacement<Name>,
+  trusted: Implementation<Name, Value, E>,
+  ported: Implementation<Name, Value, E>,
+) -> Bool {
+  found.answer_error == answer_error_with(graph, found.stages, trusted, ported)
+    and found.put_back_errors.size == found.stages.size
+    and every at, stage in found.stages {
+      found.put_back_errors[at]
+        == answer_error_with(graph, found.stages.filter(other => other != stage), trusted, ported)
+    }
 }
 
 // Whether the ported version of the stage at `at` matches the trusted one on trusted inputs.

@@ -4,7 +4,8 @@
 // pipeline that hasn't been run.
 import ./crossing { Finding }
 import ./meaning {
-  is_as_from_scratch, is_genuine, is_minimal_mend, is_standard, passes_with, standard_is_genuine,
+  answer_error_with, has_true_answer_errors, is_as_from_scratch, is_genuine, is_minimal_mend,
+  is_standard, passes_with, standard_is_genuine,
 }
 import ./mixing { CompareError, Implementation, Run, measure, run_mixed }
 import ./wiring { Graph }
@@ -51,6 +52,17 @@ internal fn Search.find<Name: Key + Copy + Owned + Shown, Value: Owned, E>(
     every found in result.replacements { is_minimal_mend(@graph, found.stages, trusted, ported) }
   }
 
+  claim if succeeds and is_ready {
+    every found in result.replacements { has_true_answer_errors(@graph, found, trusted, ported) }
+  }
+
+  claim if succeeds { result.replacements.size <= max_replacements }
+  claim if succeeds {
+    every at in 1..result.replacements.size {
+      result.replacements[at - 1].stages.size <= result.replacements[at].stages.size
+    }
+  }
+
   claim if succeeds and is_ready and max_replacements > 0 and max_attempts > 0 {
     result.replacements.size > 0
   }
@@ -62,6 +74,11 @@ internal fn Search.find<Name: Key + Copy + Owned + Shown, Value: Owned, E>(
       every found in replacements { is_minimal_mend(@graph, found.stages, trusted, ported) }
     }
 
+    invariant if is_ready {
+      every found in replacements { has_true_answer_errors(@graph, found, trusted, ported) }
+    }
+
+    invariant replacements.size <= max_replacements
     invariant if is_ready and replacements.size == 0 {
       attempt == 0 and attempts.waiting.size == 1 and attempts.waiting[0].size == 0
     }
@@ -135,6 +152,7 @@ spec fn Search.is_sound<Name: Key + Copy + Owned + Shown, Value: Owned, E>(
   is_standard(@graph, @standard, trusted)
     and is_genuine(@graph, trial.run, trusted, ported)
     and @passes(trial) == passes_with(@graph, trial.run.replaced, trusted, ported)
+    and trial.answer_error == answer_error_with(@graph, trial.run.replaced, trusted, ported)
 }
 
 // Runs `base` again with the ported versions of some more stages.
@@ -218,6 +236,7 @@ fn Search.minimize<Name: Key + Copy + Owned + Shown, Value: Owned, E>(
   spec is_ready = @is_sound(old start, trusted, ported) and @passes(old start)
 
   claim if succeeds and is_ready { is_minimal_mend(@graph, result.stages, trusted, ported) }
+  claim if succeeds and is_ready { has_true_answer_errors(@graph, result, trusted, ported) }
 
   var best = start, put_back_errors = List<F64>()
   while put_back_errors.size < best.run.replaced.size {
@@ -232,6 +251,14 @@ fn Search.minimize<Name: Key + Copy + Owned + Shown, Value: Owned, E>(
             ported,
           )
         }
+      }
+    }
+
+    invariant put_back_errors.size <= best.run.replaced.size
+    invariant if is_ready {
+      every at, error in put_back_errors {
+        rest = best.run.replaced.filter(other => other != best.run.replaced[at])
+        error == answer_error_with(@graph, rest, trusted, ported)
       }
     }
 

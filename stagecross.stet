@@ -5,9 +5,9 @@ pub module
 
 import ./crossing
 import ./meaning {
-  every_name, given, has_true_errors, is_as_from_scratch, is_match, is_minimal_mend,
-  is_rightly_labeled, matches_on_trusted_inputs, only_inputs_matter, passes_with, pipeline,
-  standard_is_genuine,
+  every_name, given, has_true_answer_errors, has_true_errors, is_as_from_scratch, is_match,
+  is_minimal_mend, is_rightly_labeled, matches_on_trusted_inputs, only_inputs_matter, passes_with,
+  pipeline, standard_is_genuine,
 }
 import ./mixing
 import ./report
@@ -92,6 +92,17 @@ pub fn compare<Name: Key + Copy + Owned + Shown, Value: Owned, E>(
   }
 
   claim if succeeds { result.replacements.is_empty() == result.passes() }
+  claim if succeeds {
+    every found in result.replacements { has_true_answer_errors(graph, found, trusted, ported) }
+  }
+
+  // The smallest set comes first, and there are no more than were asked for.
+  claim if succeeds {
+    result.replacements.size <= options.max_replacements
+      and every at in 1..result.replacements.size {
+        result.replacements[at - 1].stages.size <= result.replacements[at].stages.size
+      }
+  }
 
   standard = mixing.run_trusted(graph, trusted)
   drifted = mixing.Run<Name, Value> { replaced: [], outcomes: mixing.run_whole(graph, ported) }
