@@ -78,9 +78,8 @@ internal fn run_mixed<Name: Key + Copy + Owned + Shown, Value: Owned, E>(
 ) -> Run<Name, Value> fails E {
   spec is_base_genuine = is_genuine(graph, base, trusted, ported)
 
-  claim if succeeds and is_base_genuine {
-    result.replaced == old replaced and is_genuine(graph, result, trusted, ported)
-  }
+  claim if succeeds { result.replaced == old replaced }
+  claim if succeeds and is_base_genuine { is_genuine(graph, result, trusted, ported) }
 
   was_replaced = Set.of(base.replaced)
   is_replaced = Set.of(replaced)

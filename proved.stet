@@ -33,6 +33,8 @@ pub fn stage_with_any_distance(
 }
 
 pub fn compare_any(stages: [Stage<Int, Int>], answer: Int, options: Options) -> Report<Int> {
+  claim terminates
+
   compare(
     Graph.new(stages, answer),
     (name, inputs) => unwrap(Unknown.trusted(name, inputs)),

@@ -166,10 +166,11 @@ fn Search.put_back<Name: Key + Copy + Owned + Shown, Value: Owned, E>(
   spec is_ready =
     is_standard(@graph, @standard, trusted) and is_genuine(@graph, base, trusted, ported)
 
-  claim if succeeds and is_ready {
+  claim if succeeds {
     result.run.replaced == base.replaced.filter(name => not names.has(name))
-      and @is_sound(result, trusted, ported)
   }
+
+  claim if succeeds and is_ready { @is_sound(result, trusted, ported) }
 
   is_put_back = Set.of(names)
   replaced = base.replaced.filter(name => not is_put_back.has(name))
@@ -240,6 +241,7 @@ fn Search.minimize<Name: Key + Copy + Owned + Shown, Value: Owned, E>(
 
   var best = start, put_back_errors = List<F64>()
   while put_back_errors.size < best.run.replaced.size {
+    decreases (best.run.replaced.size, best.run.replaced.size - put_back_errors.size)
     invariant if is_ready { @is_sound(best, trusted, ported) and @passes(best) }
     invariant if is_ready {
       every at, stage in best.run.replaced {
@@ -264,9 +266,8 @@ fn Search.minimize<Name: Key + Copy + Owned + Shown, Value: Owned, E>(
 
     stage = best.run.replaced[put_back_errors.size]
     trial = @put_back(best.run, [stage], trusted, ported)
-    prove if is_ready {
-      trial.run.replaced == best.run.replaced.filter(other => other != stage)
-    }
+    prove trial.run.replaced == best.run.replaced.filter(other => other != stage)
+    prove trial.run.replaced.size < best.run.replaced.size
 
     if @passes(trial) {
       best = trial
