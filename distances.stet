@@ -5,6 +5,10 @@ pub module
 
 // The size of the difference. A NaN is infinitely far from any number.
 pub fn absolute(expected: F64, actual: F64) -> F64 {
+  claim result >= 0.0
+  claim (result == 0.0) == is_same(expected, actual)
+  claim if expected.is_nan() != actual.is_nan() { result == F64.infinity() }
+
   if expected == actual or (expected.is_nan() and actual.is_nan()) { return 0.0 }
   if expected.is_nan() or actual.is_nan() { return F64.infinity() }
   (expected - actual).abs()
@@ -12,12 +16,25 @@ pub fn absolute(expected: F64, actual: F64) -> F64 {
 
 // The difference as a fraction of what was expected. Only 0 is close to an expected 0.
 pub fn relative(expected: F64, actual: F64) -> F64 {
+  claim result >= 0.0
+  claim if is_same(expected, actual) { result == 0.0 }
+  claim if expected.is_nan() != actual.is_nan() { result == F64.infinity() }
+
   fraction_of(absolute(expected, actual), expected.abs())
 }
 
 // The largest difference between items in the same place. Lists of different sizes are infinitely
 // far apart.
 pub fn largest_absolute(expected: [F64], actual: [F64]) -> F64 {
+  claim result >= 0.0
+  claim if are_same(expected, actual) { result == 0.0 }
+  claim if are_incomparable(expected, actual) { result == F64.infinity() }
+
+  // No item is overlooked.
+  claim if expected.size == actual.size {
+    every at, item in expected { absolute(item, actual[at]) <= result }
+  }
+
   if expected.size != actual.size { return F64.infinity() }
 
   var largest = 0.0
@@ -28,6 +45,10 @@ pub fn largest_absolute(expected: [F64], actual: [F64]) -> F64 {
 // The largest difference as a fraction of the largest finite item that was expected, so that an
 // item near 0 doesn't make a small difference look huge.
 pub fn largest_relative(expected: [F64], actual: [F64]) -> F64 {
+  claim result >= 0.0
+  claim if are_same(expected, actual) { result == 0.0 }
+  claim if are_incomparable(expected, actual) { result == F64.infinity() }
+
   var scale = 0.0
   for item in expected {
     if item.is_finite() { scale = max(scale, item.abs()) }
@@ -38,4 +59,15 @@ pub fn largest_relative(expected: [F64], actual: [F64]) -> F64 {
 
 fn fraction_of(difference: F64, scale: F64) -> F64 {
   if difference == 0.0 or not difference.is_finite() { difference } else { difference / scale }
+}
+
+spec fn is_same(a: F64, b: F64) -> Bool { a == b or (a.is_nan() and b.is_nan()) }
+
+spec fn are_same(a: [F64], b: [F64]) -> Bool {
+  a.size == b.size and every at, item in a { is_same(item, b[at]) }
+}
+
+// Whether the lists differ in size, or one has a NaN where the other has a number.
+spec fn are_incomparable(a: [F64], b: [F64]) -> Bool {
+  a.size != b.size or any at, item in a { item.is_nan() != b[at].is_nan() }
 }
