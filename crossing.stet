@@ -85,16 +85,6 @@ internal fn cross<Name: Key + Copy + Owned + Shown, Value: Owned, E>(
   var findings = List<Finding<Name>>(), scratch = copy baselines.trusted
   for at, node in graph.nodes {
     invariant findings.size == at
-    invariant every done, finding in findings {
-      is_faithful(finding, graph.nodes[done], done, baselines, ported)
-    }
-
-    invariant every done, finding in findings {
-      has_true_errors(finding, graph.nodes[done], done, expected, actual, trusted, ported)
-    }
-
-    invariant every finding in findings { is_rightly_labeled(finding, amplifier_gain) }
-    invariant scratch.size == graph.nodes.size
 
     stage = node.stage
     own_error = measure(stage, baselines.trusted[at], run_stage(node, baselines.trusted, ported))

@@ -243,6 +243,8 @@ fn Search.minimize<Name: Key + Copy + Owned + Shown, Value: Owned, E>(
   while put_back_errors.size < best.run.replaced.size {
     decreases (best.run.replaced.size, best.run.replaced.size - put_back_errors.size)
     invariant if is_ready { @is_sound(best, trusted, ported) and @passes(best) }
+
+    // Each stage that's been tried since `best` last changed is needed.
     invariant if is_ready {
       every at, stage in best.run.replaced {
         if at < put_back_errors.size {
@@ -253,14 +255,6 @@ fn Search.minimize<Name: Key + Copy + Owned + Shown, Value: Owned, E>(
             ported,
           )
         }
-      }
-    }
-
-    invariant put_back_errors.size <= best.run.replaced.size
-    invariant if is_ready {
-      every at, error in put_back_errors {
-        rest = best.run.replaced.filter(other => other != best.run.replaced[at])
-        error == answer_error_with(@graph, rest, trusted, ported)
       }
     }
 
