@@ -135,8 +135,9 @@ fn feed_drift<Name: Owned + Shown, Value: Owned, E>(
   spec inherited = applied(node.stage.name, inputs, trusted)
 
   proved require at < baselines.trusted.size and at < baselines.ported.size
-  proved require at <= scratch.size and every input in node.inputs { input < at }
-  claim scratch.size == (old scratch).size
+  proved require every input in node.inputs { input < at }
+  proved require identical(scratch[..], baselines.trusted)
+  claim if succeeds { identical(scratch[..], baselines.trusted) }
   claim if succeeds {
     (result is none) == any input in inputs { input is none }
   }
@@ -161,6 +162,9 @@ fn feed_drift<Name: Owned + Shown, Value: Owned, E>(
   uses_of = drifted.group_by(input => input)
   if inherited_error > tolerance and uses_of.size > 1 {
     for input, uses in uses_of {
+      // So each run here has just one drifted input.
+      invariant identical(scratch[..], baselines.trusted)
+
       scratch[input] = baselines.ported[input]
       error = measure(node.stage, baselines.trusted[at], run_stage(node, scratch, trusted))
       scratch[input] = baselines.trusted[input]
