@@ -15,6 +15,7 @@
 
 ## Other rules
 - A graph is refused if it has a cycle, two stages with one name, an input or an answer that isn't a stage, or a tolerance that's negative, infinite or NaN.
+- Options with an `amplifier_gain` under 1 or NaN, or a limit of 0, are the caller's mistake, and making them panics.
 - A comparison fails if a trusted stage gives no result for trusted inputs, if a trusted result doesn't match itself, or if a distance is negative.
 - A distance is given the expected result first. One that's NaN is reported as infinite, as is a missing result.
 - A stage isn't run if one of its inputs has no result. A panic in a stage isn't caught.

@@ -214,6 +214,10 @@ fn chain(first_bias: F64) -> List<Sum> {
   ]
 }
 
+test "no options make an amplifier of a stage that only passes its drift on" (options: Options) {
+  expect labels(compare_sums(chain(4.0), options)) == [:source, :inherits, :inherits]
+}
+
 test "a ported stage that goes wrong only on drifted inputs is fragile, and not a source" {
   sums = chain(0.5)
   report = compare(
