@@ -71,12 +71,28 @@ Labeling costs four runs of each stage, and one more for each drifted input of a
 
 ## What's proved
 These hold for every graph, whenever `compare` returns a report:
-- A stage is labeled a source exactly when it doesn't match on trusted inputs, and `sources()` lists just those stages.
-- With each proposed set replaced, a run from scratch is within tolerance. With any one of its stages put back, it isn't.
+- A stage is labeled a source exactly when it doesn't match on trusted inputs.
+- Each stage's own, inherited and total errors, and the disagreement of its two versions on drifted inputs, are those that runs from scratch would give. Each distance is given the expected result first.
+- Each label is the one that the table gives for those errors and the reported gain. Working out the gain is only tested.
+- A stage labeled `matches` really is within tolerance in the ported pipeline. One that gets exactly the trusted inputs there is labeled `matches` or `source`, and nothing else.
+- `sources()` and `amplifiers()` list just the stages with those labels.
+- With each proposed set replaced, a run from scratch is within tolerance. With any one of its stages put back, it isn't. The errors reported with the set are those runs' errors.
+- The sets come smallest first, and there are at most `max_replacements`.
 - `passes()` is true exactly when the ported answer is within tolerance. If it's false, there's at least one set.
 - Each stage's result is what its implementation gives for the results of its declared inputs, in their declared order.
-- In all of these, a missing result or a distance that's NaN counts as out of tolerance.
+- In all of these, a missing result or a distance that's NaN counts as out of tolerance. The exception is that two versions which both give no result don't disagree.
 
-The proofs suppose that an implementation always gives the same result for the same inputs. They're checked with Int names and results for any such implementations and any distance (proved.stet), and for the demo. meaning.stet defines their terms. That a stage runs after its inputs is checked whenever a graph is made.
+It's also proved that making a graph and comparing always come to an end, and that a ready-made distance is never NaN or negative, is 0 from a value to itself, and is infinite between a NaN and a number or between lists of different sizes.
 
-The rest is only tested: the labels other than source, the errors and gains that are reported, the search for further sets, the ready-made distances, the printed report, and which graphs and comparisons are refused. Tests on generated calculations compare reports with a plain model, and also check that each proposed set was really run, and that no call is given an undeclared input. test/large.stet compares up to 100,000 stages.
+The proofs suppose that an implementation always returns or fails, and always gives the same result for the same inputs. They're checked with Int names and results for any such implementations and any distance (proved.stet), and all but the ending for the demo too. meaning.stet defines their terms. They don't rule out that `compare` fails or panics.
+
+**Checked at run time:** that a stage runs after its inputs, whenever a graph is made, and that options are in range.
+
+**Only tested:**
+- The gain, and so whether a stage that inherits too much error is an amplifier.
+- That each proposed set was really run, and that no call along the way is given an undeclared input.
+- Which sets the search finds, that none is proposed twice, and `stopped_early`.
+- Which graphs and comparisons are refused, that a failure ends a comparison, and that stages which the answer doesn't need come last.
+- How many runs it takes, the ready-made distances' other values, and the printed report.
+
+tests/model.tests compares whole reports on generated calculations with a plain model, using distances that are lopsided, coarse or NaN, and shows that every label comes up. tests/graphs.tests tries every way to link four stages. test/large.stet compares up to 100,000 stages.
