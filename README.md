@@ -72,7 +72,7 @@ Labeling costs four runs of each stage, and one more for each drifted input of a
 ## What's proved
 These hold for every graph, whenever `compare` returns a report:
 - A stage is labeled a source exactly when it doesn't match on trusted inputs.
-- Each stage's own, inherited and total errors, and the disagreement of its two versions on drifted inputs, are those that runs from scratch would give. Each distance is given the expected result first.
+- Each stage's own, inherited and total errors, and the disagreement of its two versions on drifted inputs, are those that runs from scratch would give, with the expected result as the distance's first argument.
 - Each label is the one that the table gives for those errors and the reported gain. Working out the gain is only tested.
 - A stage labeled `matches` really is within tolerance in the ported pipeline. One that gets exactly the trusted inputs there is labeled `matches` or `source`, and nothing else.
 - `sources()` and `amplifiers()` list just the stages with those labels.
