@@ -305,6 +305,46 @@ test "versions that both refuse an input agree, though the missing result doesn'
     == OnDrift { inherited_error: F64.infinity(), disagreement: 0.0, gain: none }
 }
 
+// Distances as a user might write them. By each, some value is far from itself.
+type Homemade = difference | fraction | equality
+
+fn homemade(expected: F64, actual: F64, kind: Homemade) -> F64 {
+  match kind {
+    :difference => (expected - actual).abs()
+    :fraction => ((expected - actual) / expected).abs()
+    :equality => if expected == actual { 0.0 } else { 1.0 }
+  }
+}
+
+// Stage "a" gives `drifted` in place of 1. The trusted "b" passes that on, and the ported one gives
+// `ported_on_drift` for it.
+fn label_by(kind: Homemade, drifted: F64, ported_on_drift: F64) -> Label {
+  first = Stage<Text, F64> { name: "a", distance: homemade(_, _, kind), tolerance: 0.125 }
+  report = compare(
+    Graph.new([first, Stage { ..first, name: "b", inputs: ["a"] }], "b"),
+    (name, inputs) => if name == "a" { 1.0 } else { inputs[0] },
+    (name, inputs) => if name == "a" {
+      drifted
+    } else if inputs[0] == 1.0 {
+      1.0
+    } else {
+      ported_on_drift
+    },
+  )
+
+  report.answer.label
+}
+
+test "versions that give the same result aren't fragile, even if it's far from itself" {
+  (kind, drifted) = each(
+    (Homemade.difference, each(F64.nan(), F64.infinity())),
+    (Homemade.fraction, 0.0),
+    (Homemade.equality, F64.nan()),
+  )
+
+  expect label_by(kind, drifted, ported_on_drift: drifted) == :inherits
+}
+
 fn gap_in_size(expected: F64, actual: F64) -> F64 { (expected.abs() - actual.abs()).abs() }
 
 test "a stage that's harmed by a change which its input's distance can't see is an amplifier" {
