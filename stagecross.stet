@@ -5,7 +5,7 @@ pub module
 
 import ./crossing
 import ./meaning {
-  every_name, given, has_true_answer_errors, has_true_errors, is_as_from_scratch, is_match,
+  applied, every_name, given, has_true_answer_errors, has_true_errors, is_as_from_scratch, is_match,
   is_minimal_mend, is_rightly_labeled, matches_on_trusted_inputs, only_inputs_matter, passes_with,
   pipeline, standard_is_genuine,
 }
@@ -79,6 +79,15 @@ pub fn compare<Name: Key + Copy + Owned + Shown, Value: Owned, E>(
     every at, finding in result.findings {
       if identical(given(graph.nodes[at], actual), given(graph.nodes[at], expected)) {
         finding.label == :matches or finding.label == :source
+      }
+    }
+  }
+
+  // Nor is a ported stage said to disagree if it gives just what the trusted one would have.
+  claim if succeeds {
+    every at, finding in result.findings {
+      if identical(actual[at], applied(finding.stage, given(graph.nodes[at], actual), trusted)) {
+        finding.label != :fragile
       }
     }
   }
