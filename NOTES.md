@@ -11,7 +11,8 @@
 3. Putting back any one stage of a proposed set fails.
 4. A stage receives only the results of its declared inputs, in the order that they were declared.
 5. A port whose answer is out of tolerance always gets a replacement set.
-6. A missing result, or a distance that isn't a number, never counts as a match.
+6. A missing result, or a distance that isn't a number, never counts as a match for a trusted result.
+7. A stage whose two versions give the same result on drifted inputs is never labeled fragile.
 
 ## Other rules
 - A graph is refused if it has a cycle, two stages with one name, an input or an answer that isn't a stage, or a tolerance that's negative, infinite or NaN.
@@ -27,4 +28,5 @@
 - If a stage or one of its drifted inputs has a tolerance of 0, its gain compares plain distances.
 - A trusted stage that gives no result for drifted inputs has an infinite inherited error, so it's an amplifier unless their drift was infinite too.
 - If neither version gives a result for drifted inputs, their disagreement is 0, so the stage isn't fragile. Its total error is still infinite.
+- A disagreement that's out of tolerance is reported as 0 if each of the two results is at least that far from itself. So with `abs(a - b)`, the versions agree if both give a NaN or an infinity, of any sign.
 - A stage that's put out of tolerance by inputs whose distances are all 0, since those can't see what changed, has an infinite gain.

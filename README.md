@@ -75,12 +75,13 @@ These hold for every graph, whenever `compare` returns a report:
 - Each stage's own, inherited and total errors, and the disagreement of its two versions on drifted inputs, are those that runs from scratch would give, with the expected result as the distance's first argument.
 - Each label is the one that the table gives for those errors and the reported gain. Working out the gain is only tested.
 - A stage labeled `matches` really is within tolerance in the ported pipeline. One that gets exactly the trusted inputs there is labeled `matches` or `source`, and nothing else.
+- A stage whose two versions give the same result on drifted inputs is never labeled `fragile`, whatever its distance.
 - `sources()` and `amplifiers()` list just the stages with those labels.
 - With each proposed set replaced, a run from scratch is within tolerance. With any one of its stages put back, it isn't. The errors reported with the set are those runs' errors.
 - The sets come smallest first, and there are at most `max_replacements`.
 - `passes()` is true exactly when the ported answer is within tolerance. If it's false, there's at least one set.
 - Each stage's result is what its implementation gives for the results of its declared inputs, in their declared order.
-- In all of these, a missing result or a distance that's NaN counts as out of tolerance. The exception is that two versions which both give no result don't disagree.
+- In all of these, a missing result or a distance that's NaN counts as out of tolerance. The exception is that two versions don't disagree if both give no result, or if their results are no further from each other than each is from itself, as two NaNs may be.
 
 It's also proved that making a graph and comparing always come to an end, and that a ready-made distance is never NaN or negative, is 0 from a value to itself, and is infinite between a NaN and a number or between lists of different sizes.
 

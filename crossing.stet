@@ -1,9 +1,10 @@
 // Runs each version of a stage on each version of its inputs, and labels the stage by the outcome.
 import ./meaning {
-  applied, error_between, given, has_true_errors, is_match, is_rightly_labeled, value_of,
+  applied, disagreement_between, error_between, given, has_true_errors, is_match,
+  is_rightly_labeled, value_of,
 }
 import ./mixing { CompareError, Implementation, Outcome, measure, run_stage }
-import ./wiring { Graph, Node }
+import ./wiring { Graph, Node, Stage }
 
 // A stage's part in the error. The first that applies is chosen.
 pub table Label        | is_source: Bool | is_amplifier: Bool {
@@ -40,7 +41,8 @@ pub data Finding<Name: Owned> {
 pub data OnDrift {
   // The trusted stage on drifted inputs, against the trusted result.
   inherited_error: F64,
-  // The ported stage against the trusted stage, both on drifted inputs.
+  // The ported stage against the trusted stage, both on drifted inputs. It's 0 if the distance
+  // can't tell their results apart, as when both are NaN.
   disagreement: F64,
   // How many times the trusted stage magnifies the drift of all its inputs, or of one alone if
   // that's more. It's none if no error went in and none came out, or if both were infinite.
@@ -144,7 +146,8 @@ fn feed_drift<Name: Owned + Shown, Value: Owned, E>(
 
   claim if succeeds and result is some(drift) {
     drift.inherited_error == error_between(node.stage, value_of(baselines.trusted[at]), inherited)
-      and drift.disagreement == error_between(node.stage, inherited, value_of(baselines.ported[at]))
+      and drift.disagreement
+        == disagreement_between(node.stage, inherited, value_of(baselines.ported[at]))
   }
 
   if node.inputs.any(input => baselines.ported[input] is none) { return none }
@@ -152,7 +155,7 @@ fn feed_drift<Name: Owned + Shown, Value: Owned, E>(
   tolerance = node.stage.tolerance
   outcome = run_stage(node, baselines.ported, trusted)
   inherited_error = measure(node.stage, baselines.trusted[at], outcome)
-  disagreement = measure(node.stage, outcome, baselines.ported[at])
+  disagreement = disagreement_of(node.stage, outcome, baselines.ported[at])
   drifted = node.inputs.filter(input => earlier[input].total_error > 0.0)
   drifts = drifted.map(input => drift_of(earlier[input]))
   var gain = gain_of(drifts, Drift { error: inherited_error, tolerance })
@@ -177,6 +180,25 @@ fn feed_drift<Name: Owned + Shown, Value: Owned, E>(
   }
 
   OnDrift { inherited_error, disagreement, gain }
+}
+
+// Only trusted results are known to match themselves. A drifted one, such as a NaN, may not, so two
+// that are no further from each other than from themselves show no disagreement.
+fn disagreement_of<Name: Owned + Shown, Value: Owned>(
+  stage: Stage<Name, Value>,
+  by_trusted: Outcome<Value>,
+  by_ported: Outcome<Value>,
+) -> F64 fails CompareError {
+  claim if succeeds {
+    result == disagreement_between(stage, value_of(by_trusted), value_of(by_ported))
+  }
+
+  apart = measure(stage, by_trusted, by_ported)
+  is_blind = apart > stage.tolerance
+    and apart <= measure(stage, by_trusted, by_trusted)
+    and apart <= measure(stage, by_ported, by_ported)
+
+  if is_blind { 0.0 } else { apart }
 }
 
 fn greater(a: F64?, b: F64?) -> F64? { max(a else return b, b else return a) }

@@ -74,6 +74,18 @@ internal spec fn error_between<Name: Owned, Value: Owned>(
   if distance.is_nan() { F64.infinity() } else { distance }
 }
 
+// The disagreement that's reported for two results. It's their error, unless that's out of
+// tolerance and each is at least as far from itself.
+internal spec fn disagreement_between<Name: Owned, Value: Owned>(
+  stage: Stage<Name, Value>,
+  a: Value?,
+  b: Value?,
+) -> F64 {
+  error = error_between(stage, a, b)
+  is_telling = error > error_between(stage, a, a) or error > error_between(stage, b, b)
+  if error > stage.tolerance and not is_telling { 0.0 } else { error }
+}
+
 // Whether a finding has the true errors of the node at `at`. `expected` has the trusted pipeline's
 // results, and `actual` has the ported pipeline's.
 internal spec fn has_true_errors<Name: Key + Owned, Value: Owned, E>(
@@ -95,7 +107,7 @@ internal spec fn has_true_errors<Name: Key + Owned, Value: Owned, E>(
     and (finding.on_drift is none) == (any input in given(node, actual) { input is none })
     and if finding.on_drift is some(drift) {
       drift.inherited_error == error_between(stage, expected[at], inherited)
-        and drift.disagreement == error_between(stage, inherited, actual[at])
+        and drift.disagreement == disagreement_between(stage, inherited, actual[at])
     }
 }
 

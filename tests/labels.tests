@@ -345,6 +345,13 @@ test "versions that give the same result aren't fragile, even if it's far from i
   expect label_by(kind, drifted, ported_on_drift: drifted) == :inherits
 }
 
+test "versions still disagree if just one gives a result that's far from itself" {
+  expect label_by(:fraction, 0.0, ported_on_drift: 5.0) == :fragile
+  expect label_by(:fraction, 5.0, ported_on_drift: 0.0) == :fragile
+  expect label_by(:equality, F64.nan(), ported_on_drift: 5.0) == :fragile
+  expect label_by(:equality, 5.0, ported_on_drift: F64.nan()) == :fragile
+}
+
 fn gap_in_size(expected: F64, actual: F64) -> F64 { (expected.abs() - actual.abs()).abs() }
 
 test "a stage that's harmed by a change which its input's distance can't see is an amplifier" {

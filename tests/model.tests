@@ -5,7 +5,7 @@ import stagecross { CompareError, Finding, Graph, Label, OnDrift, Options, Repor
 
 type Formula = sum | difference | product | remainder | not_negative
 type Flaw = sound | plus(Small) | minus(Small) | wrong_if_odd | stops_if_odd
-type Gauge = plain | lopsided | coarse | nan_if_far | never_zero
+type Gauge = plain | lopsided | coarse | nan_if_far | nan_if_large | never_zero
 type Small = Int where 0 <= it <= 3
 
 // Each pick chooses one of the earlier stages as an input.
@@ -47,6 +47,7 @@ fn gauged(gauge: Gauge, expected: Int, actual: Int) -> F64 {
     :lopsided => if actual < expected { gap / 2.0 } else { gap }
     :coarse => F64((expected / 2 - actual / 2).abs())
     :nan_if_far => if gap > 5.0 { F64.nan() } else { gap }
+    :nan_if_large => if max(expected, actual) > 12 { F64.nan() } else { gap }
     :never_zero => max(gap, 1.0)
   }
 }
@@ -108,6 +109,14 @@ fn ratio(steps: [Step], stage: Int, error: F64, drifted: [Int]) -> F64 {
   error / F64(steps[stage].tolerance) / drift
 }
 
+fn disagreement_at(steps: [Step], stage: Int) -> F64 {
+  step = steps[stage]
+  results = [result_of(steps, [stage], stage), result_of(steps, [], stage)]
+  apart = distance_of(step, results[0], results[1])
+  is_telling = results.any(each => distance_of(step, each, each) < apart)
+  if is_telling or apart <= F64(step.tolerance) { apart } else { 0.0 }
+}
+
 fn on_drift_of(steps: [Step], stage: Int) -> OnDrift? {
   if inputs_of(steps, stage).any(input => result_of(steps, [], input) is none) { return none }
 
@@ -123,11 +132,7 @@ fn on_drift_of(steps: [Step], stage: Int) -> OnDrift? {
 
   OnDrift {
     inherited_error,
-    disagreement: distance_of(
-      steps[stage],
-      result_of(steps, [stage], stage),
-      result_of(steps, [], stage),
-    ),
+    disagreement: disagreement_at(steps, stage),
     gain: gains.filter(gain => not gain.is_nan()).max_by(gain => gain),
   }
 }
