@@ -42,3 +42,8 @@ test "a distance is never NaN or negative, and is 0 from a value to itself" (a: 
   expect absolute(a, a) == 0.0 and relative(a, a) == 0.0
   expect largest_absolute([a, b], [a, b]) == 0.0 and largest_relative([a, b], [a, b]) == 0.0
 }
+
+test "a difference that's tiny beside the largest item is still a difference" {
+  expect largest_relative([1e300, 0.0], [1e300, 1e-30]) > 0.0
+  expect largest_relative([10.0, 0.0], [10.0, 5e-324]) > 0.0
+}
