@@ -17,7 +17,7 @@ pub fn absolute(expected: F64, actual: F64) -> F64 {
 // The difference as a fraction of what was expected. Only 0 is close to an expected 0.
 pub fn relative(expected: F64, actual: F64) -> F64 {
   claim result >= 0.0
-  claim if is_same(expected, actual) { result == 0.0 }
+  claim (result == 0.0) == is_same(expected, actual)
   claim if expected.is_nan() != actual.is_nan() { result == F64.infinity() }
 
   fraction_of(absolute(expected, actual), expected.abs())
@@ -27,7 +27,7 @@ pub fn relative(expected: F64, actual: F64) -> F64 {
 // far apart.
 pub fn largest_absolute(expected: [F64], actual: [F64]) -> F64 {
   claim result >= 0.0
-  claim if are_same(expected, actual) { result == 0.0 }
+  claim (result == 0.0) == are_same(expected, actual)
   claim if are_incomparable(expected, actual) { result == F64.infinity() }
 
   // No item is overlooked.
@@ -46,7 +46,7 @@ pub fn largest_absolute(expected: [F64], actual: [F64]) -> F64 {
 // item near 0 doesn't make a small difference look huge.
 pub fn largest_relative(expected: [F64], actual: [F64]) -> F64 {
   claim result >= 0.0
-  claim if are_same(expected, actual) { result == 0.0 }
+  claim (result == 0.0) == are_same(expected, actual)
   claim if are_incomparable(expected, actual) { result == F64.infinity() }
 
   var scale = 0.0
