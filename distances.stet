@@ -1,7 +1,9 @@
-// Ready-made distances for numbers and lists of them. None of them gives NaN, and each puts a value
-// at 0 from itself, even if it's NaN or infinite.
+// Ready-made distances for numbers and lists of them. None of them gives NaN, and each is 0 just
+// between equal values. A NaN or an infinity is equal to itself here.
 
 pub module
+
+const smallest_positive = 5e-324
 
 // The size of the difference. A NaN is infinitely far from any number.
 pub fn absolute(expected: F64, actual: F64) -> F64 {
@@ -58,7 +60,10 @@ pub fn largest_relative(expected: [F64], actual: [F64]) -> F64 {
 }
 
 fn fraction_of(difference: F64, scale: F64) -> F64 {
-  if difference == 0.0 or not difference.is_finite() { difference } else { difference / scale }
+  if difference == 0.0 or not difference.is_finite() { return difference }
+
+  // A fraction that rounded to 0 would pass a tolerance of 0, which asks for an exact match.
+  max(difference / scale, smallest_positive)
 }
 
 spec fn is_same(a: F64, b: F64) -> Bool { a == b or (a.is_nan() and b.is_nan()) }
