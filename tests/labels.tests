@@ -206,6 +206,17 @@ test "a stage that turns a huge drift into an infinite one is an amplifier" {
   expect labels(report) == [:source, :amplifier, :inherits]
 }
 
+test "a relative error stays finite when the difference behind it overflows" {
+  first = Stage<Text, F64> { name: "a", distance: distances.relative, tolerance: 0.125 }
+  report = compare(
+    Graph.new([first, Stage { ..first, name: "b", inputs: ["a"] }], "b"),
+    (name, inputs) => if name == "a" { 1e300 } else { inputs[0] * 1e8 },
+    (name, inputs) => if name == "a" { -1e300 } else { inputs[0] * 1e8 },
+  )
+
+  expect labels(report) == [:source, :inherits] and report.answer.total_error == 2.0
+}
+
 fn chain(first_bias: F64) -> List<Sum> {
   [
     Sum { name: "a", bias: first_bias },
