@@ -47,3 +47,15 @@ test "a difference that's tiny beside the largest item is still a difference" {
   expect largest_relative([1e300, 0.0], [1e300, 1e-30]) > 0.0
   expect largest_relative([10.0, 0.0], [10.0, 5e-324]) > 0.0
 }
+
+// A power of 2 rescales a small whole number exactly, from the least F64 up to where it overflows.
+test "a relative distance is the same in any units" (a: i16, b: i16, c: i16, d: i16) {
+  for power in -1074..=1023 {
+    scaled = [a, b, c, d].map(number => F64(number).ldexp(power))
+    if scaled.any(number => not number.is_finite()) { break }
+
+    expect relative(scaled[0], scaled[1]) == relative(F64(a), F64(b))
+    expect largest_relative(scaled[..2], scaled[2..])
+      == largest_relative([F64(a), F64(b)], [F64(c), F64(d)])
+  }
+}
