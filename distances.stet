@@ -22,7 +22,7 @@ pub fn relative(expected: F64, actual: F64) -> F64 {
   claim (result == 0.0) == is_same(expected, actual)
   claim if expected.is_nan() != actual.is_nan() { result == F64.infinity() }
 
-  fraction_of(absolute(expected, actual), expected.abs())
+  fraction_of(expected, actual, expected.abs())
 }
 
 // The largest difference between items in the same place. Lists of different sizes are infinitely
@@ -51,19 +51,47 @@ pub fn largest_relative(expected: [F64], actual: [F64]) -> F64 {
   claim (result == 0.0) == are_same(expected, actual)
   claim if are_incomparable(expected, actual) { result == F64.infinity() }
 
+  if expected.size != actual.size { return F64.infinity() }
+
   var scale = 0.0
   for item in expected {
+    invariant scale.is_finite() and scale >= 0.0
+
     if item.is_finite() { scale = max(scale, item.abs()) }
   }
 
-  fraction_of(largest_absolute(expected, actual), scale)
+  var largest = 0.0
+  for at, item in expected {
+    invariant largest >= 0.0
+    invariant (largest == 0.0) == every done in 0..at { is_same(expected[done], actual[done]) }
+    invariant every done in 0..at {
+      if expected[done].is_nan() != actual[done].is_nan() { largest == F64.infinity() }
+    }
+
+    largest = max(largest, fraction_of(item, actual[at], scale))
+  }
+
+  largest
 }
 
-fn fraction_of(difference: F64, scale: F64) -> F64 {
-  if difference == 0.0 or not difference.is_finite() { return difference }
+// The difference between two numbers, as a fraction of `scale`.
+fn fraction_of(expected: F64, actual: F64, scale: F64) -> F64 {
+  claim if scale.is_finite() or not expected.is_finite() { result >= 0.0 }
+  claim (result == 0.0) == is_same(expected, actual)
+  claim if expected.is_nan() != actual.is_nan() { result == F64.infinity() }
+
+  difference = absolute(expected, actual)
+  if difference == 0.0 or not expected.is_finite() or not actual.is_finite() { return difference }
+
+  // Finite numbers of opposite signs can be too far apart for an F64, but their halves can't.
+  fraction = if difference.is_finite() {
+    difference / scale
+  } else {
+    (expected.abs() / 2.0 + actual.abs() / 2.0) / scale * 2.0
+  }
 
   // A fraction that rounded to 0 would pass a tolerance of 0, which asks for an exact match.
-  max(difference / scale, smallest_positive)
+  max(fraction, smallest_positive)
 }
 
 spec fn is_same(a: F64, b: F64) -> Bool { a == b or (a.is_nan() and b.is_nan()) }
