@@ -206,6 +206,25 @@ test "a stage that turns a huge drift into an infinite one is an amplifier" {
   expect labels(report) == [:source, :amplifier, :inherits]
 }
 
+test "errors and tolerances that are very far apart still have their true gain" {
+  steep = compare_sums([
+    Sum { name: "a", bias: 1e308 },
+    Sum { name: "b", terms: [("a", 1e-309)], tolerance: 1e-320 },
+  ]).answer
+
+  expect steep.label == :amplifier
+  expect steep.on_drift?.gain is some(gain) and distances.relative(1e11, gain) < 1e-3
+
+  // An infinite tolerance is refused, so this is how to say that any result will do.
+  tolerance = F64.max_value()
+  loose = compare_sums([
+    Sum { name: "a", bias: each(1e-16, 1e-20), tolerance },
+    Sum { name: "b", terms: [("a", 8.0)], tolerance },
+  ]).answer
+
+  expect loose.on_drift?.gain == 8.0
+}
+
 test "a relative error stays finite when the difference behind it overflows" {
   first = Stage<Text, F64> { name: "a", distance: distances.relative, tolerance: 0.125 }
   report = compare(
