@@ -212,23 +212,22 @@ fn drift_of<Name: Owned>(finding: Finding<Name>) -> Drift {
 // unit, and if there's one of those, the plain distances are compared.
 fn gain_of(drifted: [Drift], output: Drift) -> F64? {
   has_units = output.tolerance > 0.0 and drifted.all(input => input.tolerance > 0.0)
-  came_out = if has_units { output.error / output.tolerance } else { output.error }
-  went_in =
-    drifted.sum(input => if has_units { input.error / input.tolerance } else { input.error })
-  gain = if came_out.is_finite() and went_in.is_finite() {
-    came_out / went_in
-  } else {
-    // Finite errors may have overflowed, so each is compared with the result's before it's counted.
-    1.0 / drifted.sum(input => share_of(input, output, has_units))
-  }
-
+  came_out = magnitude_of(output, has_units)
+  inputs = drifted.map(input => magnitude_of(input, has_units))
+  exponent: Int = inputs.map(input => input.exponent).max() else 0
+  went_in = inputs.sum(input => input.factor.ldexp(input.exponent - exponent))
+  gain = (came_out.factor / went_in).ldexp(came_out.exponent - exponent)
   if gain.is_nan() { none } else { gain }
 }
 
-// An input's drift as a fraction of the result's.
-fn share_of(input: Drift, output: Drift, has_units: Bool) -> F64 {
-  share = input.error / output.error
-  if has_units and share > 0.0 { share * (output.tolerance / input.tolerance) } else { share }
+// `factor` times 2 to the `exponent`. An error that's counted in tolerances can be too large or too
+// small for an F64, even where the gain isn't.
+data Magnitude { factor: F64, exponent: i16 }
+
+fn magnitude_of(drift: Drift, has_units: Bool) -> Magnitude {
+  (error, error_exponent) = drift.error.frexp()
+  (unit, unit_exponent) = (if has_units { drift.tolerance } else { 1.0 }).frexp()
+  Magnitude { factor: error / unit, exponent: i16(error_exponent - unit_exponent) }
 }
 
 fn label_for(
