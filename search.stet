@@ -236,6 +236,7 @@ fn Search.minimize<Name: Key + Copy + Owned + Shown, Value: Owned, E>(
 ) -> Replacement<Name> fails CompareError | E {
   spec is_ready = @is_sound(old start, trusted, ported) and @passes(old start)
 
+  claim terminates
   claim if succeeds and is_ready { is_minimal_mend(@graph, result.stages, trusted, ported) }
   claim if succeeds and is_ready { has_true_answer_errors(@graph, result, trusted, ported) }
 
