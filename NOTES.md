@@ -2,6 +2,11 @@
 
 ## Open questions
 - **What is an amplifier?** SPEC.md doesn't say. Here it's a stage whose trusted version, fed drifted inputs, ends out of tolerance and more than doubles their drift. Results have different units, so drift is counted in each result's own tolerances. The factor of 2 is an option.
+- **How should drift in several inputs be judged?** Here they're fed all together and then one at a time, which can mislead both ways. Trying groups of inputs would see more, but cost more runs.
+  - `100 * (x + y)` is labeled `inherits` if x and y only do harm together and an input that it ignores has drifted far. So is a stage that's harmed by a change which its input's distance can't see, beside such an input.
+  - `1000 * (x - y) + z` is labeled `amplifier` if x and y drift alike and cancel, though all of its error comes from z.
+- **What is the gain with a tolerance of 0?** Here it compares plain distances, so turning km into m is amplifying. The alternative is to give such a stage no gain, and never call it an amplifier.
+- **Should a port that isn't repeatable be refused?** Here that's the caller's mistake, and isn't checked. One whose results vary, as a parallel sum's may, can get a false `fragile` or an empty replacement set. The alternative is to run it twice, and fail if the results differ.
 - **Which way does a replacement go?** Here the trusted stage stands in for the ported one, and "putting back" restores the ported one.
 - **How many replacement sets?** There can be exponentially many, so the search proposes a few, and the caller sets how hard it looks.
 
@@ -29,4 +34,6 @@
 - A trusted stage that gives no result for drifted inputs has an infinite inherited error, so it's an amplifier unless their drift was infinite too.
 - If neither version gives a result for drifted inputs, their disagreement is 0, so the stage isn't fragile. Its total error is still infinite.
 - A disagreement that's out of tolerance is reported as 0 if each of the two results is at least that far from itself. So with `abs(a - b)`, the versions agree if both give a NaN or an infinity, of any sign.
-- A stage that's put out of tolerance by inputs whose distances are all 0, since those can't see what changed, has an infinite gain.
+- A stage has an infinite gain if it inherits an error though every one of its inputs is at a distance of 0, since those distances can't see what changed. An input at a distance of 0 is never fed alone.
+- Rounding can put a gain just over the true one, so with an `amplifier_gain` of exactly 1 a plain sum may be labeled an amplifier.
+- The printed report has three significant digits, so an error that's just out of tolerance can look equal to it.

@@ -46,7 +46,7 @@ demo/main.stet is a longer example, with lists of numbers and a stage that's a s
 ## What you supply
 - **The stages,** in any order. A name can be a case, a text or a number. Results are all of one type of your choice, so use a variant if they differ. If there are several final numbers, end with a stage that gathers them.
 - **A distance and a tolerance** for each stage. `distances` has `absolute` and `relative`, and for lists `largest_absolute` and `largest_relative`. A result matches if its distance from the trusted one is at most the tolerance.
-- **Both implementations.** Each gets a stage's name and the results of its inputs, and has to give the same result whenever those are the same. It can use ports, say to run the old program. If a stage has no result for its inputs, return `none`, which never matches. If it fails, `compare` stops with that failure.
+- **Both implementations.** Each gets a stage's name and the results of its inputs, and has to give the same result whenever those are the same. It can use ports, say to run the old program. It can be given a mix of trusted and drifted inputs that neither pipeline produces. If a stage has no result for its inputs, return `none`, which never matches. If it fails, `compare` stops with that failure.
 
 ## What you get
 `report.findings` has each stage's label and three distances from the trusted result: its **own** error (the ported stage on trusted inputs), its **inherited** error (the trusted stage on the ported pipeline's drifted inputs) and its **total** error (the ported pipeline). `report.sources()` and `report.amplifiers()` list names.
@@ -67,7 +67,7 @@ demo/main.stet is a longer example, with lists of numbers and a stage that's a s
 
 A fourth argument, `Options { amplifier_gain: 2.0, max_replacements: 5, max_attempts: 100 }`, sets the gain that counts and how long the search goes on. `report.stopped_early` says whether a limit ended it.
 
-Labeling costs four runs of each stage, and one more for each drifted input of a stage that inherits too much error from several. Finding k stages among n typically takes about k log n mixed runs, and each repeats only the stages that a change reaches. Results are shared and never copied.
+Labeling costs four runs of each stage, and one more for each drifted input of a stage that inherits too much error from several. Finding k stages among n typically takes about k log n mixed runs, and each repeats only the stages that a change reaches. If nearly every stage has to be replaced, the time grows with the square of n, and no option cuts the first set's search short. Results are shared and never copied.
 
 ## What's proved
 These hold for every graph, whenever `compare` returns a report:
@@ -85,7 +85,7 @@ These hold for every graph, whenever `compare` returns a report:
 
 It's also proved that making a graph and comparing always come to an end, and that a ready-made distance is never NaN or negative, is 0 exactly when the values are equal (counting two NaNs as equal), and is infinite between a NaN and a number or between lists of different sizes.
 
-The proofs suppose that an implementation always returns or fails, and always gives the same result for the same inputs. They're checked with Int names and results for any such implementations and any distance (proved.stet), and all but the ending for the demo too. meaning.stet defines their terms. They don't rule out that `compare` fails or panics.
+The proofs suppose that an implementation always returns or fails, and always gives the same result for the same inputs. They're checked with Int names and results for any such implementations and any distance (proved.stet), and all but a whole comparison's ending for the demo too. meaning.stet defines their terms. They don't rule out that `compare` fails or panics.
 
 **Checked at run time:** that a stage runs after its inputs, whenever a graph is made, and that options are in range.
 
@@ -96,4 +96,4 @@ The proofs suppose that an implementation always returns or fails, and always gi
 - Which graphs and comparisons are refused, that a failure ends a comparison, and that stages which the answer doesn't need come last.
 - How many runs it takes, the ready-made distances' other values, and the printed report.
 
-tests/model.tests compares whole reports on generated calculations with a plain model, using distances that are lopsided, coarse or NaN, and shows that every label comes up. tests/graphs.tests tries every way to link four stages. test/large.stet compares up to 100,000 stages.
+tests/model.tests compares whole reports on generated calculations with a plain model, using distances that are lopsided, coarse or NaN, and shows that every label comes up. tests/gain.tests checks the gain across the whole range of F64. tests/graphs.tests tries every way to link four stages. test/large.stet compares up to 100,000 stages with a few wrong, and 1,000 with all wrong.
