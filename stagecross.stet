@@ -126,6 +126,19 @@ pub fn compare<Name: Key + Copy + Owned + Shown, Value: Owned, E>(
 
   proof is_as_from_scratch(graph, standard, graph.nodes.size, trusted, ported)
   proof is_as_from_scratch(graph, drifted, graph.nodes.size, trusted, ported)
+
+  // On just the trusted inputs, a stage inherits nothing, and its total error is its own.
+  prove every at, finding in findings {
+    if identical(given(graph.nodes[at], actual), given(graph.nodes[at], expected)) {
+      finding.total_error == finding.own_error
+        and finding.on_drift is some(drift)
+        and drift.inherited_error <= finding.tolerance
+    }
+  } by {
+    only_inputs_matter(graph.nodes[at], standard.outcomes[..at], standard.outcomes)
+    only_inputs_matter(graph.nodes[at], drifted.outcomes[..at], drifted.outcomes)
+  }
+
   answer = findings[graph.answer]
   prove (answer.total_error <= answer.tolerance) == passes_with(graph, [], trusted, ported) by {
     is_as_from_scratch(graph, drifted, graph.answer + 1, trusted, ported)
