@@ -262,6 +262,8 @@ fn Search.minimize<Name: Key + Copy + Owned + Shown, Value: Owned, E>(
     stage = best.run.replaced[put_back_errors.size]
     trial = @put_back(best.run, [stage], trusted, ported)
     prove trial.run.replaced == best.run.replaced.filter(other => other != stage)
+
+    // So the loop can only start over as many times as there are stages.
     prove trial.run.replaced.size < best.run.replaced.size
 
     if @passes(trial) {
