@@ -1,14 +1,7 @@
 # Notes
 
 ## Open questions
-- **What is an amplifier?** SPEC.md doesn't say. Here it's a stage whose trusted version, fed drifted inputs, ends out of tolerance and more than doubles their drift. Results have different units, so drift is counted in each result's own tolerances. The factor of 2 is an option.
-- **How should drift in several inputs be judged?** Here they're fed all together and then one at a time, which can mislead both ways. Trying groups of inputs would see more, but cost more runs.
-  - `100 * (x + y)` is labeled `inherits` if x and y only do harm together and an input that it ignores has drifted far. So is a stage that's harmed by a change which its input's distance can't see, beside such an input.
-  - `1000 * (x - y) + z` is labeled `amplifier` if x and y drift alike and cancel, though all of its error comes from z.
-- **What is the gain with a tolerance of 0?** Here it compares plain distances, so turning km into m is amplifying. The alternative is to give such a stage no gain, and never call it an amplifier.
-- **Should a port that isn't repeatable be refused?** Here that's the caller's mistake, and isn't checked. One whose results vary, as a parallel sum's may, can get a false `fragile` or an empty replacement set. The alternative is to run it twice, and fail if the results differ.
-- **Which way does a replacement go?** Here the trusted stage stands in for the ported one, and "putting back" restores the ported one.
-- **How many replacement sets?** There can be exponentially many, so the search proposes a few, and the caller sets how hard it looks.
+There are none.
 
 ## Rules that must always hold
 1. A stage that matches on trusted inputs is never labeled a source of error, and one that doesn't match always is.
@@ -20,6 +13,9 @@
 7. A stage whose two versions give the same result on drifted inputs is never labeled fragile.
 
 ## Other rules
+- An amplifier is a stage whose trusted version, fed drifted inputs, ends out of tolerance with a gain over `amplifier_gain`, which is 2 by default. Drift is counted in each result's own tolerances.
+- In a replacement, the trusted stage stands in for the ported one, and "putting back" restores the ported one.
+- The search is bounded. There can be exponentially many sets, so it proposes a few, and the caller sets how hard it looks.
 - A graph is refused if it has a cycle, two stages with one name, an input or an answer that isn't a stage, or a tolerance that's negative, infinite or NaN.
 - Options with an `amplifier_gain` under 1 or NaN, or a limit of 0, are the caller's mistake, and making them panics.
 - A comparison fails if a trusted stage gives no result for trusted inputs, if a trusted result doesn't match itself, or if a distance is negative.
@@ -29,8 +25,8 @@
 - Findings are in running order. Stages that the answer doesn't need come last, and are labeled but never proposed for replacement.
 - A port whose answer is within tolerance gets no replacement sets, even if it has sources.
 - If replacing all the sources mends the answer, one proposed set has only sources, however low the limits are.
-- If a stage inherits too much error from several drifted inputs, each is also fed to it alone. Its gain is the greatest of these, leaving out any that end within tolerance.
-- If a stage or one of its drifted inputs has a tolerance of 0, its gain compares plain distances.
+- If a stage inherits too much error from several drifted inputs, each is also fed to it alone. Its gain is the greatest of these, leaving out any that end within tolerance. Groups of inputs aren't tried.
+- If a stage or one of its drifted inputs has a tolerance of 0, its gain compares plain distances, so turning km into m can count as amplifying.
 - A trusted stage that gives no result for drifted inputs has an infinite inherited error, so it's an amplifier unless their drift was infinite too.
 - If neither version gives a result for drifted inputs, their disagreement is 0, so the stage isn't fragile. Its total error is still infinite.
 - A disagreement that's out of tolerance is reported as 0 if each of the two results is at least that far from itself. So with `abs(a - b)`, the versions agree if both give a NaN or an infinity, of any sign.

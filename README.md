@@ -61,7 +61,7 @@ demo/main.stet is a longer example, with lists of numbers and a stage that's a s
 | `fragile` | The two versions agree on trusted inputs, but not on drifted ones. |
 | `inherits` | It's out of tolerance, but only passes on the drift that it's given. |
 
-**Gain** is the inherited error divided by the sum of the inputs' errors, each counted in its own stage's tolerances. So a stage also gains if its tolerance is much tighter than its inputs'.
+**Gain** is the inherited error divided by the sum of the inputs' errors, each counted in its own stage's tolerances. So a stage also gains if its tolerance is much tighter than its inputs'. If the stage or a drifted input has a tolerance of 0, the gain compares plain distances, and turning km into m would count as amplifying. So use a relative distance where the units change.
 
 `report.replacements` has sets of stages whose trusted versions bring the answer within tolerance, smallest first. Putting back any one stage of a set fails. As above, a set may hold a stage that matches, if its small error is magnified later. When errors cancel each other, there may be other or smaller sets that the search doesn't find.
 
