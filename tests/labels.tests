@@ -1,6 +1,6 @@
 import stagecross { Graph, Label, OnDrift, Options, Stage, compare }
 import stagecross/distances
-import ./helpers { Sum, compare_sums, graph_of, labels, ported_sum, trusted_sum }
+import ./helpers { Sum, compare_sums, graph_of, labels, ported_sum, sets, trusted_sum }
 
 test "an error is blamed on its source, and not on the stages that carry or magnify it" {
   report = compare_sums([
@@ -137,6 +137,70 @@ test "inputs aren't fed alone if together they end exactly at the tolerance" {
   mix = compare_sums(mix_of(1.0, -3.0)).answer
   expect mix.label == :matches
   expect mix.on_drift == OnDrift { inherited_error: 1.0, disagreement: 0.0, gain: 0.25 }
+}
+
+fn accounts(name: Str, inputs: [read F64], rate: F64) -> F64 {
+  match name {
+    "rate" => rate
+    "income" => 1000.0 * inputs[0]
+    "cost" => 990.0 * inputs[0]
+    else => inputs[0] - inputs[1]
+  }
+}
+
+test "the difference of two inputs that drift together only inherits their error" {
+  rate = Stage<Text, F64> { name: "rate", distance: distances.relative, tolerance: 0.001 }
+  stages = [
+    rate,
+    Stage { ..rate, name: "income", inputs: ["rate"] },
+    Stage { ..rate, name: "cost", inputs: ["rate"] },
+    Stage { ..rate, name: "profit", inputs: ["income", "cost"] },
+  ]
+
+  report = compare(
+    Graph.new(stages, "profit"),
+    (name, inputs) => accounts(name, inputs, 100.0),
+    (name, inputs) => accounts(name, inputs, 101.0),
+  )
+
+  expect report.answer.label == :inherits
+  expect report.answer.on_drift == OnDrift { inherited_error: 0.01, disagreement: 0.0, gain: 1.0 }
+  expect report.amplifiers().is_empty() and sets(report) == [["rate"]]
+}
+
+// The answer, "s", is a weighted sum of two stages that are off by `x` and `y`.
+fn pair(x: F64, y: F64, x_weight: F64, y_weight: F64) -> List<Sum> {
+  [
+    Sum { name: "x", bias: x },
+    Sum { name: "y", bias: y },
+    Sum { name: "s", terms: [("x", x_weight), ("y", y_weight)] },
+  ]
+}
+
+fn if_equal(inputs: [read F64]) -> F64? {
+  if inputs[0] == inputs[1] { inputs[0] } else { none }
+}
+
+test "a stage that has no result for one drifted input alone isn't an amplifier for that" {
+  s = compare(
+    graph_of(pair(0.0, 0.0, 1.0, 1.0)),
+    (name, inputs) => if name == "s" { if_equal(inputs) } else { 10.0 },
+    (name, inputs) => if name == "s" { if_equal(inputs) } else { 20.0 },
+  ).answer
+
+  expect s.label == :inherits
+  expect s.on_drift == OnDrift { inherited_error: 10.0, disagreement: 0.0, gain: 1.0 }
+}
+
+test "an input that's fed alone counts for no more error than the stage inherits" {
+  s = compare_sums(pair(0.625, 0.5, 100.0, -100.0)).answer
+  expect s.label == :amplifier
+  expect s.on_drift == OnDrift { inherited_error: 12.5, disagreement: 0.0, gain: 25.0 }
+}
+
+test "an input that's fed alone counts in full if the stage inherits all of its error" {
+  s = compare_sums(pair(0.5, 500.0, 100.0, 0.0)).answer
+  expect s.label == :amplifier and s.on_drift?.gain == 100.0
 }
 
 test "one drifted input with a tolerance of 0 makes the gain compare plain distances" {
