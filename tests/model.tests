@@ -237,6 +237,7 @@ fn run_comparison(steps: [Step], answer: Int, options: Options) -> Observed {
 fn check_findings(steps: [Step], answer: Int, options: Options, report: Report<Int>) {
   order = report.findings.map(finding => finding.stage)
   expect order.sorted() == all_stages(steps)
+  for stage in report.amplifiers() { check_magnifies(steps, stage, options.amplifier_gain) }
   expected = order.map(stage => finding_of(steps, stage, options.amplifier_gain))
   expect report.findings == expected
   expect report.answer == finding_of(steps, answer, options.amplifier_gain)
@@ -248,6 +249,19 @@ fn check_findings(steps: [Step], answer: Int, options: Options, report: Report<I
     expect inputs_of(steps, stage)
       .any(input => { result_of(steps, [], input) != trusted_result(steps, input) })
   }
+}
+
+// However the gain is worked out, an amplifier has to really inherit that many times the error of
+// one of its inputs. The numbers are small, so these products are exact.
+fn check_magnifies(steps: [Step], stage: Int, amplifier_gain: F64) {
+  drifted = drifted_inputs(steps, stage)
+  if drifted.is_empty() or (drifted + [stage]).any(each => steps[each].tolerance == 0) { return }
+
+  inherited_error = error_of(steps, [stage], stage)
+  expect drifted.any(input => {
+    inherited_error * F64(steps[input].tolerance)
+      > amplifier_gain * error_of(steps, [], input) * F64(steps[stage].tolerance)
+  })
 }
 
 fn named(findings: [Finding<Int>], labels: [Label]) -> List<Int> {
