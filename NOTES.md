@@ -11,6 +11,7 @@ There are none.
 5. A port whose answer is out of tolerance always gets a replacement set.
 6. A missing result, or a distance that isn't a number, never counts as a match for a trusted result.
 7. A stage whose two versions give the same result on drifted inputs is never labeled fragile.
+8. Where tolerances are above 0, a stage with drifted inputs is an amplifier only if the error that it really inherits is more than `amplifier_gain` times the error of at least one of them, each counted in its own tolerances.
 
 ## Other rules
 - An amplifier is a stage whose trusted version, fed drifted inputs, ends out of tolerance with a gain over `amplifier_gain`, which is 2 by default. Drift is counted in each result's own tolerances.
@@ -25,7 +26,7 @@ There are none.
 - Findings are in running order. Stages that the answer doesn't need come last, and are labeled but never proposed for replacement.
 - A port whose answer is within tolerance gets no replacement sets, even if it has sources.
 - If replacing all the sources mends the answer, one proposed set has only sources, however low the limits are.
-- If a stage inherits too much error from several drifted inputs, each is also fed to it alone. Its gain is the greatest of these, leaving out any that end within tolerance. Groups of inputs aren't tried.
+- If a stage inherits too much error from several drifted inputs, each is also fed to it alone, and the smaller of that run's error and the inherited error counts. Its gain is the greatest of these, leaving out any that end within tolerance. Groups of inputs aren't tried.
 - If a stage or one of its drifted inputs has a tolerance of 0, its gain compares plain distances, so turning km into m can count as amplifying.
 - A trusted stage that gives no result for drifted inputs has an infinite inherited error, so it's an amplifier unless their drift was infinite too.
 - If neither version gives a result for drifted inputs, their disagreement is 0, so the stage isn't fragile. Its total error is still infinite.

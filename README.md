@@ -63,6 +63,10 @@ demo/main.stet is a longer example, with lists of numbers and a stage that's a s
 
 **Gain** is the inherited error divided by the sum of the inputs' errors, each counted in its own stage's tolerances. So a stage also gains if its tolerance is much tighter than its inputs'. If the stage or a drifted input has a tolerance of 0, the gain compares plain distances, and turning km into m would count as amplifying. So use a relative distance where the units change.
 
+**Several drifted inputs** are first fed to the trusted stage together. If it then ends out of tolerance, each is also fed alone, with the others trusted. A run that stays within tolerance is left out. For each of the rest, the smaller of its error and the stage's inherited error is divided by that one input's error, and the stage's gain is the greatest that's found. Groups of inputs aren't tried, so the label can still mislead both ways:
+- `100 * (x + y)` is `inherits` if x and y only do harm together, and an input that it ignores has drifted far.
+- `1000 * (x - y) + z` can be an `amplifier` if x and y drift alike and cancel, though all of its error comes from a larger drift in z.
+
 `report.replacements` has sets of stages whose trusted versions bring the answer within tolerance, smallest first. Putting back any one stage of a set fails. As above, a set may hold a stage that matches, if its small error is magnified later. When errors cancel each other, there may be other or smaller sets that the search doesn't find.
 
 A fourth argument, `Options { amplifier_gain: 2.0, max_replacements: 5, max_attempts: 100 }`, sets the gain that counts and how long the search goes on. `report.stopped_early` says whether a limit ended it.
@@ -90,7 +94,7 @@ The proofs suppose that an implementation always returns or fails, and always gi
 **Checked at run time:** that a stage runs after its inputs, whenever a graph is made, and that options are in range.
 
 **Only tested:**
-- The gain, and so whether a stage that inherits too much error is an amplifier.
+- The gain, and so whether a stage that inherits too much error is an amplifier. That includes the rule that, where tolerances are above 0, an amplifier with drifted inputs really inherits more than `amplifier_gain` times the error of one of them.
 - That each proposed set was really run, and that no call along the way is given an undeclared input.
 - Which sets the search finds, that none is proposed twice, and `stopped_early`.
 - Which graphs and comparisons are refused, that a failure ends a comparison, and that stages which the answer doesn't need come last.

@@ -45,7 +45,8 @@ pub data OnDrift {
   // can't tell their results apart, as when both are NaN.
   disagreement: F64,
   // How many times the trusted stage magnifies the drift of all its inputs, or of one alone if
-  // that's more. It's none if no error went in and none came out, or if both were infinite.
+  // that's more. One alone counts for no more than the inherited error. It's none if no error went
+  // in and none came out, or if both were infinite.
   gain: F64?,
 }
 
@@ -174,8 +175,10 @@ fn feed_drift<Name: Owned + Shown, Value: Owned, E>(
 
       // Rounding alone can multiply a tiny drift, so one that stays within tolerance is left out.
       if error <= tolerance { continue }
-      alone = gain_of(uses.map(_ => drift_of(earlier[input])), Drift { error, tolerance })
-      gain = greater(gain, alone)
+
+      // Inputs that drift together can cancel, and only error that's really inherited counts.
+      counted = Drift { error: min(error, inherited_error), tolerance }
+      gain = greater(gain, gain_of(uses.map(_ => drift_of(earlier[input])), counted))
     }
   }
 

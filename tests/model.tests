@@ -124,7 +124,7 @@ fn on_drift_of(steps: [Step], stage: Int) -> OnDrift? {
   drifted = drifted_inputs(steps, stage)
   var gains: List<F64> = [ratio(steps, stage, inherited_error, drifted)]
   for input in fed_alone(steps, stage) {
-    error = error_if_fed(steps, stage, [input])
+    error = min(error_if_fed(steps, stage, [input]), inherited_error)
     if error > F64(steps[stage].tolerance) {
       gains.push(ratio(steps, stage, error, drifted.filter(each => each == input)))
     }
