@@ -57,6 +57,16 @@ test "an amplifier has to more than double its drift" {
   expect labels(compare_sums(scaled(1.0, 2.0 + 2.0 * F64.epsilon()))) == [:matches, :amplifier]
 }
 
+test "a stage that exactly triples its drift isn't an amplifier if the gain has to be over 3" {
+  sums = [
+    Sum { name: "a", bias: 7.0, tolerance: 10.0 },
+    Sum { name: "b", terms: [("a", 3.0)], tolerance: 10.0 },
+  ]
+
+  tripled = compare_sums(sums, Options { amplifier_gain: 3.0 }).answer
+  expect tripled.label == :inherits and tripled.on_drift?.gain == 3.0
+}
+
 test "an amplifier can spoil the answer when there's no source" {
   sums = [Sum { name: "a", bias: 0.25 }, Sum { name: "b", terms: [("a", 16.0)] }]
   expect labels(compare_sums(sums)) == [:matches, :amplifier]
