@@ -1,7 +1,8 @@
 // Checks the gain across the whole range of F64. Every error and tolerance is a small whole number
 // times a power of 2, so the true gain is that of the small numbers, times a power of 2.
-import stagecross { Graph, Stage, compare }
+import stagecross { Graph, Options, Stage, compare }
 import stagecross/distances
+import ./helpers { Sum, compare_sums }
 
 type Small = Int where 1 <= it <= 15
 data Drift { error: Small, tolerance: Small }
@@ -53,6 +54,28 @@ test "the gain is right however large or small the errors and tolerances are" (
     for units_out in all_units() {
       power = (units_out.error - units_out.tolerance) - (units_in.error - units_in.tolerance)
       expect reported_gain(inputs, units_in, output, units_out) == small_gain.ldexp(power)
+    }
+  }
+}
+
+// The second stage's tolerance is `looseness` times the first's, and every product here is exact.
+test "a stage is an amplifier only if its true gain is over the one that's set" (
+  input: Drift,
+  looseness: Small,
+) {
+  for (error_power, tolerance_power) in [(0, 0), (-1074, -1074), (1000, 1000), (1000, -1074)] {
+    bias = F64(input.error).ldexp(error_power)
+    tolerance = F64(input.tolerance).ldexp(tolerance_power)
+    for amplifier_gain in 1..=30 {
+      for extra in -1..=1 {
+        weight = F64(amplifier_gain * looseness + extra)
+        second = Sum { name: "b", terms: [("a", weight)], tolerance: tolerance * F64(looseness) }
+        report = compare_sums([Sum { name: "a", bias, tolerance }, second], Options {
+          amplifier_gain: F64(amplifier_gain),
+        })
+
+        expect report.answer.label.is_amplifier == (extra > 0 and weight * bias > second.tolerance)
+      }
     }
   }
 }
