@@ -32,5 +32,5 @@ There are none.
 - If neither version gives a result for drifted inputs, their disagreement is 0, so the stage isn't fragile. Its total error is still infinite.
 - A disagreement that's out of tolerance is reported as 0 if each of the two results is at least that far from itself. So with `abs(a - b)`, the versions agree if both give a NaN or an infinity, of any sign.
 - A stage has an infinite gain if it inherits an error though every one of its inputs is at a distance of 0, since those distances can't see what changed. An input at a distance of 0 is never fed alone.
-- Rounding can put a gain just over the true one, so with an `amplifier_gain` of exactly 1 a plain sum may be labeled an amplifier.
+- Rounding can put a gain just over the true one, so with an `amplifier_gain` of exactly 1 a plain sum may be labeled an amplifier. If rounding would break rule 8, the gain is reported as `amplifier_gain`.
 - The printed report has three significant digits, so an error that's just out of tolerance can look equal to it.

@@ -1,4 +1,6 @@
 // Runs each version of a stage on each version of its inputs, and labels the stage by the outcome.
+import arrays
+import math
 import ./meaning {
   applied, disagreement_between, error_between, given, has_true_errors, is_match,
   is_rightly_labeled, value_of,
@@ -92,7 +94,7 @@ internal fn cross<Name: Key + Copy + Owned + Shown, Value: Owned, E>(
     stage = node.stage
     own_error = measure(stage, baselines.trusted[at], run_stage(node, baselines.trusted, ported))
     total_error = measure(stage, baselines.trusted[at], baselines.ported[at])
-    on_drift = feed_drift(node, at, baselines, findings, edit scratch, trusted)
+    on_drift = feed_drift(node, at, baselines, findings, amplifier_gain, edit scratch, trusted)
     label = label_for(stage.tolerance, own_error, total_error, on_drift, amplifier_gain)
     findings.push(Finding {
       stage: stage.name,
@@ -131,6 +133,7 @@ fn feed_drift<Name: Owned + Shown, Value: Owned, E>(
   at: Size,
   baselines: Baselines<Value>,
   earlier: [Finding<Name>],
+  amplifier_gain: F64,
   edit scratch: List<Outcome<Value>>,
   trusted: Implementation<Name, Value, E>,
 ) -> OnDrift? fails CompareError | E {
@@ -159,7 +162,8 @@ fn feed_drift<Name: Owned + Shown, Value: Owned, E>(
   disagreement = disagreement_of(node.stage, outcome, baselines.ported[at])
   drifted = node.inputs.filter(input => earlier[input].total_error > 0.0)
   drifts = drifted.map(input => drift_of(earlier[input]))
-  var gain = gain_of(drifts, Drift { error: inherited_error, tolerance })
+  came_out = Drift { error: inherited_error, tolerance }
+  var gain = gain_of(drifts, came_out)
 
   // A large drift in an input that hardly matters would hide a small one that's magnified, so each
   // drifted input is also fed alone.
@@ -181,6 +185,10 @@ fn feed_drift<Name: Owned + Shown, Value: Owned, E>(
       gain = greater(gain, gain_of(uses.map(_ => drift_of(earlier[input])), counted))
     }
   }
+
+  // Rounding can put a gain just over `amplifier_gain`, though no input's error grew by that much.
+  is_over = gain is some(found) and found > amplifier_gain
+  if is_over and grew_at_most(amplifier_gain, drifts, came_out) { gain = amplifier_gain }
 
   OnDrift { inherited_error, disagreement, gain }
 }
@@ -214,13 +222,34 @@ fn drift_of<Name: Owned>(finding: Finding<Name>) -> Drift {
 // Results have different units, so each is counted in its own tolerances. A tolerance of 0 is no
 // unit, and if there's one of those, the plain distances are compared.
 fn gain_of(drifted: [Drift], output: Drift) -> F64? {
-  has_units = output.tolerance > 0.0 and drifted.all(input => input.tolerance > 0.0)
+  has_units = all_have_units(drifted, output)
   came_out = magnitude_of(output, has_units)
   inputs = drifted.map(input => magnitude_of(input, has_units))
   exponent: Int = inputs.map(input => input.exponent).max() else 0
   went_in = inputs.sum(input => input.factor.ldexp(input.exponent - exponent))
   gain = (came_out.factor / went_in).ldexp(came_out.exponent - exponent)
   if gain.is_nan() { none } else { gain }
+}
+
+fn all_have_units(drifted: [Drift], output: Drift) -> Bool {
+  output.tolerance > 0.0 and drifted.all(input => input.tolerance > 0.0)
+}
+
+// Whether there's drift to count in tolerances, and the result's is at most `times` each input's.
+fn grew_at_most(times: F64, drifted: [Drift], output: Drift) -> Bool {
+  not drifted.is_empty() and all_have_units(drifted, output) and not drifted.any(input => {
+    is_product_over((output.error, input.tolerance), (times, input.error, output.tolerance))
+  })
+}
+
+// Compares two products of positive numbers with no rounding. An infinite one is over any that's
+// finite. The powers of 2 all go into one factor, so that only it can overflow or underflow.
+fn is_product_over(left: (F64, F64), right: (F64, F64, F64)) -> Bool {
+  [a, b, x, y, z] = arrays.map([left.0, left.1, right.0, right.1, right.2], each => each.frexp())
+  scaled = a.0.ldexp(a.1 + b.1 - x.1 - y.1 - z.1)
+  rounded = x.0 * y.0
+  lost = x.0.mul_add(y.0, -rounded)
+  math.exact_dot([scaled, -rounded, -lost], [b.0, z.0, z.0]) > 0.0
 }
 
 // `factor` times 2 to the `exponent`. An error that's counted in tolerances can be too large or too
