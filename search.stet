@@ -56,6 +56,10 @@ internal fn Search.find<Name: Key + Copy + Owned + Shown, Value: Owned, E>(
     every found in result.replacements { has_true_answer_errors(@graph, found, trusted, ported) }
   }
 
+  claim if succeeds {
+    every found in result.replacements { not found.stages.is_empty() }
+  }
+
   claim if succeeds { result.replacements.size <= max_replacements }
   claim if succeeds {
     every at in 1..result.replacements.size {

@@ -102,6 +102,10 @@ pub fn compare<Name: Key + Copy + Owned + Shown, Value: Owned, E>(
 
   claim if succeeds { result.replacements.is_empty() == result.passes() }
   claim if succeeds {
+    every found in result.replacements { not found.stages.is_empty() }
+  }
+
+  claim if succeeds {
     every found in result.replacements { has_true_answer_errors(graph, found, trusted, ported) }
   }
 

@@ -1,5 +1,6 @@
 // Ports that don't give the same result each time.
-import stagecross { compare }
+import random
+import stagecross { Graph, Stage, compare }
 import ./helpers { Sum, graph_of, sets }
 
 const chain: List<Sum> = [
@@ -37,4 +38,65 @@ test "a port that varies harmlessly still gets a report" {
   )
 
   expect report.sources() == ["b"] and sets(report) == [["b"]]
+}
+
+// A result, and whether only ported stages went into it.
+data Traced { number: Int, is_all_ported: Bool }
+
+fn gap(expected: Traced, actual: Traced) -> F64 { F64((expected.number - actual.number).abs()) }
+
+const answer = 3
+
+// The answer takes all of the stages before it, and doesn't need the one after it.
+fn random_graph(edit rng: random.Rng) -> Graph<Int, Traced> {
+  stages = List.filled_by(answer + 2, name => Stage<Int, Traced> {
+    name,
+    inputs: List.filled_by(name, input => input).filter(_ => name == answer or rng.below(2) == 0),
+    distance: gap,
+    tolerance: 1.0,
+  })
+
+  Graph.new(stages.reversed(), answer) catch e { panic("{e}") }
+}
+
+// Every trusted result is 0, and each call of a ported stage adds fresh noise. Returns whether the
+// comparison was refused.
+fn check_noisy_port(seed: Int) -> Bool {
+  var rng = random.new(seed)
+  graph = random_graph(edit rng)
+
+  // For each run of the wholly ported pipeline, every stage's error as far as the answer.
+  var runs = List<List<Int>>(), calls_since_run = 0
+  report = compare(
+    graph,
+    (_, inputs) => Traced { number: inputs.sum(input => input.number), is_all_ported: false },
+    (name, inputs) => {
+      calls_since_run += 1
+      noise = if rng.below(2) == 0 { 0 } else { rng.below(5) - 2 }
+      number = inputs.sum(input => input.number) + noise
+      is_all_ported = inputs.all(input => input.is_all_ported)
+      if name == answer and is_all_ported {
+        runs.push(inputs.map(input => input.number.abs()) + [number.abs()])
+        calls_since_run = 0
+      }
+
+      Traced { number, is_all_ported }
+    },
+  ) catch e {
+    (first, last) = (runs[0], runs[runs.size - 1])
+    expect first[answer] > 1 and last[answer] <= 1 and calls_since_run == 0
+    varied = graph.names().filter(name => name <= answer and first[name] != last[name])
+    expect "{e}" == "the port isn't repeatable: two runs first differ at stage {varied[0]}"
+    return true
+  }
+
+  expect report.replacements.all(found => not found.stages.is_empty())
+  expect report.replacements.is_empty() == report.passes()
+  expect runs.all(run => (run[answer] <= 1) == report.passes())
+  false
+}
+
+test "a noisy port gets no empty set, and is refused just when it fails and then passes" {
+  refused = List.filled_by(2000, seed => check_noisy_port(seed)).count(is_refused => is_refused)
+  expect 100 <= refused <= 1900
 }
