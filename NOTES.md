@@ -8,10 +8,11 @@ There are none.
 2. Every proposed replacement set has been run, and brings the final answer within tolerance.
 3. Putting back any one stage of a proposed set fails.
 4. A stage receives only the results of its declared inputs, in the order that they were declared.
-5. A port whose answer is out of tolerance always gets a replacement set.
+5. A port whose answer is out of tolerance always gets a replacement set, unless the comparison fails.
 6. A missing result, or a distance that isn't a number, never counts as a match for a trusted result.
 7. A stage whose two versions give the same result on drifted inputs is never labeled fragile.
 8. Where tolerances are above 0, a stage with drifted inputs is an amplifier only if the error that it really inherits is more than `amplifier_gain` times the error of at least one of them, each counted in its own tolerances.
+9. A proposed set is never empty, even for a port that isn't repeatable.
 
 ## Other rules
 - An amplifier is a stage whose trusted version, fed drifted inputs, ends out of tolerance with a gain over `amplifier_gain`, which is 2 by default. Drift is counted in each result's own tolerances.
@@ -20,6 +21,7 @@ There are none.
 - A graph is refused if it has a cycle, two stages with one name, an input or an answer that isn't a stage, or a tolerance that's negative, infinite or NaN.
 - Options with an `amplifier_gain` under 1 or NaN, or a limit of 0, are the caller's mistake, and making them panics.
 - A comparison fails if a trusted stage gives no result for trusted inputs, if a trusted result doesn't match itself, or if a distance is negative.
+- If the search finds that the wholly ported pipeline passes, after its first run failed, the comparison fails with `not_repeatable`. That names the first stage, in running order, whose distance from the trusted result isn't the same in those two runs. No runs are added to look for this, and no other port is refused for varying.
 - A distance is given the expected result first. One that's NaN is reported as infinite, as is a missing result.
 - A stage isn't run if one of its inputs has no result. A panic in a stage isn't caught.
 - A stage may list the same input twice, and then receives it twice.

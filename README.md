@@ -48,6 +48,8 @@ demo/main.stet is a longer example, with lists of numbers and a stage that's a s
 - **A distance and a tolerance** for each stage. `distances` has `absolute` and `relative`, and for lists `largest_absolute` and `largest_relative`. A result matches if its distance from the trusted one is at most the tolerance.
 - **Both implementations.** Each gets a stage's name and the results of its inputs, and has to give the same result whenever those are the same. It can use ports, say to run the old program. It can be given a mix of trusted and drifted inputs that neither pipeline produces. If a stage has no result for its inputs, return `none`, which never matches. If it fails, `compare` stops with that failure.
 
+**A port that varies** between calls, as one with a race may, isn't always noticed, and its labels and sets can then mislead. If the search happens to find that the wholly ported pipeline passes after its first run failed, `compare` fails with `CompareError.not_repeatable`. That names the first stage whose distance from the trusted result differed between the two runs. No runs are added to look for this, and no other port is refused for varying, since a parallel sum often varies harmlessly.
+
 ## What you get
 `report.findings` has each stage's label and three distances from the trusted result: its **own** error (the ported stage on trusted inputs), its **inherited** error (the trusted stage on the ported pipeline's drifted inputs) and its **total** error (the ported pipeline). `report.sources()` and `report.amplifiers()` list names.
 
@@ -91,13 +93,13 @@ It's also proved that making a graph and comparing always come to an end, and th
 
 The proofs suppose that an implementation always returns or fails, and always gives the same result for the same inputs. They're checked with Int names and results for any such implementations and any distance (proved.stet), and all but a whole comparison's ending for the demo too. meaning.stet defines their terms. They don't rule out that `compare` fails or panics.
 
-**Checked at run time:** that a stage runs after its inputs, whenever a graph is made, and that options are in range.
+**Checked at run time:** that a stage runs after its inputs, whenever a graph is made, that options are in range, and that no proposed set is empty, even for a port that varies.
 
 **Only tested:**
 - The gain, and so whether a stage that inherits too much error is an amplifier. That includes the rule that, where tolerances are above 0, an amplifier with drifted inputs really inherits more than `amplifier_gain` times the error of one of them.
 - That each proposed set was really run, and that no call along the way is given an undeclared input.
 - Which sets the search finds, that none is proposed twice, and `stopped_early`.
-- Which graphs and comparisons are refused, that a failure ends a comparison, and that stages which the answer doesn't need come last.
+- Which graphs and comparisons are refused, which stage is named when a port isn't repeatable, that a failure ends a comparison, and that stages which the answer doesn't need come last.
 - How many runs it takes, the ready-made distances' other values, and the printed report.
 
-tests/model.tests compares whole reports on generated calculations with a plain model, using distances that are lopsided, coarse or NaN, and shows that every label comes up. tests/gain.tests checks the gain across the whole range of F64. tests/graphs.tests tries every way to link four stages. test/large.stet compares up to 100,000 stages with a few wrong, and 1,000 with all wrong.
+tests/model.tests compares whole reports on generated calculations with a plain model, using distances that are lopsided, coarse or NaN, and shows that every label comes up. tests/gain.tests checks the gain across the whole range of F64. tests/varying.tests tries ports whose results vary. tests/graphs.tests tries every way to link four stages. test/large.stet compares up to 100,000 stages with a few wrong, and 1,000 with all wrong.

@@ -13,6 +13,7 @@ pub type CompareError =
   | no_trusted_result(Text)  // The trusted stage gave none for trusted inputs.
   | far_from_itself(Text)    // By its distance, the trusted result doesn't match itself.
   | negative_distance(Text)
+  | not_repeatable(Text)  // The port failed and then passed. Those runs first differ here.
 
 CompareError is Shown {
   fn text(self) -> Text {
@@ -20,6 +21,7 @@ CompareError is Shown {
       :no_trusted_result(name) => "trusted stage {name} gave no result for trusted inputs"
       :far_from_itself(name) => "the trusted result of stage {name} doesn't match itself"
       :negative_distance(name) => "the distance of stage {name} gave a negative number"
+      :not_repeatable(name) => "the port isn't repeatable: two runs first differ at stage {name}"
     }
   }
 }

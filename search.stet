@@ -34,7 +34,8 @@ data Trial<Name: Owned, Value: Owned> { run: Run<Name, Value>, answer_error: F64
 // The sets that a search found, and whether a limit stopped it before it ran out of things to try.
 internal data Found<Name: Owned> { replacements: List<Replacement<Name>>, stopped_early: Bool }
 
-// Returns at least one replacement set, for a port whose answer is out of tolerance.
+// Returns at least one replacement set, for a port whose answer is out of tolerance. Fails if the
+// port turns out to pass with nothing replaced.
 //
 // A new set has to leave out a stage of each set that's been found. So each attempt keeps some
 // stages ported, and leads on to attempts that also keep one stage of a set that it has to avoid.
@@ -241,6 +242,7 @@ fn Search.minimize<Name: Key + Copy + Owned + Shown, Value: Owned, E>(
   spec is_ready = @is_sound(old start, trusted, ported) and @passes(old start)
 
   claim terminates
+  claim if succeeds { not result.stages.is_empty() }
   claim if succeeds and is_ready { is_minimal_mend(@graph, result.stages, trusted, ported) }
   claim if succeeds and is_ready { has_true_answer_errors(@graph, result, trusted, ported) }
 
@@ -278,5 +280,20 @@ fn Search.minimize<Name: Key + Copy + Owned + Shown, Value: Owned, E>(
     }
   }
 
+  // The search only began because the wholly ported pipeline failed, and now it has passed.
+  if best.run.replaced.is_empty() { fail CompareError.not_repeatable(@first_to_vary(best.run)) }
+
   Replacement { stages: best.run.replaced, answer_error: best.answer_error, put_back_errors }
+}
+
+// Names the first stage whose error in `rerun` isn't its error in the first ported run.
+fn Search.first_to_vary(self, rerun: Run<Name, Value>) -> Text fails CompareError {
+  for at, outcome in rerun.outcomes {
+    stage = @graph.nodes[at].stage
+    if measure(stage, @standard.outcomes[at], outcome) != @findings[at].total_error {
+      return "{stage.name}"
+    }
+  }
+
+  panic("the answer failed in one run and passed in the other")
 }

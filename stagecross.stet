@@ -38,7 +38,8 @@ pub data Options {
 //
 // Each is given a stage's name and the results of its declared inputs, in order. It returns that
 // stage's result, which has to be the same whenever the inputs are, or none if it has no result for
-// them. It may use ports, and if it fails, `compare` stops and fails in the same way.
+// them. It may use ports, and if it fails, `compare` stops and fails in the same way. It also
+// fails if it happens to see the ported pipeline pass, after that has failed.
 pub fn compare<Name: Key + Copy + Owned + Shown, Value: Owned, E>(
   graph: Graph<Name, Value>,
   trusted: fn(Name, [read Value]) -> Value? fails E,
