@@ -89,9 +89,9 @@ These hold for every graph, whenever `compare` returns a report:
 - Each stage's result is what its implementation gives for the results of its declared inputs, in their declared order.
 - In all of these, a missing result or a distance that's NaN counts as out of tolerance. The exception is that two versions don't disagree if both give no result, or if their results are no further from each other than each is from itself, as two NaNs may be.
 
-It's also proved that making a graph and comparing always come to an end, and that a ready-made distance is never NaN or negative, is 0 exactly when the values are equal (counting two NaNs as equal), and is infinite between a NaN and a number or between lists of different sizes.
+It's also proved that making a graph and comparing always come to an end, that a repeatable port is never refused as `not_repeatable`, and that a ready-made distance is never NaN or negative, is 0 exactly when the values are equal (counting two NaNs as equal), and is infinite between a NaN and a number or between lists of different sizes.
 
-The proofs suppose that an implementation always returns or fails, and always gives the same result for the same inputs. They're checked with Int names and results for any such implementations and any distance (proved.stet), and all but a whole comparison's ending for the demo too. meaning.stet defines their terms. They don't rule out that `compare` fails or panics.
+The proofs suppose that an implementation always returns or fails, and always gives the same result for the same inputs. They're checked with Int names and results for any such implementations and any distance (proved.stet), and all but a whole comparison's ending for the demo too. meaning.stet defines their terms. They don't rule out that `compare` fails in another way, or panics.
 
 **Checked at run time:** that a stage runs after its inputs, whenever a graph is made, that options are in range, and that no proposed set is empty, even for a port that varies.
 

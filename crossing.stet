@@ -69,6 +69,7 @@ internal fn cross<Name: Key + Copy + Owned + Shown, Value: Owned, E>(
   proved require baselines.trusted.size == graph.nodes.size
     and baselines.ported.size == graph.nodes.size
   proved require every outcome in baselines.trusted { outcome is not none }
+  claim never fails CompareError.not_repeatable(_)
   claim if succeeds {
     result.size == graph.nodes.size and every at, finding in result {
       is_faithful(finding, graph.nodes[at], at, baselines, ported)
@@ -143,6 +144,7 @@ fn feed_drift<Name: Owned + Shown, Value: Owned, E>(
   proved require at < baselines.trusted.size and at < baselines.ported.size
   proved require every input in node.inputs { input < at }
   proved require identical(scratch[..], baselines.trusted)
+  claim never fails CompareError.not_repeatable(_)
   claim if succeeds { identical(scratch[..], baselines.trusted) }
   claim if succeeds {
     (result is none) == any input in inputs { input is none }
@@ -200,6 +202,7 @@ fn disagreement_of<Name: Owned + Shown, Value: Owned>(
   by_trusted: Outcome<Value>,
   by_ported: Outcome<Value>,
 ) -> F64 fails CompareError {
+  claim never fails CompareError.not_repeatable(_)
   claim if succeeds {
     result == disagreement_between(stage, value_of(by_trusted), value_of(by_ported))
   }

@@ -131,6 +131,7 @@ internal fn measure<Name: Owned + Shown, Value: Owned>(
   expected: Outcome<Value>,
   actual: Outcome<Value>,
 ) -> F64 fails CompareError {
+  claim never fails CompareError.not_repeatable(_)
   claim if succeeds { result >= 0.0 }
   claim if succeeds {
     result == error_between(stage, value_of(expected), value_of(actual))
@@ -155,6 +156,7 @@ internal fn run_trusted<Name: Key + Copy + Owned + Shown, Value: Owned, E>(
   graph: Graph<Name, Value>,
   trusted: Implementation<Name, Value, E>,
 ) -> Run<Name, Value> fails CompareError | E {
+  claim never fails CompareError.not_repeatable(_)
   claim if succeeds { is_standard(graph, result, trusted) }
 
   outcomes = run_whole(graph, trusted)

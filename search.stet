@@ -61,6 +61,10 @@ internal fn Search.find<Name: Key + Copy + Owned + Shown, Value: Owned, E>(
     every found in result.replacements { not found.stages.is_empty() }
   }
 
+  claim if is_ready and fails CompareError.not_repeatable(_) {
+    passes_with(@graph, [], trusted, ported)
+  }
+
   claim if succeeds { result.replacements.size <= max_replacements }
   claim if succeeds {
     every at in 1..result.replacements.size {
@@ -171,6 +175,7 @@ fn Search.put_back<Name: Key + Copy + Owned + Shown, Value: Owned, E>(
   spec is_ready =
     is_standard(@graph, @standard, trusted) and is_genuine(@graph, base, trusted, ported)
 
+  claim never fails CompareError.not_repeatable(_)
   claim if succeeds {
     result.run.replaced == base.replaced.filter(name => not names.has(name))
   }
@@ -203,6 +208,7 @@ fn Search.narrow<Name: Key + Copy + Owned + Shown, Value: Owned, E>(
 ) -> Trial<Name, Value> fails CompareError | E {
   spec is_ready = @is_sound(old start, trusted, ported) and @passes(old start)
 
+  claim never fails CompareError.not_repeatable(_)
   claim if succeeds and is_ready { @is_sound(result, trusted, ported) and @passes(result) }
 
   others = @findings.filter(finding => not finding.label.is_source).map(finding => finding.stage)
@@ -245,6 +251,9 @@ fn Search.minimize<Name: Key + Copy + Owned + Shown, Value: Owned, E>(
   claim if succeeds { not result.stages.is_empty() }
   claim if succeeds and is_ready { is_minimal_mend(@graph, result.stages, trusted, ported) }
   claim if succeeds and is_ready { has_true_answer_errors(@graph, result, trusted, ported) }
+  claim if is_ready and fails CompareError.not_repeatable(_) {
+    passes_with(@graph, [], trusted, ported)
+  }
 
   var best = start, put_back_errors = List<F64>()
   while put_back_errors.size < best.run.replaced.size {

@@ -110,6 +110,9 @@ pub fn compare<Name: Key + Copy + Owned + Shown, Value: Owned, E>(
     every found in result.replacements { has_true_answer_errors(graph, found, trusted, ported) }
   }
 
+  // A port that's repeatable, as these proofs suppose, is never said not to be.
+  claim never fails CompareError.not_repeatable(_)
+
   // The smallest set comes first, and there are no more than were asked for.
   claim if succeeds {
     result.replacements.size <= options.max_replacements
