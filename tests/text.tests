@@ -42,3 +42,42 @@ test "a report shows each set with its own error, and a label in plain words" {
     With trusted a, it's off by 0.75.
     """
 }
+
+fn text_for(trusted: F64, ported: F64) -> Text {
+  "{compare(graph_of([Sum { name: "a" }]), (_, _) => trusted, (_, _) => ported)}"
+}
+
+test "an error that's just out of tolerance is printed with enough digits to show that" {
+  expect text_for(2.0, 3.0001) == """
+    stage  label   tolerance     own  inherited   total  gain
+    a      source          1  1.0001          0  1.0001     -
+
+    The answer is off by 1.0001, which is outside tolerance.
+    With trusted a, it's off by 0.
+    """
+
+  expect text_for(2.0, 3.5) == """
+    stage  label   tolerance  own  inherited  total  gain
+    a      source          1  1.5          0    1.5     -
+
+    The answer is off by 1.5, which is outside tolerance.
+    With trusted a, it's off by 0.
+    """
+}
+
+test "other rows, gains and the errors of sets keep three digits" {
+  report = compare_sums([
+    Sum { name: "a", bias: 0.123456 },
+    Sum { name: "b", terms: [("a", 1.23456)], bias: 0.84779 },
+  ])
+
+  expect "{report}" == """
+    stage  label     tolerance      own  inherited   total  gain
+    a      matches           1    0.123          0   0.123     -
+    b      inherits          1  0.84779    0.15241  1.0002  1.23
+
+    The answer is off by 1.0002, which is outside tolerance.
+    With trusted b, it's off by 0.152.
+    With trusted a, it's off by 0.848.
+    """
+}
