@@ -1,4 +1,7 @@
-import stagecross { Options, compare }
+import arrays
+import printf
+import random
+import stagecross { Finding, OnDrift, Options, Report, compare }
 import ./helpers { Sum, compare_sums, graph_of }
 
 test "a report that passes is printed with no replacement" {
@@ -80,4 +83,42 @@ test "other rows, gains and the errors of sets keep three digits" {
     With trusted b, it's off by 0.152.
     With trusted a, it's off by 0.848.
     """
+}
+
+// A number that's equal to `tolerance`, next to it, or differs from it in any one of its digits.
+fn near(tolerance: F64, edit rng: random.Rng) -> F64 {
+  match rng.below(4) {
+    0 => tolerance
+    1 => tolerance.nextafter(F64.infinity())
+    else => tolerance * (1.0 + (rng.float() - 0.25) / 10.0.powi(rng.below(17)))
+  }
+}
+
+fn rounded(numbers: [F64], digits: Int) -> List<Text> {
+  numbers.map(number => printf.format_double(number, 'g', digits))
+}
+
+// Whether each number that's over the first one is printed differently from it.
+fn is_clear(numbers: [F64], printed: [Text]) -> Bool {
+  every at in 0..numbers.size { numbers[at] <= numbers[0] or printed[at] != printed[0] }
+}
+
+test "a row has just enough digits to tell its errors from its tolerance" (seed: Int) {
+  var rng = random.new(seed)
+  ordinary = rng.float().ldexp(rng.below(2098) - 1074)
+  for tolerance in [0.0, 5e-324, 1.0, 1.005, 999.5, F64.max_value(), rng.float(), ordinary] {
+    [own_error, inherited_error, total_error] = arrays.map([0; 3], _ => near(tolerance, edit rng))
+    on_drift = OnDrift { inherited_error, disagreement: 0.0, gain: none }
+    answer = Finding<Int> { stage: 0, label: :source, tolerance, own_error, total_error, on_drift }
+    text = "{Report<Int> { findings: [answer], answer, replacements: [], stopped_early: false }}"
+
+    numbers = [tolerance, own_error, inherited_error, total_error]
+    printed = text.lines()[1].words().map(word => "{word}")[2..6]
+    expect is_clear(numbers, printed)
+    expect text.lines()[3].starts_with("The answer is off by {printed[3]}, ")
+
+    choices = List.filled_by(20, more => rounded(numbers, 3 + more))
+    expect choices.first_where(choice => is_clear(numbers, choice)) is some(fewest)
+      and fewest == printed
+  }
 }
