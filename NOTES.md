@@ -13,6 +13,7 @@ There are none.
 7. A stage whose two versions give the same result on drifted inputs is never labeled fragile.
 8. Where tolerances are above 0, a stage with drifted inputs is an amplifier only if the error that it really inherits is more than `amplifier_gain` times the error of at least one of them, each counted in its own tolerances.
 9. A proposed set is never empty, even for a port that isn't repeatable.
+10. An error that's out of tolerance never prints the same as its tolerance.
 
 ## Other rules
 - An amplifier is a stage whose trusted version, fed drifted inputs, ends out of tolerance with a gain over `amplifier_gain`, which is 2 by default. Drift is counted in each result's own tolerances.
@@ -35,4 +36,4 @@ There are none.
 - A disagreement that's out of tolerance is reported as 0 if each of the two results is at least that far from itself. So with `abs(a - b)`, the versions agree if both give a NaN or an infinity, of any sign.
 - A stage has an infinite gain if it inherits an error though every one of its inputs is at a distance of 0, since those distances can't see what changed. An input at a distance of 0 is never fed alone.
 - Rounding can put a gain just over the true one, so with an `amplifier_gain` of exactly 1 a plain sum may be labeled an amplifier. If rounding would break rule 8, the gain is reported as `amplifier_gain`.
-- The printed report has three significant digits, so an error that's just out of tolerance can look equal to it.
+- A row's tolerance and three errors are printed with the fewest significant digits, three at least, at which none of its errors that's out of tolerance looks equal to the tolerance. The verdict gives the answer's error as its row does. Gains and the errors of sets have three digits.

@@ -100,6 +100,6 @@ The proofs suppose that an implementation always returns or fails, and always gi
 - That each proposed set was really run, and that no call along the way is given an undeclared input.
 - Which sets the search finds, that none is proposed twice, and `stopped_early`.
 - Which graphs and comparisons are refused, which stage is named when a port isn't repeatable, that a failure ends a comparison, and that stages which the answer doesn't need come last.
-- How many runs it takes, the ready-made distances' other values, and the printed report.
+- How many runs it takes, the ready-made distances' other values, and the printed report, including that an error which is out of tolerance never prints the same as its tolerance.
 
 tests/model.tests compares whole reports on generated calculations with a plain model, using distances that are lopsided, coarse or NaN, and shows that every label comes up. tests/gain.tests checks the gain across the whole range of F64. tests/varying.tests tries ports whose results vary. tests/graphs.tests tries every way to link four stages. test/large.stet compares up to 100,000 stages with a few wrong, and 1,000 with all wrong.

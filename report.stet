@@ -4,6 +4,9 @@ import unicode
 import ./crossing { Finding }
 import ./search { Replacement }
 
+const usual_digits = 3
+const all_digits = 17  // These are enough to tell any two F64s apart.
+
 pub data Report<Name: Copy + Owned + Shown> {
   // A finding for each stage, in the order that they run.
   findings: List<Finding<Name>>,
@@ -62,7 +65,8 @@ Report<Name: Copy + Owned + Shown> is Shown {
 
     var out = unicode.format_table(rows, [:left, :left, :right, :right, :right, :right, :right])
     verdict = if @passes() { "within" } else { "outside" }
-    out.add("\nThe answer is off by {number(@answer.total_error)}, which is {verdict} tolerance.")
+    error = number(@answer.total_error, digits_for(@answer))
+    out.add("\nThe answer is off by {error}, which is {verdict} tolerance.")
     for replacement in @replacements {
       names = replacement.stages.map(name => "{name}").join(" + ")
       out.add("\nWith trusted {names}, it's off by {number(replacement.answer_error)}.")
@@ -77,15 +81,32 @@ Report<Name: Copy + Owned + Shown> is Shown {
 }
 
 fn row_for<Name: Owned + Shown>(finding: Finding<Name>) -> List<Text> {
+  digits = digits_for(finding)
   [
     "{finding.stage}",
     finding.label.name.replace("_", " "),
-    number(finding.tolerance),
-    number(finding.own_error),
-    number(finding.on_drift?.inherited_error),
-    number(finding.total_error),
+    number(finding.tolerance, digits),
+    number(finding.own_error, digits),
+    number(finding.on_drift?.inherited_error, digits),
+    number(finding.total_error, digits),
     number(finding.on_drift?.gain),
   ]
 }
 
-fn number(value: F64?) -> Text { printf.format_double(value else return "-", 'g', 3) }
+// The fewest digits at which no error that's out of tolerance looks equal to the tolerance. Numbers
+// that look different can look equal again with one more digit, so the errors are tried together.
+fn digits_for<Name: Owned>(finding: Finding<Name>) -> Size {
+  errors: List<F64?> = [finding.own_error, finding.on_drift?.inherited_error, finding.total_error]
+  too_large = errors.filter(error => error is some(size) and size > finding.tolerance)
+  for digits in usual_digits..all_digits {
+    if too_large.all(error => number(error, digits) != number(finding.tolerance, digits)) {
+      return digits
+    }
+  }
+
+  all_digits
+}
+
+fn number(value: F64?, digits: Size = usual_digits) -> Text {
+  printf.format_double(value else return "-", 'g', digits)
+}
