@@ -122,3 +122,13 @@ test "a row has just enough digits to tell its errors from its tolerance" (seed:
       and fewest == printed
   }
 }
+
+test "a newline in a stage's name doesn't split a set's line" {
+  expect "{compare_sums([Sum { name: "net\npay", bias: 5.0 }])}" == """
+    stage    label   tolerance  own  inherited  total  gain
+    net\u{fffd}pay  source          1    5          0      5     -
+
+    The answer is off by 5, which is outside tolerance.
+    With trusted net\u{fffd}pay, it's off by 0.
+    """
+}
