@@ -132,3 +132,18 @@ test "a newline in a stage's name doesn't split a set's line" {
     With trusted net\u{fffd}pay, it's off by 0.
     """
 }
+
+const odd_parts = ["", " ", "\r\n", "\t", "\u{1b}", "\u{200e}", "\u{2028}", "\u{202e}", "日本"]
+
+test "a set's line shows any name just as the table does" (before: Text, after: Text) {
+  for odd in odd_parts {
+    // The name is long enough to set its column's width, so it has no padding.
+    name = "stage{before}{odd}{after}"
+    text = "{compare_sums([Sum { name, bias: 5.0 }])}"
+    lines = text.lines()
+    expect lines.size == 5
+
+    expect lines[1].strip_suffix("  source          1    5          0      5     -") is some(shown)
+      and lines[4] == "With trusted {shown}, it's off by 0."
+  }
+}
