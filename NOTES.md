@@ -37,3 +37,4 @@ There are none.
 - A stage has an infinite gain if it inherits an error though every one of its inputs is at a distance of 0, since those distances can't see what changed. An input at a distance of 0 is never fed alone.
 - Rounding can put a gain just over the true one, so with an `amplifier_gain` of exactly 1 a plain sum may be labeled an amplifier. If rounding would break rule 8, the gain is reported as `amplifier_gain`.
 - A row's tolerance and three errors are printed with the fewest significant digits, three at least, at which none of its errors that's out of tolerance looks equal to the tolerance. The verdict gives the answer's error as its row does. Gains and the errors of sets have three digits.
+- A set's line shows a stage's name just as the table does, so a newline or another control character is U+FFFD in both.

@@ -68,7 +68,7 @@ Report<Name: Copy + Owned + Shown> is Shown {
     error = number(@answer.total_error, digits_for(@answer))
     out.add("\nThe answer is off by {error}, which is {verdict} tolerance.")
     for replacement in @replacements {
-      names = replacement.stages.map(name => "{name}").join(" + ")
+      names = replacement.stages.map(name => as_in_table("{name}")).join(" + ")
       out.add("\nWith trusted {names}, it's off by {number(replacement.answer_error)}.")
     }
 
@@ -79,6 +79,9 @@ Report<Name: Copy + Owned + Shown> is Shown {
     out
   }
 }
+
+// A table replaces or drops the characters that could break its lines.
+fn as_in_table(take name: Text) -> Text { unicode.format_table([[name]], []).trim_suffix("\n") }
 
 fn row_for<Name: Owned + Shown>(finding: Finding<Name>) -> List<Text> {
   digits = digits_for(finding)
