@@ -1,5 +1,4 @@
 // Runs each version of a stage on each version of its inputs, and labels the stage by the outcome.
-import arrays
 import math
 import ./meaning {
   applied, disagreement_between, error_between, given, has_true_errors, is_match,
@@ -248,11 +247,17 @@ fn grew_at_most(times: F64, drifted: [Drift], output: Drift) -> Bool {
 // Compares two products of positive numbers with no rounding. An infinite one is over any that's
 // finite. The powers of 2 all go into one factor, so that only it can overflow or underflow.
 fn is_product_over(left: (F64, F64), right: (F64, F64, F64)) -> Bool {
-  [a, b, x, y, z] = arrays.map([left.0, left.1, right.0, right.1, right.2], each => each.frexp())
-  scaled = a.0.ldexp(a.1 + b.1 - x.1 - y.1 - z.1)
-  rounded = x.0 * y.0
-  lost = x.0.mul_add(y.0, -rounded)
-  math.exact_dot([scaled, -rounded, -lost], [b.0, z.0, z.0]) > 0.0
+  (a, a_power) = left.0.frexp()
+  (b, b_power) = left.1.frexp()
+  (x, x_power) = right.0.frexp()
+  (y, y_power) = right.1.frexp()
+  (z, z_power) = right.2.frexp()
+  scaled = a.ldexp(a_power + b_power - x_power - y_power - z_power)
+
+  // x * y is exactly `rounded + lost`.
+  rounded = x * y
+  lost = x.mul_add(y, -rounded)
+  math.exact_dot([scaled, -rounded, -lost], [b, z, z]) > 0.0
 }
 
 // `factor` times 2 to the `exponent`. An error that's counted in tolerances can be too large or too

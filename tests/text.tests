@@ -1,4 +1,3 @@
-import arrays
 import printf
 import random
 import stagecross { Finding, OnDrift, Options, Report, compare }
@@ -107,7 +106,9 @@ test "a row has just enough digits to tell its errors from its tolerance" (seed:
   var rng = random.new(seed)
   ordinary = rng.float().ldexp(rng.below(2098) - 1074)
   for tolerance in [0.0, 5e-324, 1.0, 1.005, 999.5, F64.max_value(), rng.float(), ordinary] {
-    [own_error, inherited_error, total_error] = arrays.map([0; 3], _ => near(tolerance, edit rng))
+    own_error = near(tolerance, edit rng)
+    inherited_error = near(tolerance, edit rng)
+    total_error = near(tolerance, edit rng)
     on_drift = OnDrift { inherited_error, disagreement: 0.0, gain: none }
     answer = Finding<Int> { stage: 0, label: :source, tolerance, own_error, total_error, on_drift }
     text = "{Report<Int> { findings: [answer], answer, replacements: [], stopped_early: false }}"
