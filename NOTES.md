@@ -6,7 +6,7 @@ There are none.
 ## Rules that must always hold
 1. A stage that matches on trusted inputs is never labeled a source of error, and one that doesn't match always is.
 2. Every proposed replacement set has been run, and brings the final answer within tolerance.
-3. Putting back any one stage of a proposed set fails.
+3. Putting back any one stage of a proposed set of stages fails.
 4. A stage receives only the results of its declared inputs, in the order that they were declared.
 5. A port whose answer is out of tolerance always gets a replacement set, unless the comparison fails.
 6. A missing result, or a distance that isn't a number, never counts as a match for a trusted result.
@@ -14,6 +14,9 @@ There are none.
 8. Where tolerances are above 0, a stage with drifted inputs is an amplifier only if the error that it really inherits is more than `amplifier_gain` times the error of at least one of them, each counted in its own tolerances.
 9. A proposed set is never empty, even for a port that isn't repeatable.
 10. An error that's out of tolerance never prints the same as its tolerance.
+11. Every proposed set of routines has been run with all their stages trusted and all other stages ported, and passes. Putting back any one whole routine fails.
+12. A routine is labeled a source exactly when one of its stages doesn't match on trusted inputs.
+13. A routine's error alone is what a run from scratch would give.
 
 ## Other rules
 - An amplifier is a stage whose trusted version, fed drifted inputs, ends out of tolerance with a gain over `amplifier_gain`, which is 2 by default. Drift is counted in each result's own tolerances.
@@ -38,3 +41,10 @@ There are none.
 - Rounding can put a gain just over the true one, so with an `amplifier_gain` of exactly 1 a plain sum may be labeled an amplifier. If rounding would break rule 8, the gain is reported as `amplifier_gain`.
 - A row's tolerance and three errors are printed with the fewest significant digits, three at least, at which none of its errors that's out of tolerance looks equal to the tolerance. The verdict gives the answer's error as its row does. Gains and the errors of sets have three digits.
 - A set's line shows a stage's name just as the table does, so a newline or another control character is U+FFFD in both.
+- A comparison by routine has the same findings, verdict and refusals as one by stage, and searches only for sets of routines. The limits and `not_repeatable` apply to that search in the same way.
+- Stages whose routines are equal texts are one routine, wherever they are in the graph. Routines are listed in the running order of their first stages, in sets too.
+- A routine's error alone is the answer's error with all its stages ported and all others trusted. It's a `source` if any of its stages is, even one that the answer doesn't need. Otherwise it `builds up` if its error alone is outside the answer's tolerance, and else it `passes alone`.
+- A routine's worst stage has the greatest own error in its own tolerances, compared with no rounding. An infinite error ties with any error over a tolerance of 0, and a tie goes to the first in running order. If every own error is 0, there's none.
+- A routine with no stage that the answer needs is never proposed. If replacing all the source routines mends the answer, one set has only those. No set is repeated, and those with fewer routines come first.
+- The number of mixed runs in a comparison by routine depends on the number of routines and the limits, and not on how many stages a routine has.
+- A routine's row prints its worst stage's tolerance and own error as that stage's row would. Its error alone has three digits, or, if it's outside the answer's tolerance, the fewest at which the two differ.
