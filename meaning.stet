@@ -2,7 +2,6 @@
 // It works every result out from scratch, and calls none of the code that it judges.
 import ./crossing { Finding }
 import ./mixing { Implementation, Outcome, Run }
-import ./search { Replacement }
 import ./wiring { Graph, Node, Stage }
 
 // The results of a node's inputs.
@@ -25,18 +24,32 @@ internal spec fn applied<Name: Owned, Value: Owned, E>(
   implementation(name, inputs.filter_map(input => input)) catch _ { none }
 }
 
-// The results of the first `count` stages, if those in `replaced` are trusted and the rest ported.
-internal spec fn pipeline<Name: Key + Copy + Owned + Shown, Value: Owned, E>(
+// The results of the first `count` stages, if they all come from one implementation.
+internal spec fn unmixed<Name: Key + Copy + Owned + Shown, Value: Owned, E>(
   graph: Graph<Name, Value>,
-  replaced: [Name],
+  count: Int,
+  implementation: Implementation<Name, Value, E>,
+) -> [Value?] {
+  if count <= 0 or count > graph.nodes.size { return [] }
+  earlier = unmixed(graph, count - 1, implementation)
+  node = graph.nodes[count - 1]
+  earlier + [applied(node.stage.name, given(node, earlier), implementation)]
+}
+
+// The results of the first `count` stages, if those whose part is in `replaced` are trusted and the
+// rest ported. `parts` has each stage's part, which is its own name or its routine.
+internal spec fn pipeline<Name: Key + Copy + Owned + Shown, Value: Owned, Part: Key + Copy + Owned, E>(
+  graph: Graph<Name, Value>,
+  parts: [Part],
+  replaced: [Part],
   count: Int,
   trusted: Implementation<Name, Value, E>,
   ported: Implementation<Name, Value, E>,
 ) -> [Value?] {
-  if count <= 0 or count > graph.nodes.size { return [] }
-  earlier = pipeline(graph, replaced, count - 1, trusted, ported)
+  if count <= 0 or count > graph.nodes.size or count > parts.size { return [] }
+  earlier = pipeline(graph, parts, replaced, count - 1, trusted, ported)
   node = graph.nodes[count - 1]
-  if replaced.has(node.stage.name) {
+  if replaced.has(parts[count - 1]) {
     earlier + [applied(node.stage.name, given(node, earlier), trusted)]
   } else {
     earlier + [applied(node.stage.name, given(node, earlier), ported)]
@@ -138,54 +151,60 @@ internal spec fn is_rightly_labeled<Name: Owned>(
   }
 }
 
-// Whether the final answer is within tolerance when these stages are replaced.
-internal spec fn passes_with<Name: Key + Copy + Owned + Shown, Value: Owned, E>(
+// Whether the final answer is within tolerance when these parts are replaced.
+internal spec fn passes_with<Name: Key + Copy + Owned + Shown, Value: Owned, Part: Key + Copy + Owned, E>(
   graph: Graph<Name, Value>,
-  replaced: [Name],
+  parts: [Part],
+  replaced: [Part],
   trusted: Implementation<Name, Value, E>,
   ported: Implementation<Name, Value, E>,
 ) -> Bool {
-  expected = pipeline(graph, every_name(graph), graph.answer + 1, trusted, ported)
-  actual = pipeline(graph, replaced, graph.answer + 1, trusted, ported)
+  expected = unmixed(graph, graph.answer + 1, trusted)
+  actual = pipeline(graph, parts, replaced, graph.answer + 1, trusted, ported)
   is_match(graph.nodes[graph.answer].stage, expected.last() else none, actual.last() else none)
 }
 
-// Whether replacing these stages passes, and putting back any one of them doesn't.
-internal spec fn is_minimal_mend<Name: Key + Copy + Owned + Shown, Value: Owned, E>(
+// Whether replacing these parts passes, and putting back any one of them doesn't.
+internal spec fn is_minimal_mend<Name: Key + Copy + Owned + Shown, Value: Owned, Part: Key + Copy + Owned, E>(
   graph: Graph<Name, Value>,
-  stages: [Name],
+  parts: [Part],
+  replaced: [Part],
   trusted: Implementation<Name, Value, E>,
   ported: Implementation<Name, Value, E>,
 ) -> Bool {
-  passes_with(graph, stages, trusted, ported) and every stage in stages {
-    not passes_with(graph, stages.filter(other => other != stage), trusted, ported)
+  passes_with(graph, parts, replaced, trusted, ported) and every part in replaced {
+    not passes_with(graph, parts, replaced.filter(other => other != part), trusted, ported)
   }
 }
 
-// The final answer's error when these stages are replaced.
-internal spec fn answer_error_with<Name: Key + Copy + Owned + Shown, Value: Owned, E>(
+// The final answer's error when these parts are replaced.
+internal spec fn answer_error_with<Name: Key + Copy + Owned + Shown, Value: Owned, Part: Key + Copy + Owned, E>(
   graph: Graph<Name, Value>,
-  replaced: [Name],
+  parts: [Part],
+  replaced: [Part],
   trusted: Implementation<Name, Value, E>,
   ported: Implementation<Name, Value, E>,
 ) -> F64 {
-  expected = pipeline(graph, every_name(graph), graph.answer + 1, trusted, ported)
-  actual = pipeline(graph, replaced, graph.answer + 1, trusted, ported)
+  expected = unmixed(graph, graph.answer + 1, trusted)
+  actual = pipeline(graph, parts, replaced, graph.answer + 1, trusted, ported)
   error_between(graph.nodes[graph.answer].stage, expected.last() else none, actual.last() else none)
 }
 
-// Whether a set has the answer's true error, and its true error with each stage put back.
-internal spec fn has_true_answer_errors<Name: Key + Copy + Owned + Shown, Value: Owned, E>(
+// Whether a set has the answer's true error, and its true error with each part put back.
+internal spec fn has_true_answer_errors<Name: Key + Copy + Owned + Shown, Value: Owned, Part: Key + Copy + Owned, E>(
   graph: Graph<Name, Value>,
-  found: Replacement<Name>,
+  parts: [Part],
+  replaced: [Part],
+  answer_error: F64,
+  put_back_errors: [F64],
   trusted: Implementation<Name, Value, E>,
   ported: Implementation<Name, Value, E>,
 ) -> Bool {
-  found.answer_error == answer_error_with(graph, found.stages, trusted, ported)
-    and found.put_back_errors.size == found.stages.size
-    and every at, stage in found.stages {
-      found.put_back_errors[at]
-        == answer_error_with(graph, found.stages.filter(other => other != stage), trusted, ported)
+  answer_error == answer_error_with(graph, parts, replaced, trusted, ported)
+    and put_back_errors.size == replaced.size
+    and every at, part in replaced {
+      put_back_errors[at]
+        == answer_error_with(graph, parts, replaced.filter(other => other != part), trusted, ported)
     }
 }
 
@@ -197,7 +216,7 @@ internal spec fn matches_on_trusted_inputs<Name: Key + Copy + Owned + Shown, Val
   ported: Implementation<Name, Value, E>,
 ) -> Bool {
   node = graph.nodes.get(at) else return false
-  inputs = given(node, pipeline(graph, every_name(graph), at, trusted, ported))
+  inputs = given(node, unmixed(graph, at, trusted))
   name = node.stage.name
   is_match(node.stage, applied(name, inputs, trusted), applied(name, inputs, ported))
 }
@@ -220,14 +239,16 @@ internal spec fn follows<Name: Owned, Value: Owned, E>(
 }
 
 // Whether each of a run's outcomes comes from the version of the stage that the run says it does.
-internal spec fn is_genuine<Name: Key + Copy + Owned + Shown, Value: Owned, E>(
+internal spec fn is_genuine<Name: Key + Copy + Owned + Shown, Value: Owned, Part: Key + Copy + Owned, E>(
   graph: Graph<Name, Value>,
-  run: Run<Name, Value>,
+  parts: [Part],
+  run: Run<Part, Value>,
   trusted: Implementation<Name, Value, E>,
   ported: Implementation<Name, Value, E>,
 ) -> Bool {
+  if parts.size != graph.nodes.size { return false }
   graph.answer < run.outcomes.size <= graph.nodes.size and every at, outcome in run.outcomes {
-    if run.replaced.has(graph.nodes[at].stage.name) {
+    if run.replaced.has(parts[at]) {
       follows(graph.nodes[at], run.outcomes[..at], outcome, trusted)
     } else {
       follows(graph.nodes[at], run.outcomes[..at], outcome, ported)
@@ -236,12 +257,14 @@ internal spec fn is_genuine<Name: Key + Copy + Owned + Shown, Value: Owned, E>(
 }
 
 // Whether this is the all-trusted run, and each of its results matches itself.
-internal spec fn is_standard<Name: Key + Copy + Owned + Shown, Value: Owned, E>(
+internal spec fn is_standard<Name: Key + Copy + Owned + Shown, Value: Owned, Part: Key + Copy + Owned, E>(
   graph: Graph<Name, Value>,
-  run: Run<Name, Value>,
+  parts: [Part],
+  run: Run<Part, Value>,
   trusted: Implementation<Name, Value, E>,
 ) -> Bool {
-  run.replaced == every_name(graph)
+  parts.size == graph.nodes.size
+    and (every part in parts { run.replaced.has(part) })
     and run.outcomes.size == graph.nodes.size
     and every at, node in graph.nodes {
       follows(node, run.outcomes[..at], run.outcomes[at], trusted)
@@ -250,30 +273,51 @@ internal spec fn is_standard<Name: Key + Copy + Owned + Shown, Value: Owned, E>(
 }
 
 // A genuine run has the results that it would have had if nothing had been reused.
-internal proof fn is_as_from_scratch<Name: Key + Copy + Owned + Shown, Value: Owned, E>(
+internal proof fn is_as_from_scratch<Name: Key + Copy + Owned + Shown, Value: Owned, Part: Key + Copy + Owned, E>(
   graph: Graph<Name, Value>,
-  run: Run<Name, Value>,
+  parts: [Part],
+  run: Run<Part, Value>,
   count: Int,
   trusted: Implementation<Name, Value, E>,
   ported: Implementation<Name, Value, E>,
 ) {
-  require is_genuine(graph, run, trusted, ported), 0 <= count <= run.outcomes.size
+  require is_genuine(graph, parts, run, trusted, ported), 0 <= count <= run.outcomes.size
   claim identical(
-    pipeline(graph, run.replaced, count, trusted, ported),
+    pipeline(graph, parts, run.replaced, count, trusted, ported),
     run.outcomes[..count].map(value_of),
   )
 
-  if count > 0 { is_as_from_scratch(graph, run, count - 1, trusted, ported) }
+  if count > 0 {
+    is_as_from_scratch(graph, parts, run, count - 1, trusted, ported)
+  }
 }
 
-internal proof fn standard_is_genuine<Name: Key + Copy + Owned + Shown, Value: Owned, E>(
+// The same goes for a run of just one implementation.
+internal proof fn is_unmixed<Name: Key + Copy + Owned + Shown, Value: Owned, E>(
   graph: Graph<Name, Value>,
-  standard: Run<Name, Value>,
+  outcomes: [Outcome<Value>],
+  count: Int,
+  implementation: Implementation<Name, Value, E>,
+) {
+  require 0 <= count <= outcomes.size, outcomes.size == graph.nodes.size
+  require every at, node in graph.nodes {
+    follows(node, outcomes[..at], outcomes[at], implementation)
+  }
+
+  claim identical(unmixed(graph, count, implementation), outcomes[..count].map(value_of))
+
+  if count > 0 { is_unmixed(graph, outcomes, count - 1, implementation) }
+}
+
+internal proof fn standard_is_genuine<Name: Key + Copy + Owned + Shown, Value: Owned, Part: Key + Copy + Owned, E>(
+  graph: Graph<Name, Value>,
+  parts: [Part],
+  standard: Run<Part, Value>,
   trusted: Implementation<Name, Value, E>,
   ported: Implementation<Name, Value, E>,
 ) {
-  require is_standard(graph, standard, trusted)
-  claim is_genuine(graph, standard, trusted, ported)
+  require is_standard(graph, parts, standard, trusted)
+  claim is_genuine(graph, parts, standard, trusted, ported)
 }
 
 // What a stage is given depends on nothing but its inputs.

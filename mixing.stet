@@ -1,6 +1,10 @@
 // Runs pipelines in which some stages are trusted and the rest are ported.
+//
+// A part is what's replaced as a whole: one stage, or all the stages of a routine. A list named
+// `parts` has the part that each node belongs to.
 import ./meaning {
-  error_between, follows, is_genuine, is_match, is_standard, only_inputs_matter, value_of,
+  error_between, every_name, follows, is_genuine, is_match, is_standard, only_inputs_matter,
+  value_of,
 }
 import ./wiring { Graph, Node, Stage }
 
@@ -29,10 +33,10 @@ CompareError is Shown {
 // A stage's result, which runs share. It's none if the stage, or one that it needs, gave none.
 internal type Outcome<Value: Owned> = Frozen<Value>?
 
-// A run in which the stages in `replaced` were trusted, and the others were ported. It has an
+// A run in which the parts in `replaced` were trusted, and the others were ported. It has an
 // outcome for each node, at least as far as the answer.
-internal data Run<Name: Owned, Value: Owned> {
-  replaced: List<Name>,
+internal data Run<Part: Owned, Value: Owned> {
+  replaced: List<Part>,
   outcomes: List<Outcome<Value>>,
 }
 
@@ -71,17 +75,18 @@ internal fn run_whole<Name: Key + Copy + Owned + Shown, Value: Owned, E>(
 
 // Runs a mixed pipeline as far as the answer. A stage keeps its outcome from `base` unless it, or a
 // stage that leads to it, has changed sides.
-internal fn run_mixed<Name: Key + Copy + Owned + Shown, Value: Owned, E>(
+internal fn run_mixed<Name: Key + Copy + Owned + Shown, Value: Owned, Part: Key + Copy + Owned, E>(
   graph: Graph<Name, Value>,
-  base: Run<Name, Value>,
-  take replaced: List<Name>,
+  parts: [Part],
+  base: Run<Part, Value>,
+  take replaced: List<Part>,
   trusted: Implementation<Name, Value, E>,
   ported: Implementation<Name, Value, E>,
-) -> Run<Name, Value> fails E {
-  spec is_base_genuine = is_genuine(graph, base, trusted, ported)
+) -> Run<Part, Value> fails E {
+  spec is_base_genuine = is_genuine(graph, parts, base, trusted, ported)
 
   claim if succeeds { result.replaced == old replaced }
-  claim if succeeds and is_base_genuine { is_genuine(graph, result, trusted, ported) }
+  claim if succeeds and is_base_genuine { is_genuine(graph, parts, result, trusted, ported) }
 
   was_replaced = Set.of(base.replaced)
   is_replaced = Set.of(replaced)
@@ -95,7 +100,7 @@ internal fn run_mixed<Name: Key + Copy + Owned + Shown, Value: Owned, E>(
 
     invariant if is_base_genuine {
       every done in 0..at {
-        if replaced.has(graph.nodes[done].stage.name) {
+        if replaced.has(parts[done]) {
           follows(graph.nodes[done], outcomes[..done], outcomes[done], trusted)
         } else {
           follows(graph.nodes[done], outcomes[..done], outcomes[done], ported)
@@ -104,9 +109,9 @@ internal fn run_mixed<Name: Key + Copy + Owned + Shown, Value: Owned, E>(
     }
 
     node = graph.nodes[at]
-    is_trusted = is_replaced.has(node.stage.name)
+    is_trusted = is_replaced.has(parts[at])
     must_run =
-      is_trusted != was_replaced.has(node.stage.name) or node.inputs.any(input => is_stale[input])
+      is_trusted != was_replaced.has(parts[at]) or node.inputs.any(input => is_stale[input])
 
     outcome = if not must_run {
       proof if is_base_genuine { only_inputs_matter(node, base.outcomes[..at], outcomes) }
@@ -157,7 +162,8 @@ internal fn run_trusted<Name: Key + Copy + Owned + Shown, Value: Owned, E>(
   trusted: Implementation<Name, Value, E>,
 ) -> Run<Name, Value> fails CompareError | E {
   claim never fails CompareError.not_repeatable(_)
-  claim if succeeds { is_standard(graph, result, trusted) }
+  claim if succeeds { is_standard(graph, every_name(graph), result, trusted) }
+  claim if succeeds { result.replaced == every_name(graph) }
 
   outcomes = run_whole(graph, trusted)
   for at, node in graph.nodes {

@@ -47,6 +47,7 @@ test "a mixed run repeats only the stages that the change reaches, up to the ans
   var trusted_calls = List<Text>(), ported_calls = List<Text>()
   run = run_mixed(
     graph,
+    graph.names(),
     run_trusted(graph, spelled),
     ["a", "c", "d"],
     (name, inputs) => {

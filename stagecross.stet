@@ -7,7 +7,7 @@ import ./crossing
 import ./meaning {
   applied, every_name, given, has_true_answer_errors, has_true_errors, is_as_from_scratch, is_match,
   is_minimal_mend, is_rightly_labeled, matches_on_trusted_inputs, only_inputs_matter, passes_with,
-  pipeline, standard_is_genuine,
+  is_unmixed, unmixed,
 }
 import ./mixing
 import ./report
@@ -46,8 +46,9 @@ pub fn compare<Name: Key + Copy + Owned + Shown, Value: Owned, E>(
   ported: fn(Name, [read Value]) -> Value? fails E,
   options: Options = Options {},
 ) -> Report<Name> fails CompareError | E {
-  spec expected = pipeline(graph, every_name(graph), graph.nodes.size, trusted, ported)
-  spec actual = pipeline(graph, [], graph.nodes.size, trusted, ported)
+  spec names = every_name(graph)
+  spec expected = unmixed(graph, graph.nodes.size, trusted)
+  spec actual = unmixed(graph, graph.nodes.size, ported)
 
   // A stage is labeled a source exactly when it doesn't match on trusted inputs.
   claim if succeeds {
@@ -94,11 +95,15 @@ pub fn compare<Name: Key + Copy + Owned + Shown, Value: Owned, E>(
   }
 
   claim if succeeds { identical(result.answer, result.findings[graph.answer]) }
-  claim if succeeds { result.passes() == passes_with(graph, [], trusted, ported) }
+  claim if succeeds {
+    result.passes() == passes_with(graph, names, [], trusted, ported)
+  }
 
   // Each set passes, and doesn't with any one of its stages put back. A port that's wrong gets one.
   claim if succeeds {
-    every found in result.replacements { is_minimal_mend(graph, found.stages, trusted, ported) }
+    every found in result.replacements {
+      is_minimal_mend(graph, names, found.stages, trusted, ported)
+    }
   }
 
   claim if succeeds { result.replacements.is_empty() == result.passes() }
@@ -107,7 +112,11 @@ pub fn compare<Name: Key + Copy + Owned + Shown, Value: Owned, E>(
   }
 
   claim if succeeds {
-    every found in result.replacements { has_true_answer_errors(graph, found, trusted, ported) }
+    every found in result.replacements {
+      has_true_answer_errors(
+        graph, names, found.stages, found.answer_error, found.put_back_errors, trusted, ported,
+      )
+    }
   }
 
   // A port that's repeatable, as these proofs suppose, is never said not to be.
@@ -125,15 +134,15 @@ pub fn compare<Name: Key + Copy + Owned + Shown, Value: Owned, E>(
   drifted = mixing.Run<Name, Value> { replaced: [], outcomes: mixing.run_whole(graph, ported) }
   baselines = crossing.Baselines { trusted: standard.outcomes, ported: drifted.outcomes }
   findings = crossing.cross(graph, baselines, options.amplifier_gain, trusted, ported)
-  proof standard_is_genuine(graph, standard, trusted, ported)
   prove every at, finding in findings {
     finding.label.is_source == not matches_on_trusted_inputs(graph, at, trusted, ported)
   } by {
+    is_unmixed(graph, standard.outcomes, at, trusted)
     only_inputs_matter(graph.nodes[at], standard.outcomes[..at], standard.outcomes)
   }
 
-  proof is_as_from_scratch(graph, standard, graph.nodes.size, trusted, ported)
-  proof is_as_from_scratch(graph, drifted, graph.nodes.size, trusted, ported)
+  proof is_unmixed(graph, standard.outcomes, graph.nodes.size, trusted)
+  proof is_unmixed(graph, drifted.outcomes, graph.nodes.size, ported)
 
   // On just the trusted inputs, a stage inherits nothing, and its total error is its own.
   prove every at, finding in findings {
@@ -148,15 +157,23 @@ pub fn compare<Name: Key + Copy + Owned + Shown, Value: Owned, E>(
   }
 
   answer = findings[graph.answer]
-  prove (answer.total_error <= answer.tolerance) == passes_with(graph, [], trusted, ported) by {
-    is_as_from_scratch(graph, drifted, graph.answer + 1, trusted, ported)
+  prove (answer.total_error <= answer.tolerance)
+      == passes_with(graph, names, [], trusted, ported) by {
+    is_unmixed(graph, standard.outcomes, graph.answer + 1, trusted)
+    is_as_from_scratch(graph, names, drifted, graph.answer + 1, trusted, ported)
   }
 
   if answer.total_error <= answer.tolerance {
     return Report { findings, answer, replacements: [], stopped_early: false }
   }
 
-  searcher = search.Search { graph, standard, findings }
+  searcher = search.Search { graph, parts: standard.replaced, standard, findings }
   found = searcher.find(options.max_replacements, options.max_attempts, trusted, ported)
-  Report { findings, answer, replacements: found.replacements, stopped_early: found.stopped_early }
+  replacements = found.mends.map(mend => Replacement<Name> {
+    stages: mend.parts,
+    answer_error: mend.answer_error,
+    put_back_errors: mend.put_back_errors,
+  })
+
+  Report { findings, answer, replacements, stopped_early: found.stopped_early }
 }
