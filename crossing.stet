@@ -246,7 +246,7 @@ fn grew_at_most(times: F64, drifted: [Drift], output: Drift) -> Bool {
 
 // Compares two products of positive numbers with no rounding. An infinite one is over any that's
 // finite. The powers of 2 all go into one factor, so that only it can overflow or underflow.
-fn is_product_over(left: (F64, F64), right: (F64, F64, F64)) -> Bool {
+internal fn is_product_over(left: (F64, F64), right: (F64, F64, F64)) -> Bool {
   (a, a_power) = left.0.frexp()
   (b, b_power) = left.1.frexp()
   (x, x_power) = right.0.frexp()

@@ -2,6 +2,7 @@
 import printf
 import unicode
 import ./crossing { Finding }
+import ./routines { RoutineFinding }
 import ./search { Replacement }
 
 const usual_digits = 3
@@ -79,6 +80,18 @@ Report<Name: Copy + Owned + Shown> is Shown {
     out
   }
 }
+
+// What a comparison by routine found.
+pub data RoutineReport<Name: Key + Copy + Owned + Shown> {
+  // These two are just as in a Report.
+  findings: List<Finding<Name>>,
+  answer: Finding<Name>,
+  // A finding for each routine, in the order that their first stages run.
+  routines: List<RoutineFinding<Name>>,
+}
+
+// Whether the ported pipeline's final answer is within tolerance as it stands.
+pub fn RoutineReport.passes(self) -> Bool { @answer.total_error <= @answer.tolerance }
 
 // A table replaces or drops the characters that could break its lines.
 fn as_in_table(take name: Text) -> Text { unicode.format_table([[name]], []).trim_suffix("\n") }

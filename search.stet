@@ -120,6 +120,16 @@ internal fn Search.find<Name: Key + Copy + Owned + Shown, Value: Owned, Part: Ke
   Found { mends, stopped_early: not attempts.waiting.is_empty() }
 }
 
+// The answer's error when this part is ported, and all the others are trusted.
+internal fn Search.error_alone<Name: Key + Copy + Owned + Shown, Value: Owned, Part: Key + Copy + Owned, E>(
+  self,
+  part: Part,
+  trusted: Implementation<Name, Value, E>,
+  ported: Implementation<Name, Value, E>,
+) -> F64 fails CompareError | E {
+  @put_back(@standard, [part], trusted, ported).answer_error
+}
+
 // The sets of parts to keep ported, smallest first. Each is offered once.
 type Attempts<Part: Key + Copy + Owned> {
   // A set is always listed in this order, so that it has only one spelling.

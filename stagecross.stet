@@ -11,6 +11,7 @@ import ./meaning {
 }
 import ./mixing
 import ./report
+import ./routines { sum_up }
 import ./search
 import ./wiring
 
@@ -23,6 +24,9 @@ pub type Finding<Name: Owned> = crossing.Finding<Name>
 pub type Label = crossing.Label
 pub type OnDrift = crossing.OnDrift
 pub type Replacement<Name: Owned> = search.Replacement<Name>
+pub type RoutineReport<Name: Key + Copy + Owned + Shown> = report.RoutineReport<Name>
+pub type RoutineFinding<Name: Owned> = routines.RoutineFinding<Name>
+pub type RoutineLabel = routines.RoutineLabel
 
 pub data Options {
   // A stage is an amplifier only if it magnifies drift more than this many times.
@@ -176,4 +180,33 @@ pub fn compare<Name: Key + Copy + Owned + Shown, Value: Owned, E>(
   })
 
   Report { findings, answer, replacements, stopped_early: found.stopped_early }
+}
+
+// Compares two implementations routine by routine, for a calculation that calls each routine many
+// times. `routine_of` is asked once for each stage, and stages with equal texts are one routine.
+// The other arguments, and the failures, are those of `compare`.
+pub fn compare_by_routine<Name: Key + Copy + Owned + Shown, Value: Owned, E>(
+  graph: Graph<Name, Value>,
+  routine_of: fn(Name) -> Text,
+  trusted: fn(Name, [read Value]) -> Value? fails E,
+  ported: fn(Name, [read Value]) -> Value? fails E,
+  options: Options = Options {},
+) -> RoutineReport<Name> fails CompareError | E {
+  parts = graph.nodes.map(node => routine_of(node.stage.name))
+  outcomes = mixing.run_trusted(graph, trusted).outcomes
+  drifted = mixing.run_whole(graph, ported)
+  baselines = crossing.Baselines { trusted: outcomes, ported: drifted }
+  findings = crossing.cross(graph, baselines, options.amplifier_gain, trusted, ported)
+  answer = findings[graph.answer]
+
+  var findings_of = Map<Text, List<Finding<Name>>>()
+  for at, finding in findings { findings_of.get_or_insert(parts[at], []).push(finding) }
+
+  standard = mixing.Run<Text, Value> { replaced: findings_of.keys(), outcomes }
+  searcher = search.Search { graph, parts, standard, findings }
+  summed_up = findings_of.map((routine, its_findings) => {
+    sum_up(routine, its_findings, searcher.error_alone(routine, trusted, ported), answer.tolerance)
+  })
+
+  RoutineReport { findings, answer, routines: summed_up }
 }

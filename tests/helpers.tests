@@ -1,5 +1,7 @@
 // Small calculations on numbers, in which each stage is a weighted sum of its inputs.
-import stagecross { Graph, Label, Options, Report, Stage, compare }
+import stagecross {
+  Graph, Label, Options, Report, RoutineReport, Stage, compare, compare_by_routine,
+}
 import stagecross/distances
 
 // The ported stage adds `bias` to what the trusted one gives.
@@ -47,4 +49,19 @@ pub fn labels(report: Report<Text>) -> List<Label> { report.findings.map(finding
 
 pub fn sets(report: Report<Text>) -> List<List<Text>> {
   report.replacements.map(replacement => replacement.stages)
+}
+
+// `routines` has the routine of each of `sums`.
+pub fn compare_routines(
+  sums: [Sum],
+  routines: [Str],
+  options: Options = Options {},
+) -> RoutineReport<Text> {
+  compare_by_routine(
+    graph_of(sums),
+    name => routines[sums.find_where(sum => sum.name == name) else panic("it's one of sums")],
+    (name, inputs) => trusted_sum(sums, name, inputs),
+    (name, inputs) => ported_sum(sums, name, inputs),
+    options,
+  )
 }
