@@ -3,7 +3,7 @@ import printf
 import unicode
 import ./crossing { Finding }
 import ./routines { RoutineFinding }
-import ./search { Replacement }
+import ./search { Replacement, RoutineReplacement }
 
 const usual_digits = 3
 const all_digits = 17  // These are enough to tell any two F64s apart.
@@ -88,6 +88,11 @@ pub data RoutineReport<Name: Key + Copy + Owned + Shown> {
   answer: Finding<Name>,
   // A finding for each routine, in the order that their first stages run.
   routines: List<RoutineFinding<Name>>,
+  // Ways to bring the final answer within tolerance, fewest routines first. There are none if it
+  // already is.
+  replacements: List<RoutineReplacement>,
+  // Whether a limit in Options ended the search for more of those.
+  stopped_early: Bool,
 }
 
 // Whether the ported pipeline's final answer is within tolerance as it stands.

@@ -22,7 +22,18 @@ pub data Replacement<Name: Owned> {
   put_back_errors: List<F64>,
 }
 
-// The same for parts of either kind.
+// With the trusted versions of all these routines' stages, and the ported versions of the rest, the
+// final answer is within tolerance. If any one whole routine is put back, it isn't.
+pub data RoutineReplacement {
+  // In the order that their first stages run.
+  routines: List<Text>,
+  // The final answer's distance from the trusted one.
+  answer_error: F64,
+  // For each of `routines`, what that distance was with just that routine put back.
+  put_back_errors: List<F64>,
+}
+
+// Either of those, as the search finds it.
 internal data Mend<Part: Owned> { parts: List<Part>, answer_error: F64, put_back_errors: List<F64> }
 
 // What every trial is judged against.

@@ -27,6 +27,7 @@ pub type Replacement<Name: Owned> = search.Replacement<Name>
 pub type RoutineReport<Name: Key + Copy + Owned + Shown> = report.RoutineReport<Name>
 pub type RoutineFinding<Name: Owned> = routines.RoutineFinding<Name>
 pub type RoutineLabel = routines.RoutineLabel
+pub type RoutineReplacement = search.RoutineReplacement
 
 pub data Options {
   // A stage is an amplifier only if it magnifies drift more than this many times.
@@ -208,5 +209,23 @@ pub fn compare_by_routine<Name: Key + Copy + Owned + Shown, Value: Owned, E>(
     sum_up(routine, its_findings, searcher.error_alone(routine, trusted, ported), answer.tolerance)
   })
 
-  RoutineReport { findings, answer, routines: summed_up }
+  found = if answer.total_error <= answer.tolerance {
+    search.Found<Text> { mends: [], stopped_early: false }
+  } else {
+    searcher.find(options.max_replacements, options.max_attempts, trusted, ported)
+  }
+
+  replacements = found.mends.map(mend => RoutineReplacement {
+    routines: mend.parts,
+    answer_error: mend.answer_error,
+    put_back_errors: mend.put_back_errors,
+  })
+
+  RoutineReport {
+    findings,
+    answer,
+    routines: summed_up,
+    replacements,
+    stopped_early: found.stopped_early,
+  }
 }

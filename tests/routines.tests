@@ -1,5 +1,5 @@
 // Comparing by routine.
-import stagecross { RoutineReport, compare, compare_by_routine }
+import stagecross { Options, RoutineReplacement, RoutineReport, compare_by_routine }
 import ./helpers { Sum, compare_routines, compare_sums, graph_of }
 
 fn copies(name: Str, input: Str, bias: F64 = 0.0, tolerance: F64 = 1.0) -> Sum {
@@ -12,6 +12,10 @@ fn errors_alone(report: RoutineReport<Text>) -> List<(Text, F64)> {
 
 fn worst_stages(report: RoutineReport<Text>) -> List<Text> {
   report.routines.map(found => found.worst?.stage else "-")
+}
+
+fn sets(report: RoutineReport<Text>) -> List<List<Text>> {
+  report.replacements.map(found => found.routines)
 }
 
 fn account_routine(name: Str) -> Text {
@@ -45,6 +49,13 @@ test "a routine whose calls are all within tolerance builds up" {
   expect errors_alone(report) == [("open", 0.0), ("deposit", 25.0), ("fee", 2.0)]
   expect worst_stages(report) == ["-", "d1", "f40"]
   expect report.routines[1].stages == List.filled_by(100, at => "d{at + 1}")
+  expect report.replacements == [
+    RoutineReplacement {
+      routines: ["deposit", "fee"],
+      answer_error: 0.0,
+      put_back_errors: [25.0, 2.0],
+    },
+  ]
 }
 
 test "a routine whose errors cancel is still a source" {
@@ -65,6 +76,7 @@ test "a routine whose errors cancel is still a source" {
 
   expect report.routines.map(found => found.label) == [:source, :source]
   expect errors_alone(report) == [("units", 0.0), ("finish", 3.0)]
+  expect sets(report) == [["finish"]]
 }
 
 test "routines may feed each other both ways" {
@@ -72,6 +84,10 @@ test "routines may feed each other both ways" {
   report = compare_routines(sums, ["p", "q", "p"])
   expect report.findings == compare_sums(sums).findings and report.answer.total_error == 4.0
   expect errors_alone(report) == [("p", 8.0), ("q", 4.0)] and worst_stages(report) == ["a", "b"]
+
+  // Replacing just the stage c would pass, but that's only some of a routine.
+  expect report.replacements
+    == [RoutineReplacement { routines: ["p", "q"], answer_error: 0.0, put_back_errors: [8.0, 4.0] }]
 }
 
 test "a routine that the answer doesn't need is labeled" {
@@ -84,7 +100,7 @@ test "a routine that the answer doesn't need is labeled" {
   ]
 
   report = compare_routines(sums, ["r", "r", "r", "draw", "draw"])
-  expect report.passes() and report.answer.total_error == 3.5
+  expect report.passes() and report.answer.total_error == 3.5 and report.replacements.is_empty()
   expect report.routines.map(found => (found.sources, found.amplifiers)) == [(0, 1), (2, 1)]
   expect errors_alone(report) == [("r", 3.5), ("draw", 0.0)]
     and worst_stages(report) == ["b", "axis"]
@@ -105,6 +121,81 @@ test "routines that each pass alone can fail together" {
   expect report.routines.map(found => found.label) == [:passes_alone, :passes_alone]
   expect errors_alone(report) == [("read", 0.5), ("lookup", 0.0)]
   expect report.routines[1].fragile == 1 and report.routines[1].worst is none
+  expect report.replacements.map(found => (found.routines[0], found.answer_error)).sorted()
+    == [("lookup", 0.5), ("read", 0.0)]
+  expect sets(report).sorted() == [["lookup"], ["read"]]
+}
+
+test "a port that fails once and then passes is refused, with the stage that varied" {
+  var calls_of_b = 0
+  _ = compare_by_routine(
+    graph_of([Sum { name: "a" }, copies("b", "a"), copies("c", "b")]),
+    name => if name == "a" { "load" } else { "step" },
+    (_, inputs) => inputs.sum(x => x),
+    (name, inputs) => {
+      if name == "b" { calls_of_b += 1 }
+      inputs.sum(x => x) + if name == "b" and calls_of_b == 1 { 5.0 } else { 0.0 }
+    },
+  ) catch e {
+    expect "{e}" == "the port isn't repeatable: two runs first differ at stage b"
+    return
+  }
+
+  panic("it wasn't refused")
+}
+
+// Each stage adds its bias to the one before.
+fn chain_of(biases: [F64]) -> List<Sum> {
+  List.filled_by(biases.size, at => {
+    if at == 0 {
+      Sum { name: "0", bias: biases[0] }
+    } else {
+      copies("{at}", "{at - 1}", biases[at])
+    }
+  })
+}
+
+test "a set with fewer routines goes first, however many stages they have" {
+  report = compare_routines(chain_of([0.375, 0.25, 0.25, 0.375, 0.25]), ["z", "y", "y", "x", "y"])
+  expect sets(report) == [["y"], ["z", "x"]] and not report.stopped_early
+}
+
+test "at any limit, one set has only source routines, and the report says that it stopped" {
+  // The only source among s's stages is one that the answer doesn't need.
+  sums = [Sum { name: "a", bias: 0.5 }, copies("answer", "a", 0.75), copies("plot", "a", 1.25)]
+
+  options = each(Options { max_replacements: 1 }, Options { max_attempts: 1 })
+  report = compare_routines(sums, ["s", "t", "s"], options)
+  expect sets(report) == [["s"]] and report.stopped_early
+}
+
+// The answer adds up every other stage, so each mixed run calls it once.
+fn calls_of_answer(stages_each: Size) -> Int {
+  routines = ["x", "y", "z"]
+  var sums = List.filled_by(3 * stages_each, at => Sum { name: "{at}" })
+  sums.push(Sum { name: "answer", terms: sums.map(sum => (sum.name, 1.0)) })
+
+  // Only the first three stages drift, so that labeling the answer always takes as many calls.
+  var trusted_calls = 0, ported_calls = 0
+  report = compare_by_routine(
+    graph_of(sums),
+    name => if name.to_int() is some(at) { routines[at % 3] } else { "total" },
+    (name, inputs) => {
+      if name == "answer" { trusted_calls += 1 }
+      inputs.sum(x => x)
+    },
+    (name, inputs) => {
+      if name == "answer" { ported_calls += 1 }
+      inputs.sum(x => x) + if name is "0" | "1" | "2" { 0.5 } else { 0.0 }
+    },
+  )
+
+  expect sets(report).sorted() == [["x"], ["y"], ["z"]]
+  trusted_calls + ported_calls
+}
+
+test "the number of mixed runs doesn't depend on how many stages a routine has" {
+  expect calls_of_answer(each(2, 300)) == calls_of_answer(1)
 }
 
 // The worst of a routine's stages, which have these own errors and tolerances.
