@@ -7,6 +7,7 @@ import ./search { Replacement, RoutineReplacement }
 
 const usual_digits = 3
 const all_digits = 17  // These are enough to tell any two F64s apart.
+const limit_line = "\nThe search reached a limit, so there may be other sets."
 
 pub data Report<Name: Copy + Owned + Shown> {
   // A finding for each stage, in the order that they run.
@@ -65,18 +66,9 @@ Report<Name: Copy + Owned + Shown> is Shown {
     for finding in @findings { rows.push(row_for(finding)) }
 
     var out = unicode.format_table(rows, [:left, :left, :right, :right, :right, :right, :right])
-    verdict = if @passes() { "within" } else { "outside" }
-    error = number(@answer.total_error, digits_for(@answer))
-    out.add("\nThe answer is off by {error}, which is {verdict} tolerance.")
-    for replacement in @replacements {
-      names = replacement.stages.map(name => as_in_table("{name}")).join(" + ")
-      out.add("\nWith trusted {names}, it's off by {number(replacement.answer_error)}.")
-    }
-
-    if @stopped_early {
-      out.add("\nThe search reached a limit, so there may be other sets.")
-    }
-
+    out.add(verdict_line(@answer, @passes()))
+    for found in @replacements { out.add(set_line(found.stages, found.answer_error)) }
+    if @stopped_early { out.add(limit_line) }
     out
   }
 }
@@ -98,6 +90,62 @@ pub data RoutineReport<Name: Key + Copy + Owned + Shown> {
 // Whether the ported pipeline's final answer is within tolerance as it stands.
 pub fn RoutineReport.passes(self) -> Bool { @answer.total_error <= @answer.tolerance }
 
+table RoutineColumn | align: unicode.Align {
+  routine           | :left
+  label             | :left
+  stages            | :right
+  sources           | :right
+  amplifiers        | :right
+  fragile           | :right
+  worst             | :left
+  tolerance         | :right
+  own               | :right
+  alone             | :right
+}
+
+// A table of the routines, and then the verdict and each replacement set.
+RoutineReport<Name: Key + Copy + Owned + Shown> is Shown {
+  fn text(self) -> Text {
+    var rows: List<List<Text>> = [RoutineColumn.all.map(column => "{column.name}")]
+    for routine in @routines { rows.push(@row_for(routine)) }
+
+    var out = unicode.format_table(rows, RoutineColumn.all.map(column => column.align))
+    out.add(verdict_line(@answer, @passes()))
+    for found in @replacements { out.add(set_line(found.routines, found.answer_error)) }
+    if @stopped_early { out.add(limit_line) }
+    out
+  }
+}
+
+fn RoutineReport.row_for(self, routine: RoutineFinding<Name>) -> List<Text> {
+  counts = [routine.stages.size, routine.sources, routine.amplifiers, routine.fragile]
+  [routine.routine, routine.label.name.replace("_", " ")]
+    + counts.map(count => "{count}")
+    + @cells_for_worst(routine.worst)
+    + [@text_alone(routine)]
+}
+
+fn RoutineReport.cells_for_worst(self, finding: Finding<Name>?) -> List<Text> {
+  worst = finding else return ["-", "-", "-"]
+  digits = digits_for(worst)
+  ["{worst.stage}", number(worst.tolerance, digits), number(worst.own_error, digits)]
+}
+
+fn RoutineReport.text_alone(self, routine: RoutineFinding<Name>) -> Text {
+  number(routine.error_alone, fewest_digits([routine.error_alone], @answer.tolerance))
+}
+
+fn verdict_line<Name: Owned>(answer: Finding<Name>, passes: Bool) -> Text {
+  verdict = if passes { "within" } else { "outside" }
+  error = number(answer.total_error, digits_for(answer))
+  "\nThe answer is off by {error}, which is {verdict} tolerance."
+}
+
+fn set_line<Name: Shown>(names: [Name], answer_error: F64) -> Text {
+  joined = names.map(name => as_in_table("{name}")).join(" + ")
+  "\nWith trusted {joined}, it's off by {number(answer_error)}."
+}
+
 // A table replaces or drops the characters that could break its lines.
 fn as_in_table(take name: Text) -> Text { unicode.format_table([[name]], []).trim_suffix("\n") }
 
@@ -114,15 +162,17 @@ fn row_for<Name: Owned + Shown>(finding: Finding<Name>) -> List<Text> {
   ]
 }
 
-// The fewest digits at which no error that's out of tolerance looks equal to the tolerance. Numbers
-// that look different can look equal again with one more digit, so the errors are tried together.
 fn digits_for<Name: Owned>(finding: Finding<Name>) -> Size {
   errors: List<F64?> = [finding.own_error, finding.on_drift?.inherited_error, finding.total_error]
-  too_large = errors.filter(error => error is some(size) and size > finding.tolerance)
+  fewest_digits(errors, finding.tolerance)
+}
+
+// The fewest digits at which no error that's out of tolerance looks equal to the tolerance. Numbers
+// that look different can look equal again with one more digit, so the errors are tried together.
+fn fewest_digits(errors: [F64?], tolerance: F64) -> Size {
+  too_large = errors.filter(error => error is some(size) and size > tolerance)
   for digits in usual_digits..all_digits {
-    if too_large.all(error => number(error, digits) != number(finding.tolerance, digits)) {
-      return digits
-    }
+    if too_large.all(error => number(error, digits) != number(tolerance, digits)) { return digits }
   }
 
   all_digits

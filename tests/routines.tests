@@ -45,6 +45,16 @@ test "a routine whose calls are all within tolerance builds up" {
     (name, inputs) => account_step(name, inputs, 1.25, if name == "f40" { 2.5 } else { 0.5 }),
   )
 
+  expect "{report}" == """
+    routine  label         stages  sources  amplifiers  fragile  worst  tolerance   own  alone
+    open     passes alone       1        0           0        0  -              -     -      0
+    deposit  builds up        100        0           0        0  d1             1  0.25     25
+    fee      source           100        1           0        0  f40            1     2      2
+
+    The answer is off by 23, which is outside tolerance.
+    With trusted deposit + fee, it's off by 0.
+    """
+
   expect report.routines.map(found => found.label) == [:passes_alone, :builds_up, :source]
   expect errors_alone(report) == [("open", 0.0), ("deposit", 25.0), ("fee", 2.0)]
   expect worst_stages(report) == ["-", "d1", "f40"]
@@ -104,6 +114,13 @@ test "a routine that the answer doesn't need is labeled" {
   expect report.routines.map(found => (found.sources, found.amplifiers)) == [(0, 1), (2, 1)]
   expect errors_alone(report) == [("r", 3.5), ("draw", 0.0)]
     and worst_stages(report) == ["b", "axis"]
+  expect "{report}" == """
+    routine  label         stages  sources  amplifiers  fragile  worst  tolerance    own  alone
+    r        passes alone       3        0           1        0  b              1    0.5    3.5
+    draw     source             2        2           1        0  axis           0  0.125      0
+
+    The answer is off by 3.5, which is within tolerance.
+    """
 }
 
 test "routines that each pass alone can fail together" {
@@ -124,6 +141,8 @@ test "routines that each pass alone can fail together" {
   expect report.replacements.map(found => (found.routines[0], found.answer_error)).sorted()
     == [("lookup", 0.5), ("read", 0.0)]
   expect sets(report).sorted() == [["lookup"], ["read"]]
+  expect "{report}".lines()[2].words().list()
+    == ["lookup", "passes", "alone", "1", "0", "0", "1", "-", "-", "-", "0"]
 }
 
 test "a port that fails once and then passes is refused, with the stage that varied" {
@@ -167,6 +186,7 @@ test "at any limit, one set has only source routines, and the report says that i
   options = each(Options { max_replacements: 1 }, Options { max_attempts: 1 })
   report = compare_routines(sums, ["s", "t", "s"], options)
   expect sets(report) == [["s"]] and report.stopped_early
+  expect "{report}".lines().last() == "The search reached a limit, so there may be other sets."
 }
 
 // The answer adds up every other stage, so each mixed run calls it once.

@@ -1,7 +1,9 @@
 import printf
 import random
-import stagecross { Finding, OnDrift, Options, Report, compare }
-import ./helpers { Sum, compare_sums, graph_of }
+import stagecross {
+  Finding, OnDrift, Options, Report, RoutineFinding, RoutineReport, compare, compare_by_routine,
+}
+import ./helpers { Sum, compare_routines, compare_sums, graph_of }
 
 test "a report that passes is printed with no replacement" {
   expect "{compare_sums([Sum { name: "a", bias: 0.5 }])}" == """
@@ -146,5 +148,91 @@ test "a set's line shows any name just as the table does" (before: Text, after: 
 
     expect lines[1].strip_suffix("  source          1    5          0      5     -") is some(shown)
       and lines[4] == "With trusted {shown}, it's off by 0."
+  }
+}
+
+test "a routine's row shows a small excess, and a newline doesn't split its lines" {
+  report = compare_by_routine(
+    graph_of([Sum { name: "a" }]),
+    _ => "net\npay",
+    (_, _) => 2.0,
+    (_, _) => 3.0001,
+  )
+  expect "{report}" == """
+    routine  label   stages  sources  amplifiers  fragile  worst  tolerance     own   alone
+    net\u{fffd}pay  source       1        1           0        0  a              1  1.0001  1.0001
+
+    The answer is off by 1.0001, which is outside tolerance.
+    With trusted net\u{fffd}pay, it's off by 0.
+    """
+}
+
+test "a routine and its worst stage are named just as a stage's row names it" (name: Text) {
+  for odd in odd_parts {
+    sums = [Sum { name: "routine{name}{odd}", bias: 5.0 }]
+    by_stage = "{compare_sums(sums)}"
+    by_routine = "{compare_routines(sums, [sums[0].name])}"
+    shown = by_stage.lines()[1].trim_suffix("  source          1    5          0      5     -")
+    expect by_routine.lines()[1]
+      == "{shown}  source       1        1           0        0  {shown}          1    5      5"
+    expect by_routine.lines()[2..] == by_stage.lines()[2..]
+  }
+}
+
+fn finding_near(stage: Int, tolerance: F64, edit rng: random.Rng) -> Finding<Int> {
+  Finding {
+    stage,
+    label: :source,
+    tolerance,
+    own_error: near(tolerance, edit rng),
+    total_error: near(tolerance, edit rng),
+    on_drift: OnDrift { inherited_error: near(tolerance, edit rng), disagreement: 0.0, gain: none },
+  }
+}
+
+// The tolerance, own error and error alone in the row of a report with one routine.
+fn routine_cells(worst: Finding<Int>, answer: Finding<Int>, error_alone: F64) -> List<Text> {
+  routine = RoutineFinding<Int> {
+    routine: "r",
+    label: :source,
+    stages: [worst.stage],
+    sources: 1,
+    amplifiers: 0,
+    fragile: 0,
+    worst,
+    error_alone,
+  }
+
+  report = RoutineReport<Int> {
+    findings: [],
+    answer,
+    routines: [routine],
+    replacements: [],
+    stopped_early: false,
+  }
+
+  copy "{report}".lines()[1].words().map(word => "{word}")[7..]
+}
+
+// The tolerance and own error in a stage's row.
+fn stage_cells(answer: Finding<Int>) -> List<Text> {
+  report = Report<Int> { findings: [answer], answer, replacements: [], stopped_early: false }
+  copy "{report}".lines()[1].words().map(word => "{word}")[2..4]
+}
+
+test "a routine's row has its worst stage's digits, and just enough for its error alone" (
+  seed: Int,
+) {
+  var rng = random.new(seed)
+  ordinary = rng.float().ldexp(rng.below(2098) - 1074)
+  for tolerance in [0.0, 5e-324, 1.0, 1.005, 999.5, F64.max_value(), rng.float(), ordinary] {
+    worst = finding_near(0, rng.float(), edit rng)
+    alone = near(tolerance, edit rng)
+    cells = routine_cells(worst, finding_near(1, tolerance, edit rng), alone)
+    expect cells[..2] == stage_cells(worst)
+
+    choices = List.filled_by(20, more => rounded([tolerance, alone], 3 + more))
+    expect choices.first_where(choice => is_clear([tolerance, alone], choice)) is some(fewest)
+      and fewest[1] == cells[2]
   }
 }
