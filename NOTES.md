@@ -48,3 +48,4 @@ There are none.
 - A routine with no stage that the answer needs is never proposed. If replacing all the source routines mends the answer, one set has only those. No set is repeated, and those with fewer routines come first.
 - The number of mixed runs in a comparison by routine depends on the number of routines and the limits, and not on how many stages a routine has.
 - A routine's row prints its worst stage's tolerance and own error as that stage's row would. Its error alone has three digits, or, if it's outside the answer's tolerance, the fewest at which the two differ.
+- If a routine's worst stage is the answer, and its tolerance would then print the same as an error alone that's outside it, as 0.9996 and 1 do, that tolerance and own error get more digits, to keep rule 10.

@@ -127,7 +127,18 @@ fn RoutineReport.row_for(self, routine: RoutineFinding<Name>) -> List<Text> {
 
 fn RoutineReport.cells_for_worst(self, finding: Finding<Name>?) -> List<Text> {
   worst = finding else return ["-", "-", "-"]
-  digits = digits_for(worst)
+
+  // The answer's tolerance is also that of every error alone, so it can't look like one that's
+  // over.
+  taken = if worst.stage == @answer.stage {
+    @routines
+      .filter(routine => routine.error_alone > worst.tolerance)
+      .map(routine => @text_alone(routine))
+  } else {
+    []
+  }
+
+  digits = digits_for(worst, taken)
   ["{worst.stage}", number(worst.tolerance, digits), number(worst.own_error, digits)]
 }
 
@@ -162,17 +173,21 @@ fn row_for<Name: Owned + Shown>(finding: Finding<Name>) -> List<Text> {
   ]
 }
 
-fn digits_for<Name: Owned>(finding: Finding<Name>) -> Size {
+fn digits_for<Name: Owned>(finding: Finding<Name>, taken: [Text] = []) -> Size {
   errors: List<F64?> = [finding.own_error, finding.on_drift?.inherited_error, finding.total_error]
-  fewest_digits(errors, finding.tolerance)
+  fewest_digits(errors, finding.tolerance, taken)
 }
 
 // The fewest digits at which no error that's out of tolerance looks equal to the tolerance. Numbers
 // that look different can look equal again with one more digit, so the errors are tried together.
-fn fewest_digits(errors: [F64?], tolerance: F64) -> Size {
+// The tolerance can't be printed as one of `taken` either.
+fn fewest_digits(errors: [F64?], tolerance: F64, taken: [Text] = []) -> Size {
   too_large = errors.filter(error => error is some(size) and size > tolerance)
   for digits in usual_digits..all_digits {
-    if too_large.all(error => number(error, digits) != number(tolerance, digits)) { return digits }
+    if too_large.all(error => number(error, digits) != number(tolerance, digits))
+        and not taken.any(text => text == number(tolerance, digits)) {
+      return digits
+    }
   }
 
   all_digits

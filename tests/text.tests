@@ -236,3 +236,37 @@ test "a routine's row has its worst stage's digits, and just enough for its erro
       and fewest[1] == cells[2]
   }
 }
+
+// At three digits the answer's tolerance is 1, and no number of digits prints 1 in another way.
+test "the answer's tolerance gets more digits if it would look equal to an error alone" {
+  sums = [
+    Sum { name: "a", bias: 1.0, tolerance: 2.0 },
+    Sum { name: "b", terms: [("a", 1.0)], bias: -0.5, tolerance: 0.9996 },
+    Sum { name: "answer", terms: [("b", 1.0)], bias: -0.25, tolerance: 0.9996 },
+  ]
+
+  expect "{compare_routines(sums, ["p", "q", "r"])}" == """
+    routine  label         stages  sources  amplifiers  fragile  worst   tolerance   own  alone
+    p        builds up          1        0           0        0  a               2     1      1
+    q        passes alone       1        0           1        0  b          0.9996   0.5    0.5
+    r        passes alone       1        0           0        0  answer     0.9996  0.25   0.25
+
+    The answer is off by 0.25, which is within tolerance.
+    """
+}
+
+test "an error alone that's out of tolerance never prints as the answer's tolerance" (seed: Int) {
+  var rng = random.new(seed)
+  for tolerance in [0.0, 0.9996, 1.0, 2.0 / 3.0, 999.5, rng.float()] {
+    answer = finding_near(0, tolerance, edit rng)
+    as_shown = stage_cells(answer)[0].to_float() else panic("it's a number")
+    for alone in [as_shown, near(as_shown, edit rng), near(tolerance, edit rng)] {
+      cells = routine_cells(answer, answer, alone)
+      expect is_clear([tolerance, answer.own_error, alone], cells)
+
+      // Only such a clash changes the stage's own cells.
+      expect cells[..2] == stage_cells(answer)
+        or (alone > tolerance and cells[2] == stage_cells(answer)[0])
+    }
+  }
+}
