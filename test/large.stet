@@ -1,5 +1,5 @@
 // Compares calculations far larger than most real ones, and checks what's found.
-import stagecross { Graph, Report, Stage, compare }
+import stagecross { Graph, Report, Stage, compare, compare_by_routine }
 import stagecross/distances
 
 // Each stage adds up its inputs, and the last one is the answer. A ported stage is off by 1 if it's
@@ -40,6 +40,37 @@ fn check<E>(title: Str, wrong: [Int], run: fn() -> Report<Int> fails E) {
   }
 }
 
+// Each stage copies the one before, and every ported stage adds 2.
+fn check_by_routine() {
+  names: List<Text> = ["w", "x", "y", "z"]
+  stages = List.filled_by(100_000, name => Stage<Int, F64> {
+    name,
+    inputs: previous(name),
+    distance: distances.absolute,
+    tolerance: 1.0,
+  })
+
+  started = Clock.monotonic()
+  report = compare_by_routine(
+    Graph.new(stages, 99_999),
+    name => names[name % 4],
+    (_, inputs) => inputs.sum(x => x),
+    (_, inputs) => inputs.sum(x => x) + 2.0,
+  )
+
+  Console.print("4 routines of 25,000 stages, all wrong: {Clock.monotonic() - started}")
+  is_rightly_summed = report.routines.map(found => found.routine) == names
+    and report.routines.all(found => {
+      found.stages.size == 25_000 and found.sources == 25_000 and found.error_alone == 50_000.0
+    })
+
+  if not is_rightly_summed { panic("by routine: wrong findings") }
+  [found] = report.replacements else panic("by routine: there should be one set")
+  if found.routines != names or found.put_back_errors != List.filled(4, 50_000.0) {
+    panic("by routine: wrong replacement set")
+  }
+}
+
 fn main() {
   few = [7, 50_000, 99_000]
   check("a chain of 100,000 stages, 3 wrong", few, () => {
@@ -57,4 +88,6 @@ fn main() {
       name => name % 100 == 0 and name < 20_000,
     )
   })
+
+  check_by_routine()
 }

@@ -1,5 +1,5 @@
 // What `compare` does with the functions and results that it's given.
-import stagecross { CompareError, Graph, Stage, compare }
+import stagecross { CompareError, Graph, Stage, compare, compare_by_routine }
 import ./helpers { Sum, graph_of, ported_sum, trusted_sum }
 
 data Crashed {}
@@ -49,6 +49,35 @@ test "a failure at any call ends the comparison there" {
   for call in 1..=whole.ticks {
     var fuse = FakeFuse { blows_at: call }
     with Fuse = edit fuse { expect compare_with_fuse() fails Crashed {} }
+    expect fuse.ticks == call
+  }
+}
+
+fn compare_routines_with_fuse() {
+  _ = compare_by_routine(
+    graph_of(sums),
+    name => if name == "a" { "first" } else { "rest" },
+    (name, inputs) => if Fuse.blows(name) {
+      fail Crashed {}
+    } else {
+      trusted_sum(sums, name, inputs)
+    },
+    (name, inputs) => if Fuse.blows(name) {
+      fail Crashed {}
+    } else {
+      ported_sum(sums, name, inputs)
+    },
+  )
+}
+
+test "a failure at any call ends a comparison by routine there" {
+  var whole = FakeFuse { blows_at: 0 }
+  with Fuse = edit whole { compare_routines_with_fuse() }
+  expect whole.ticks > 4 * sums.size + 2
+
+  for call in 1..=whole.ticks {
+    var fuse = FakeFuse { blows_at: call }
+    with Fuse = edit fuse { expect compare_routines_with_fuse() fails Crashed {} }
     expect fuse.ticks == call
   }
 }

@@ -1,7 +1,10 @@
 // Checks reports on generated calculations against a plain model, which shares no code with the
 // package and runs every pipeline from scratch.
 import random
-import stagecross { CompareError, Finding, Graph, Label, OnDrift, Options, Report, Stage, compare }
+import stagecross {
+  CompareError, Finding, Graph, Label, OnDrift, Options, Report, RoutineFinding, RoutineLabel,
+  RoutineReport, Stage, compare, compare_by_routine,
+}
 
 type Formula = sum | difference | product | remainder | not_negative
 type Flaw = sound | plus(Small) | minus(Small) | wrong_if_odd | stops_if_odd
@@ -204,7 +207,7 @@ fn traced(steps: [Step], is_trusted: Bool, stage: Int, inputs: [read Traced]) ->
 // implementation was called.
 data Observed { report: Report<Int>, computed: List<Set<Int>>, calls: Int }
 
-fn run_comparison(steps: [Step], answer: Int, options: Options) -> Observed {
+fn graph_of(steps: [Step], answer: Int) -> Graph<Int, Traced> {
   stages = all_stages(steps).reversed().map(stage => Stage<Int, Traced> {
     name: stage,
     inputs: inputs_of(steps, stage),
@@ -212,10 +215,14 @@ fn run_comparison(steps: [Step], answer: Int, options: Options) -> Observed {
     tolerance: F64(steps[stage].tolerance),
   })
 
+  Graph.new(stages, answer) catch e { panic("{e}") }
+}
+
+fn run_comparison(steps: [Step], answer: Int, options: Options) -> Observed {
   var by_trusted = List<Set<Int>>(), by_ported = List<Set<Int>>()
   var trusted_calls = 0, ported_calls = 0
   report = compare(
-    Graph.new(stages, answer) catch e { panic("{e}") },
+    graph_of(steps, answer),
     (stage, inputs) => {
       trusted_calls += 1
       value = try traced(steps, true, stage, inputs)
@@ -391,4 +398,182 @@ test "when errors only add up, every minimal set is found" (biases: Biases, tole
 
   report = run_comparison(steps, steps.size - 1, unlimited).report
   expect Set.of(report.replacements.map(found => found.stages)) == minimal
+}
+
+// Comparing by routine. `routines` has each stage's routine.
+fn stages_in(routines: [Text], chosen: [Text]) -> List<Int> {
+  List.filled_by(routines.size, stage => stage).filter(stage => chosen.has(routines[stage]))
+}
+
+// These numbers are small, so dividing makes no false tie.
+fn in_tolerances(finding: Finding<Int>) -> F64 {
+  if finding.tolerance == 0.0 { F64.infinity() } else { finding.own_error / finding.tolerance }
+}
+
+// `findings` has those of just this routine's stages.
+fn routine_finding_of(
+  steps: [Step],
+  answer: Int,
+  routine: Str,
+  findings: [Finding<Int>],
+) -> RoutineFinding<Int> {
+  stages = findings.map(finding => finding.stage)
+  error_alone = error_of(steps, all_stages(steps).filter(stage => not stages.has(stage)), answer)
+  wrong = findings.filter(finding => finding.own_error != 0.0)
+  label: RoutineLabel = if findings.any(finding => finding.own_error > finding.tolerance) {
+    :source
+  } else if error_alone <= F64(steps[answer].tolerance) {
+    :passes_alone
+  } else {
+    :builds_up
+  }
+
+  RoutineFinding {
+    routine,
+    label,
+    stages,
+    sources: named(findings, [:source, :source_and_amplifier]).size,
+    amplifiers: named(findings, [:amplifier, :source_and_amplifier]).size,
+    fragile: named(findings, [:fragile]).size,
+    worst: wrong
+      .filter(one => wrong.all(other => in_tolerances(one) >= in_tolerances(other)))
+      .first(),
+    error_alone,
+  }
+}
+
+// Also returns the trusted stages behind each answer that was really computed.
+fn run_by_routine(
+  steps: [Step],
+  routines: [Text],
+  answer: Int,
+  options: Options,
+) -> (RoutineReport<Int>, List<Set<Int>>) {
+  var by_trusted = List<Set<Int>>(), by_ported = List<Set<Int>>(), asked = List<Int>()
+  report = compare_by_routine(
+    graph_of(steps, answer),
+    stage => {
+      asked.push(stage)
+      routines[stage]
+    },
+    (stage, inputs) => {
+      value = try traced(steps, true, stage, inputs)
+      if stage == answer { by_trusted.push(value.trusted) }
+      value
+    },
+    (stage, inputs) => {
+      value = try traced(steps, false, stage, inputs)
+      if stage == answer { by_ported.push(value.trusted) }
+      value
+    },
+    options,
+  )
+
+  expect asked.sorted() == all_stages(steps)
+  (report, by_trusted + by_ported)
+}
+
+fn check_routine_sets(steps: [Step], routines: [Text], answer: Int, options: Options) {
+  (report, computed) = run_by_routine(steps, routines, answer, options)
+  tolerance = F64(steps[answer].tolerance)
+  names = report.routines.map(found => found.routine)
+  expect report.replacements.is_empty() == (error_of(steps, [], answer) <= tolerance)
+  expect report.replacements.size <= min(options.max_replacements, options.max_attempts)
+  expect report.replacements.map(found => found.routines.size).is_sorted()
+  for found in report.replacements {
+    replaced = stages_in(routines, found.routines)
+    needed = replaced.filter(stage => leads_to(steps, stage, answer))
+    expect found.routines == names.filter(name => needed.any(stage => routines[stage] == name))
+    expect report.replacements.count(other => other.routines == found.routines) == 1
+    expect computed.has(Set.of(needed))
+    expect found.answer_error == error_of(steps, replaced, answer)
+      and found.answer_error <= tolerance
+    expect found.put_back_errors == found.routines.map(name => {
+      error_of(steps, replaced.filter(stage => routines[stage] != name), answer)
+    })
+
+    expect found.put_back_errors.all(error => error > tolerance)
+  }
+
+  sources = report.routines.filter(found => found.label == :source).map(found => found.routine)
+  if not report.passes() and error_of(steps, stages_in(routines, sources), answer) <= tolerance {
+    expect report.replacements.any(found => found.routines.all(name => sources.has(name)))
+  }
+
+  full = run_by_routine(steps, routines, answer, unlimited).0
+  expect not full.stopped_early
+    and (report.stopped_early or report.replacements == full.replacements)
+}
+
+// Returns the report, or none if the comparison was refused just as one by stage is.
+fn checked_routine_report(
+  steps: [Step],
+  routines: [Text],
+  answer: Int,
+  amplifier_gain: F64,
+) -> RoutineReport<Int>? {
+  options = Options { ..unlimited, amplifier_gain }
+  by_stage = run_comparison(steps, answer, options).report catch refusal {
+    _ = run_by_routine(steps, routines, answer, options) catch e {
+      expect e == refusal
+      return none
+    }
+
+    panic("it wasn't refused")
+  }
+
+  report = run_by_routine(steps, routines, answer, options).0
+  expect report.findings == by_stage.findings and report.answer == by_stage.answer
+  expect report.passes() == by_stage.passes()
+
+  findings = report.findings.map(finding => finding_of(steps, finding.stage, amplifier_gain))
+  var names = List<Text>()
+  for finding in findings { _ = names.push_unique(routines[finding.stage]) }
+  expect report.routines == names.map(name => {
+    routine_finding_of(
+      steps,
+      answer,
+      name,
+      findings.filter(finding => routines[finding.stage] == name),
+    )
+  })
+
+  for limits in [options, Options { max_replacements: 1 }, Options { max_attempts: 2 }] {
+    check_routine_sets(steps, routines, answer, limits)
+  }
+
+  report
+}
+
+test "a report by routine agrees with the model" (
+  steps: Steps,
+  owners: [Small; 7],
+  pick: u8,
+  extra_gain: Small,
+) {
+  routines = all_stages(steps).map(stage => "{owners[stage]}")
+  _ = checked_routine_report(steps, routines, steps.size - 1, 2.0)
+  _ = checked_routine_report(steps, routines, Int(pick) % steps.size, 1.0 + F64(extra_gain))
+}
+
+test "reports by routine with every label agree with the model" {
+  var rng = random.new(2), seen = List<RoutineLabel>(), refused = 0, with_several_sets = 0
+  for _ in 0..2000 {
+    var steps = List<Step>(), routines = List<Text>()
+    for _ in 0..6 {
+      steps.push(random_step(edit rng))
+      routines.push("{rng.below(4)}")
+    }
+
+    some(report) = checked_routine_report(steps, routines, 5, 2.0) else {
+      refused += 1
+      continue
+    }
+
+    for found in report.routines { seen.push(found.label) }
+    if report.replacements.size > 1 { with_several_sets += 1 }
+  }
+
+  expect RoutineLabel.all.all(label => seen.count(each => each == label) >= 20)
+  expect refused >= 20 and with_several_sets >= 20
 }

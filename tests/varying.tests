@@ -1,6 +1,6 @@
 // Ports that don't give the same result each time.
 import random
-import stagecross { Graph, Stage, compare }
+import stagecross { Graph, Stage, compare, compare_by_routine }
 import ./helpers { Sum, graph_of, sets }
 
 const chain: List<Sum> = [
@@ -98,5 +98,49 @@ fn check_noisy_port(seed: Int) -> Bool {
 
 test "a noisy port gets no empty set, and is refused just when it fails and then passes" {
   refused = List.filled_by(2000, seed => check_noisy_port(seed)).count(is_refused => is_refused)
+  expect 100 <= refused <= 1900
+}
+
+// As above, with stages 0 and 2 in one routine. Returns whether the comparison was refused.
+fn check_noisy_routines(seed: Int) -> Bool {
+  var rng = random.new(seed)
+  graph = random_graph(edit rng)
+  var runs = List<List<Int>>()
+  report = compare_by_routine(
+    graph,
+    name => ["even", "one", "even", "answer", "unneeded"][name],
+    (_, inputs) => Traced { number: inputs.sum(input => input.number), is_all_ported: false },
+    (name, inputs) => {
+      noise = if rng.below(2) == 0 { 0 } else { rng.below(5) - 2 }
+      number = inputs.sum(input => input.number) + noise
+      is_all_ported = inputs.all(input => input.is_all_ported)
+      if name == answer and is_all_ported {
+        runs.push(inputs.map(input => input.number.abs()) + [number.abs()])
+      }
+
+      Traced { number, is_all_ported }
+    },
+  ) catch e {
+    (first, last) = (runs[0], runs[runs.size - 1])
+    expect first[answer] > 1 and last[answer] <= 1
+    varied = graph.names().filter(name => name <= answer and first[name] != last[name])
+    expect "{e}" == "the port isn't repeatable: two runs first differ at stage {varied[0]}"
+    return true
+  }
+
+  expect report.replacements.all(
+    found => not found.routines.is_empty() and not found.routines.has("unneeded")
+  )
+  expect report.replacements.is_empty() == report.passes()
+  expect report.replacements.all(found => {
+    report.replacements.count(other => other.routines == found.routines) == 1
+  })
+
+  expect runs.all(run => (run[answer] <= 1) == report.passes())
+  false
+}
+
+test "a noisy port gets no empty set of routines, and is refused just when it fails and then passes" {
+  refused = List.filled_by(2000, seed => check_noisy_routines(seed)).count(is_refused => is_refused)
   expect 100 <= refused <= 1900
 }
