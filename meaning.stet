@@ -2,6 +2,7 @@
 // It works every result out from scratch, and calls none of the code that it judges.
 import ./crossing { Finding }
 import ./mixing { Implementation, Outcome, Run }
+import ./routines { RoutineFinding }
 import ./wiring { Graph, Node, Stage }
 
 // The results of a node's inputs.
@@ -208,6 +209,21 @@ internal spec fn has_true_answer_errors<Name: Key + Copy + Owned + Shown, Value:
     }
 }
 
+// Whether a routine has the answer's true error with only its own stages ported, and, unless it's a
+// source, is labeled by whether that passes.
+internal spec fn has_true_error_alone<Name: Key + Copy + Owned + Shown, Value: Owned, E>(
+  graph: Graph<Name, Value>,
+  parts: [Text],
+  found: RoutineFinding<Name>,
+  trusted: Implementation<Name, Value, E>,
+  ported: Implementation<Name, Value, E>,
+) -> Bool {
+  others = parts.filter(other => other != found.routine)
+  found.error_alone == answer_error_with(graph, parts, others, trusted, ported)
+    and (found.label == :source
+      or (found.label == :passes_alone) == passes_with(graph, parts, others, trusted, ported))
+}
+
 // Whether the ported version of the stage at `at` matches the trusted one on trusted inputs.
 internal spec fn matches_on_trusted_inputs<Name: Key + Copy + Owned + Shown, Value: Owned, E>(
   graph: Graph<Name, Value>,
@@ -307,6 +323,42 @@ internal proof fn is_unmixed<Name: Key + Copy + Owned + Shown, Value: Owned, E>(
   claim identical(unmixed(graph, count, implementation), outcomes[..count].map(value_of))
 
   if count > 0 { is_unmixed(graph, outcomes, count - 1, implementation) }
+}
+
+internal proof fn nothing_replaced_is_unmixed<Name: Key + Copy + Owned + Shown, Value: Owned, Part: Key + Copy + Owned, E>(
+  graph: Graph<Name, Value>,
+  parts: [Part],
+  count: Int,
+  trusted: Implementation<Name, Value, E>,
+  ported: Implementation<Name, Value, E>,
+) {
+  require parts.size == graph.nodes.size
+  claim identical(pipeline(graph, parts, [], count, trusted, ported), unmixed(graph, count, ported))
+
+  if count > 0 {
+    nothing_replaced_is_unmixed(graph, parts, count - 1, trusted, ported)
+  }
+}
+
+// Two lists that replace the same stages give the same results.
+internal proof fn only_sides_matter<Name: Key + Copy + Owned + Shown, Value: Owned, Part: Key + Copy + Owned, E>(
+  graph: Graph<Name, Value>,
+  parts: [Part],
+  one: [Part],
+  other: [Part],
+  count: Int,
+  trusted: Implementation<Name, Value, E>,
+  ported: Implementation<Name, Value, E>,
+) {
+  require every part in parts { one.has(part) == other.has(part) }
+  claim identical(
+    pipeline(graph, parts, one, count, trusted, ported),
+    pipeline(graph, parts, other, count, trusted, ported),
+  )
+
+  if count > 0 {
+    only_sides_matter(graph, parts, one, other, count - 1, trusted, ported)
+  }
 }
 
 internal proof fn standard_is_genuine<Name: Key + Copy + Owned + Shown, Value: Owned, Part: Key + Copy + Owned, E>(

@@ -1,6 +1,6 @@
 // This file is only here for its proofs. Generic code is proved for the types and functions that
 // it's given, so this gives it implementations and distances about which nothing is known.
-import ./stagecross { Graph, Options, Report, Stage, compare }
+import ./stagecross { Graph, Options, Report, RoutineReport, Stage, compare, compare_by_routine }
 
 pub type Answer = value(Int) | no_result | broke
 pub data Broke {}
@@ -9,6 +9,7 @@ pub data Broke {}
 pub port Unknown {
   trusted(name: Int, inputs: [read Int]) pure -> Answer
   ported(name: Int, inputs: [read Int]) pure -> Answer
+  routine(name: Int) pure -> Text
 }
 
 fn unwrap(answer: Answer) -> Int? fails Broke {
@@ -37,6 +38,22 @@ pub fn compare_any(stages: [Stage<Int, Int>], answer: Int, options: Options) -> 
 
   compare(
     Graph.new(stages, answer),
+    (name, inputs) => unwrap(Unknown.trusted(name, inputs)),
+    (name, inputs) => unwrap(Unknown.ported(name, inputs)),
+    options,
+  )
+}
+
+pub fn compare_any_by_routine(
+  stages: [Stage<Int, Int>],
+  answer: Int,
+  options: Options,
+) -> RoutineReport<Int> {
+  claim terminates
+
+  compare_by_routine(
+    Graph.new(stages, answer),
+    name => Unknown.routine(name),
     (name, inputs) => unwrap(Unknown.trusted(name, inputs)),
     (name, inputs) => unwrap(Unknown.ported(name, inputs)),
     options,

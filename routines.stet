@@ -1,5 +1,8 @@
 // Sums up the findings of the stages that are calls of one routine.
 import ./crossing { Finding, is_product_over }
+import ./meaning { has_true_error_alone, is_standard }
+import ./mixing { CompareError, Implementation }
+import ./search { Search }
 
 // A routine's part in the error. The first that applies is chosen.
 pub type RoutineLabel =
@@ -24,13 +27,106 @@ pub data RoutineFinding<Name: Owned> {
   error_alone: F64,
 }
 
+// Returns each routine once, in the order of their first stages. `parts` has each stage's routine.
+internal fn in_running_order(parts: [Text]) -> List<Text> {
+  claim every part in parts { result.has(part) }
+
+  Set.of(parts).keys()
+}
+
+// Returns a finding for each routine, at the cost of one mixed run each.
+internal fn label_routines<Name: Key + Copy + Owned + Shown, Value: Owned, E>(
+  search: Search<Name, Value, Text>,
+  trusted: Implementation<Name, Value, E>,
+  ported: Implementation<Name, Value, E>,
+) -> List<RoutineFinding<Name>> fails CompareError | E {
+  spec is_ready = is_standard(search.graph, search.parts, search.standard, trusted)
+
+  proved require search.findings.size == search.parts.size
+  claim never fails CompareError.not_repeatable(_)
+  claim if succeeds {
+    result.size == search.standard.replaced.size
+      and every at, found in result { found.routine == search.standard.replaced[at] }
+  }
+
+  claim if succeeds {
+    every found in result {
+      (found.label == :source) == has_source(found.routine, search.parts, search.findings)
+    }
+  }
+
+  claim if succeeds and is_ready {
+    every found in result {
+      has_true_error_alone(search.graph, search.parts, found, trusted, ported)
+    }
+  }
+
+  tolerance = search.graph.nodes[search.graph.answer].stage.tolerance
+  findings_of = by_routine(search.parts, search.findings)
+  var labeled = List<RoutineFinding<Name>>()
+  for at, routine in search.standard.replaced {
+    invariant labeled.size == at
+    invariant every done, found in labeled { found.routine == search.standard.replaced[done] }
+    invariant every found in labeled {
+      (found.label == :source) == has_source(found.routine, search.parts, search.findings)
+    }
+
+    invariant if is_ready {
+      every found in labeled {
+        has_true_error_alone(search.graph, search.parts, found, trusted, ported)
+      }
+    }
+
+    findings = findings_of.get(routine) else panic("every routine has a stage")
+    labeled.push(sum_up(routine, findings, search.error_alone(routine, trusted, ported), tolerance))
+  }
+
+  labeled
+}
+
+internal spec fn has_source<Name: Owned>(
+  routine: Text,
+  parts: [Text],
+  findings: [Finding<Name>],
+) -> Bool {
+  any at, part in parts {
+    part == routine and at < findings.size and findings[at].label.is_source
+  }
+}
+
+fn by_routine<Name: Copy + Owned>(
+  parts: [Text],
+  findings: [Finding<Name>],
+) -> Map<Text, List<Finding<Name>>> {
+  proved require findings.size == parts.size
+  claim every routine, group in result {
+    group.any(finding => finding.label.is_source) == has_source(routine, parts, findings)
+  }
+
+  var groups = Map<Text, List<Finding<Name>>>()
+  for at, part in parts {
+    invariant every done in 0..at { groups.has(parts[done]) }
+    invariant every routine, group in groups {
+      group.any(finding => finding.label.is_source) == has_source(routine, parts[..at], findings)
+    }
+
+    groups.get_or_insert(part, []).push(findings[at])
+  }
+
+  groups
+}
+
 // `findings` has those of just this routine's stages.
-internal fn sum_up<Name: Copy + Owned>(
+fn sum_up<Name: Copy + Owned>(
   routine: Str,
   findings: [Finding<Name>],
   error_alone: F64,
   answer_tolerance: F64,
 ) -> RoutineFinding<Name> {
+  claim result.routine == routine and identical(result.error_alone, error_alone)
+  claim (result.label == :source) == findings.any(finding => finding.label.is_source)
+  claim result.label == :source or (result.label == :builds_up) == (error_alone > answer_tolerance)
+
   sources = findings.count(finding => finding.label.is_source)
   RoutineFinding {
     routine,

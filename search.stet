@@ -6,7 +6,7 @@
 import ./crossing { Finding }
 import ./meaning {
   answer_error_with, has_true_answer_errors, is_as_from_scratch, is_genuine, is_minimal_mend,
-  is_standard, is_unmixed, passes_with, standard_is_genuine,
+  is_standard, is_unmixed, only_sides_matter, passes_with, standard_is_genuine,
 }
 import ./mixing { CompareError, Implementation, Run, measure, run_mixed }
 import ./wiring { Graph }
@@ -138,7 +138,34 @@ internal fn Search.error_alone<Name: Key + Copy + Owned + Shown, Value: Owned, P
   trusted: Implementation<Name, Value, E>,
   ported: Implementation<Name, Value, E>,
 ) -> F64 fails CompareError | E {
-  @put_back(@standard, [part], trusted, ported).answer_error
+  spec is_ready = is_standard(@graph, @parts, @standard, trusted)
+  spec others = @parts.filter(other => other != part)
+  spec tolerance = @graph.nodes[@graph.answer].stage.tolerance
+
+  claim never fails CompareError.not_repeatable(_)
+  claim if succeeds and is_ready {
+    result == answer_error_with(@graph, @parts, others, trusted, ported)
+      and (result > tolerance) == not passes_with(@graph, @parts, others, trusted, ported)
+  }
+
+  proof if is_ready {
+    standard_is_genuine(@graph, @parts, @standard, trusted, ported)
+  }
+
+  trial = @put_back(@standard, [part], trusted, ported)
+  proof if is_ready {
+    only_sides_matter(
+      @graph,
+      @parts,
+      trial.run.replaced,
+      others,
+      @graph.answer + 1,
+      trusted,
+      ported,
+    )
+  }
+
+  trial.answer_error
 }
 
 // The sets of parts to keep ported, smallest first. Each is offered once.
@@ -314,6 +341,19 @@ fn Search.minimize<Name: Key + Copy + Owned + Shown, Value: Owned, Part: Key + C
             ported,
           )
         }
+      }
+    }
+
+    invariant put_back_errors.size <= best.run.replaced.size
+    invariant if is_ready {
+      every at, error in put_back_errors {
+        error == answer_error_with(
+          @graph,
+          @parts,
+          best.run.replaced.filter(other => other != best.run.replaced[at]),
+          trusted,
+          ported,
+        )
       }
     }
 

@@ -6,12 +6,12 @@ pub module
 import ./crossing
 import ./meaning {
   applied, every_name, given, has_true_answer_errors, has_true_errors, is_as_from_scratch, is_match,
-  is_minimal_mend, is_rightly_labeled, matches_on_trusted_inputs, only_inputs_matter, passes_with,
-  is_unmixed, unmixed,
+  is_minimal_mend, is_rightly_labeled, matches_on_trusted_inputs, nothing_replaced_is_unmixed,
+  only_inputs_matter, passes_with, is_unmixed, unmixed, has_true_error_alone,
 }
 import ./mixing
 import ./report
-import ./routines { sum_up }
+import ./routines
 import ./search
 import ./wiring
 
@@ -193,22 +193,92 @@ pub fn compare_by_routine<Name: Key + Copy + Owned + Shown, Value: Owned, E>(
   ported: fn(Name, [read Value]) -> Value? fails E,
   options: Options = Options {},
 ) -> RoutineReport<Name> fails CompareError | E {
+  spec owners = graph.nodes.map(node => routine_of(node.stage.name))
+  spec expected = unmixed(graph, graph.nodes.size, trusted)
+  spec actual = unmixed(graph, graph.nodes.size, ported)
+
+  // Each stage has its true errors, and the label that goes with them.
+  claim if succeeds {
+    result.findings.size == graph.nodes.size and every at, finding in result.findings {
+      finding.stage == graph.nodes[at].stage.name
+        and has_true_errors(finding, graph.nodes[at], at, expected, actual, trusted, ported)
+        and is_rightly_labeled(finding, options.amplifier_gain)
+    }
+  }
+
+  claim if succeeds { identical(result.answer, result.findings[graph.answer]) }
+  claim if succeeds {
+    result.passes() == passes_with(graph, owners, [], trusted, ported)
+  }
+
+  // No routine is left out, so a stage that doesn't match can't go unreported.
+  claim if succeeds {
+    every owner in owners {
+      any found in result.routines { found.routine == owner }
+    }
+  }
+
+  // A routine is labeled a source exactly when one of its stages doesn't match on trusted inputs.
+  claim if succeeds {
+    every found in result.routines {
+      (found.label == :source) == any at, owner in owners {
+        owner == found.routine and not matches_on_trusted_inputs(graph, at, trusted, ported)
+      }
+    }
+  }
+
+  // Its error alone is what a run from scratch would give, and that run decides its other labels.
+  claim if succeeds {
+    every found in result.routines { has_true_error_alone(graph, owners, found, trusted, ported) }
+  }
+
+  // Each set passes, and doesn't with any one whole routine put back. A port that's wrong gets one.
+  claim if succeeds {
+    every found in result.replacements {
+      not found.routines.is_empty()
+        and is_minimal_mend(graph, owners, found.routines, trusted, ported)
+        and has_true_answer_errors(
+          graph, owners, found.routines, found.answer_error, found.put_back_errors, trusted, ported,
+        )
+    }
+  }
+
+  claim if succeeds { result.replacements.is_empty() == result.passes() }
+  claim never fails CompareError.not_repeatable(_)
+
+  // The set with the fewest routines comes first, and there are no more than were asked for.
+  claim if succeeds {
+    result.replacements.size <= options.max_replacements
+      and every at in 1..result.replacements.size {
+        result.replacements[at - 1].routines.size <= result.replacements[at].routines.size
+      }
+  }
+
   parts = graph.nodes.map(node => routine_of(node.stage.name))
   outcomes = mixing.run_trusted(graph, trusted).outcomes
   drifted = mixing.run_whole(graph, ported)
   baselines = crossing.Baselines { trusted: outcomes, ported: drifted }
   findings = crossing.cross(graph, baselines, options.amplifier_gain, trusted, ported)
+  proof is_unmixed(graph, outcomes, graph.nodes.size, trusted)
+  proof is_unmixed(graph, drifted, graph.nodes.size, ported)
+  prove every at, finding in findings {
+    finding.label.is_source == not matches_on_trusted_inputs(graph, at, trusted, ported)
+  } by {
+    is_unmixed(graph, outcomes, at, trusted)
+    only_inputs_matter(graph.nodes[at], outcomes[..at], outcomes)
+  }
+
   answer = findings[graph.answer]
+  prove (answer.total_error <= answer.tolerance)
+      == passes_with(graph, parts, [], trusted, ported) by {
+    is_unmixed(graph, outcomes, graph.answer + 1, trusted)
+    is_unmixed(graph, drifted, graph.answer + 1, ported)
+    nothing_replaced_is_unmixed(graph, parts, graph.answer + 1, trusted, ported)
+  }
 
-  var findings_of = Map<Text, List<Finding<Name>>>()
-  for at, finding in findings { findings_of.get_or_insert(parts[at], []).push(finding) }
-
-  standard = mixing.Run<Text, Value> { replaced: findings_of.keys(), outcomes }
+  standard = mixing.Run<Text, Value> { replaced: routines.in_running_order(parts), outcomes }
   searcher = search.Search { graph, parts, standard, findings }
-  summed_up = findings_of.map((routine, its_findings) => {
-    sum_up(routine, its_findings, searcher.error_alone(routine, trusted, ported), answer.tolerance)
-  })
-
+  labeled = routines.label_routines(searcher, trusted, ported)
   found = if answer.total_error <= answer.tolerance {
     search.Found<Text> { mends: [], stopped_early: false }
   } else {
@@ -224,7 +294,7 @@ pub fn compare_by_routine<Name: Key + Copy + Owned + Shown, Value: Owned, E>(
   RoutineReport {
     findings,
     answer,
-    routines: summed_up,
+    routines: labeled,
     replacements,
     stopped_early: found.stopped_early,
   }
