@@ -75,6 +75,76 @@ A fourth argument, `Options { amplifier_gain: 2.0, max_replacements: 5, max_atte
 
 Labeling costs four runs of each stage, and one more for each drifted input of a stage that inherits too much error from several. Finding k stages among n typically takes about k log n mixed runs, and each repeats only the stages that a change reaches. If nearly every stage has to be replaced, the time grows with the square of n, and no option cuts the first set's search short. Results are shared and never copied.
 
+## Comparing by routine
+Use `compare` when each stage is its own piece of code, or to see where along a calculation the error enters and grows. Use `compare_by_routine` when the same code runs at many stages, as in a time-stepped model. You can't mend one call there, and a slightly wrong routine can be within tolerance at every call, so `compare` would give thousands of rows and a set of thousands of stages.
+
+```stet
+import lab/stagecross { Graph, Stage, compare_by_routine }
+import lab/stagecross/distances
+
+type Routine = thrust | gravity | drag
+data Call { routine: Routine, step: Int }
+
+Call is Shown {
+  fn text(self) -> Text { "{@routine.name} {@step}" }
+}
+
+fn calculate(call: Call, inputs: [read F64], g: F64) -> F64 {
+  speed = if inputs.is_empty() { 0.0 } else { inputs[0] }
+  match call.routine {
+    :thrust => speed + 0.01 * 15.0
+    :gravity => speed - 0.01 * g
+    :drag => speed * 0.999
+  }
+}
+
+fn main() {
+  // Each call is a stage, and takes the speed from the call before it.
+  var stages = List<Stage<Call, F64>>(), previous = List<Call>()
+  for step in 1..=3000 {
+    for routine in Routine.all {
+      name = Call { routine, step }
+      stages.push(Stage { name, inputs: previous, distance: distances.absolute, tolerance: 1e-3 })
+      previous = [name]
+    }
+  }
+
+  report = compare_by_routine(
+    Graph.new(stages, answer: Call { routine: :drag, step: 3000 }),
+    routine_of: call => call.routine.name,
+    trusted: (call, inputs) => calculate(call, inputs, 9.80665),
+    ported: (call, inputs) => calculate(call, inputs, 9.81),
+  )
+
+  Console.print("{report}")
+}
+```
+```
+routine  label         stages  sources  amplifiers  fragile  worst        tolerance       own   alone
+thrust   passes alone    3000        0           0        0  -                    -         -       0
+gravity  builds up       3000        0           0        0  gravity 168      0.001  3.35e-05  0.0318
+drag     passes alone    3000        0           0        0  -                    -         -       0
+
+The answer is off by 0.0318, which is outside tolerance.
+With trusted gravity, it's off by 0.
+```
+That's demo/steps.stet. The arguments are those of `compare`, with `routine_of`, which gives each stage's routine as a text. Stages with equal texts are one routine wherever they are in the graph, so routines may feed each other both ways. The same things are refused, and `not_repeatable` still names a stage.
+
+`report.findings`, `report.answer` and `report.passes()` are just as `compare` gives them. `report.routines` lists the routines in the running order of their first stages. Each has:
+- Its `stages`, and how many are `sources`, `amplifiers` and `fragile`. One that's both a source and an amplifier counts as each.
+- The finding of its `worst` stage, which has the greatest own error, counted in that stage's tolerances. Any error over a tolerance of 0 counts as infinite, and a tie goes to the first. If every own error is 0, there's none. The table's tolerance and own error are that stage's.
+- Its `error_alone`, which is the answer's error when all its stages are ported and all others are trusted.
+
+| The first label that applies | Meaning |
+|-|-|
+| `source` | One of its stages is a source. |
+| `builds_up` | Its error alone is outside the answer's tolerance. |
+| `passes_alone` | It does no harm by itself, though it may together with other routines. |
+
+`report.replacements` has sets of `routines`, fewest first, and no sets of stages are looked for. Replacing a routine makes all its stages trusted, and putting back any one whole routine of a set fails. A routine with no stage that the answer needs is never proposed. If replacing all the source routines mends the answer, one set has only those. `Options` and `report.stopped_early` work as above.
+
+After the stages are labeled, there's one mixed run for each routine, and then a search among the routines. So the number of mixed runs doesn't depend on how many stages a routine has. Each run can go through the whole graph, so with nearly as many routines as stages, the time grows with the square of their number, even if the port passes.
+
 ## What's proved
 These hold for every graph, whenever `compare` returns a report:
 - A stage is labeled a source exactly when it doesn't match on trusted inputs.
@@ -89,9 +159,17 @@ These hold for every graph, whenever `compare` returns a report:
 - Each stage's result is what its implementation gives for the results of its declared inputs, in their declared order.
 - In all of these, a missing result or a distance that's NaN counts as out of tolerance. The exception is that two versions don't disagree if both give no result, or if their results are no further from each other than each is from itself, as two NaNs may be.
 
-It's also proved that making a graph and comparing always come to an end, that a repeatable port is never refused as `not_repeatable`, and that a ready-made distance is never NaN or negative, is 0 exactly when the values are equal (counting two NaNs as equal), and is infinite between a NaN and a number or between lists of different sizes.
+These hold for every graph and any way to group its stages, whenever `compare_by_routine` returns a report:
+- Each stage's errors are those that runs from scratch would give, and its label is the one that the table gives for those errors and the reported gain.
+- Every stage's routine is listed. A routine is labeled a source exactly when one of its stages doesn't match on trusted inputs.
+- A routine's error alone is what a run from scratch would give. One that isn't a source is labeled `passes_alone` exactly when that run is within tolerance.
+- With all the stages of a proposed set's routines trusted and the rest ported, a run from scratch is within tolerance. With any one whole routine put back, it isn't. The errors reported with the set are those runs' errors.
+- The sets with fewest routines come first, and there are at most `max_replacements`.
+- `passes()` is true exactly when the ported answer is within tolerance. There's at least one set if it's false, and none if it's true.
 
-The proofs suppose that an implementation always returns or fails, and always gives the same result for the same inputs. They're checked with Int names and results for any such implementations and any distance (proved.stet), and all but a whole comparison's ending for the demo too. meaning.stet defines their terms. They don't rule out that `compare` fails in another way, or panics.
+It's also proved that making a graph and comparing in either way always come to an end, that a repeatable port is never refused as `not_repeatable`, and that a ready-made distance is never NaN or negative, is 0 exactly when the values are equal (counting two NaNs as equal), and is infinite between a NaN and a number or between lists of different sizes.
+
+The proofs suppose that an implementation always returns or fails, and always gives the same result for the same inputs, and that `routine_of` always gives a stage the same text. They're checked with Int names and results for any such functions and any distance (proved.stet), and all but a whole comparison's ending for the demos too. meaning.stet defines their terms. They don't rule out that `compare` fails in another way, or panics.
 
 **Checked at run time:** that a stage runs after its inputs, whenever a graph is made, that options are in range, and that no proposed set is empty, even for a port that varies.
 
@@ -99,7 +177,8 @@ The proofs suppose that an implementation always returns or fails, and always gi
 - The gain, and so whether a stage that inherits too much error is an amplifier. That includes the rule that, where tolerances are above 0, an amplifier with drifted inputs really inherits more than `amplifier_gain` times the error of one of them.
 - That each proposed set was really run, and that no call along the way is given an undeclared input.
 - Which sets the search finds, that none is proposed twice, and `stopped_early`.
+- That both comparisons give the same findings. The order of routines and that none is listed twice, and each one's list of stages, counts and worst stage.
 - Which graphs and comparisons are refused, which stage is named when a port isn't repeatable, that a failure ends a comparison, and that stages which the answer doesn't need come last.
 - How many runs it takes, the ready-made distances' other values, and the printed report, including that an error which is out of tolerance never prints the same as its tolerance.
 
-tests/model.tests compares whole reports on generated calculations with a plain model, using distances that are lopsided, coarse or NaN, and shows that every label comes up. tests/gain.tests checks the gain across the whole range of F64. tests/varying.tests tries ports whose results vary. tests/graphs.tests tries every way to link four stages. test/large.stet compares up to 100,000 stages with a few wrong, and 1,000 with all wrong.
+tests/model.tests compares whole reports of both kinds on generated calculations with a plain model, using distances that are lopsided, coarse or NaN, and shows that every label comes up. tests/gain.tests checks the gain across the whole range of F64. tests/varying.tests tries ports whose results vary. tests/graphs.tests tries every way to link four stages. test/large.stet compares up to 100,000 stages with a few wrong, and 1,000 with all wrong, and by routine 100,000 with all wrong.

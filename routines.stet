@@ -3,6 +3,7 @@ import ./crossing { Finding, is_product_over }
 import ./meaning { has_true_error_alone, is_standard }
 import ./mixing { CompareError, Implementation }
 import ./search { Search }
+import ./wiring { Graph }
 
 // A routine's part in the error. The first that applies is chosen.
 pub type RoutineLabel =
@@ -25,6 +26,17 @@ pub data RoutineFinding<Name: Owned> {
   worst: Finding<Name>?,
   // The final answer's error when this routine's stages are ported, and all the others are trusted.
   error_alone: F64,
+}
+
+// Returns each stage's routine, in the order that the stages run.
+internal fn of_stages<Name: Key + Copy + Owned + Shown, Value: Owned>(
+  graph: Graph<Name, Value>,
+  routine_of: fn(Name) -> Text,
+) -> List<Text> {
+  claim result.size == graph.nodes.size
+    and every at, node in graph.nodes { result[at] == routine_of(node.stage.name) }
+
+  graph.nodes.map(node => routine_of(node.stage.name))
 }
 
 // Returns each routine once, in the order of their first stages. `parts` has each stage's routine.

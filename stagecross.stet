@@ -193,7 +193,7 @@ pub fn compare_by_routine<Name: Key + Copy + Owned + Shown, Value: Owned, E>(
   ported: fn(Name, [read Value]) -> Value? fails E,
   options: Options = Options {},
 ) -> RoutineReport<Name> fails CompareError | E {
-  spec owners = graph.nodes.map(node => routine_of(node.stage.name))
+  spec owners = routines.of_stages(graph, routine_of)
   spec expected = unmixed(graph, graph.nodes.size, trusted)
   spec actual = unmixed(graph, graph.nodes.size, ported)
 
@@ -254,7 +254,7 @@ pub fn compare_by_routine<Name: Key + Copy + Owned + Shown, Value: Owned, E>(
       }
   }
 
-  parts = graph.nodes.map(node => routine_of(node.stage.name))
+  parts = routines.of_stages(graph, routine_of)
   outcomes = mixing.run_trusted(graph, trusted).outcomes
   drifted = mixing.run_whole(graph, ported)
   baselines = crossing.Baselines { trusted: outcomes, ported: drifted }
