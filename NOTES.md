@@ -41,7 +41,7 @@ There are none.
 - Rounding can put a gain just over the true one, so with an `amplifier_gain` of exactly 1 a plain sum may be labeled an amplifier. If rounding would break rule 8, the gain is reported as `amplifier_gain`.
 - A row's tolerance and three errors are printed with the fewest significant digits, three at least, at which none of its errors that's out of tolerance looks equal to the tolerance. The verdict gives the answer's error as its row does. Gains and the errors of sets have three digits.
 - A set's line shows a stage's name just as the table does, so a newline or another control character is U+FFFD in both.
-- A comparison by routine has the same findings, verdict and refusals as one by stage, and searches only for sets of routines. The limits and `not_repeatable` apply to that search in the same way.
+- A comparison by routine has the same findings, verdict and refusals as one by stage, and searches only for sets of routines. The limits and `not_repeatable` apply to that search in the same way. A run for an error alone is no part of the search, so it never causes that refusal.
 - Stages whose routines are equal texts are one routine, wherever they are in the graph. Routines are listed in the running order of their first stages, in sets too.
 - A routine's error alone is the answer's error with all its stages ported and all others trusted. It's a `source` if any of its stages is, even one that the answer doesn't need. Otherwise it `builds up` if its error alone is outside the answer's tolerance, and else it `passes alone`.
 - A routine's worst stage has the greatest own error in its own tolerances, compared with no rounding. An infinite error ties with any error over a tolerance of 0, and a tie goes to the first in running order. If every own error is 0, there's none.
