@@ -1,7 +1,7 @@
 # Notes
 
 ## Open questions
-There are none.
+- What should happen when no set can do without what's kept, as when a kept stage alone puts the answer out of tolerance? The ticket for keeping stages doesn't say. A report with no sets would break rule 5, and a set with a kept stage would break rule 14, so the comparison fails. If you'd rather have the report, rule 5 needs an exception.
 
 ## Rules that must always hold
 1. A stage that matches on trusted inputs is never labeled a source of error, and one that doesn't match always is.
@@ -17,6 +17,8 @@ There are none.
 11. Every proposed set of routines has been run with all their stages trusted and all other stages ported, and passes. Putting back any one whole routine fails.
 12. A routine is labeled a source exactly when one of its stages doesn't match on trusted inputs.
 13. A routine's error alone is what a run from scratch would give.
+14. No proposed set has a stage or a routine that the caller keeps.
+15. In any report, the findings, the routines' rows and the verdict are what they'd be with nothing kept.
 
 ## Other rules
 - An amplifier is a stage whose trusted version, fed drifted inputs, ends out of tolerance with a gain over `amplifier_gain`, which is 2 by default. Drift is counted in each result's own tolerances.
@@ -31,7 +33,7 @@ There are none.
 - A stage may list the same input twice, and then receives it twice.
 - Findings are in running order. Stages that the answer doesn't need come last, and are labeled but never proposed for replacement.
 - A port whose answer is within tolerance gets no replacement sets, even if it has sources.
-- If replacing all the sources mends the answer, one proposed set has only sources, however low the limits are.
+- If replacing all the sources that aren't kept mends the answer, one proposed set has only those, however low the limits are.
 - If a stage inherits too much error from several drifted inputs, each is also fed to it alone, and the smaller of that run's error and the inherited error counts. Its gain is the greatest of these, leaving out any that end within tolerance. Groups of inputs aren't tried.
 - If a stage or one of its drifted inputs has a tolerance of 0, its gain compares plain distances, so turning km into m can count as amplifying.
 - A trusted stage that gives no result for drifted inputs has an infinite inherited error, so it's an amplifier unless their drift was infinite too.
@@ -45,7 +47,13 @@ There are none.
 - Stages whose routines are equal texts are one routine, wherever they are in the graph. Routines are listed in the running order of their first stages, in sets too.
 - A routine's error alone is the answer's error with all its stages ported and all others trusted. It's a `source` if any of its stages is, even one that the answer doesn't need. Otherwise it `builds up` if its error alone is outside the answer's tolerance, and else it `passes alone`.
 - A routine's worst stage has the greatest own error in its own tolerances, compared with no rounding. An infinite error ties with any error over a tolerance of 0, and a tie goes to the first in running order. If every own error is 0, there's none.
-- A routine with no stage that the answer needs is never proposed. If replacing all the source routines mends the answer, one set has only those. No set is repeated, and those with fewer routines come first.
+- A routine with no stage that the answer needs is never proposed. If replacing all the source routines that aren't kept mends the answer, one set has only those. No set is repeated, and those with fewer routines come first.
 - The number of mixed runs in a comparison by routine depends on the number of routines and the limits, and not on how many stages a routine has.
 - A routine's row prints its worst stage's tolerance and own error as that stage's row would. Its error alone has three digits, or, if it's outside the answer's tolerance, the fewest at which the two differ.
 - If a routine's worst stage is the answer, and its tolerance would then print the same as an error alone that's outside it, as 0.9996 and 1 do, that tolerance and own error get more digits, to keep rule 10.
+- A kept stage or routine stays ported while sets are tried, so a set's errors include its error. The limits count only the sets and attempts that do without it.
+- If the answer is out of tolerance, and neither replacing all that isn't kept nor replacing just the sources among those mends it, the comparison fails with `no_set_found`. No other set is tried then, though one might pass where errors cancel.
+- The order of the list to keep doesn't matter, a name given twice counts once, and it may have a stage or routine that the answer doesn't need. An empty list changes nothing.
+- The first name in that list that isn't a stage, or by routine isn't a routine, is refused before any stage is run.
+- A report lists what was kept in the order of its table. If anything was, it's printed straight after the verdict, with names as the table shows them.
+- `compare` and `compare_by_routine` take no list, and never fail with a `KeepError`, so a program that handles each `CompareError` has handled all of the package's refusals from them.
