@@ -52,14 +52,16 @@ data Trial<Part: Owned, Value: Owned> { run: Run<Part, Value>, answer_error: F64
 // The sets that a search found, and whether a limit stopped it before it ran out of things to try.
 internal data Found<Part: Owned> { mends: List<Mend<Part>>, stopped_early: Bool }
 
-// Returns at least one replacement set, for a port whose answer is out of tolerance. Fails if the
-// port turns out to pass with nothing replaced.
+// Returns replacement sets that have no part in `keep`, for a port whose answer is out of
+// tolerance. There's at least one if replacing all the other parts mends it, or just the sources
+// among them. Fails if the port turns out to pass with nothing replaced.
 //
-// A new set has to leave out a part of each set that's been found. So each attempt keeps some
+// A new set has to leave out a part of each set that's been found. So each attempt keeps some more
 // parts ported, and leads on to attempts that also keep one part of a set that it has to avoid.
 // This is Reiter's hitting-set tree.
 internal fn Search.find<Name: Key + Copy + Owned + Shown, Value: Owned, Part: Key + Copy + Owned, E>(
   self,
+  keep: [Part],
   max_replacements: Size,
   max_attempts: Size,
   trusted: Implementation<Name, Value, E>,
@@ -94,6 +96,7 @@ internal fn Search.find<Name: Key + Copy + Owned + Shown, Value: Owned, Part: Ke
     standard_is_genuine(@graph, @parts, @standard, trusted, ported)
   }
 
+  widest = @put_back(@standard, keep, trusted, ported)
   var mends = List<Mend<Part>>(), attempts = Attempts<Part>.new(@standard.replaced)
   for attempt in 0..max_attempts {
     invariant if is_ready {
@@ -112,7 +115,7 @@ internal fn Search.find<Name: Key + Copy + Owned + Shown, Value: Owned, Part: Ke
       continue
     }
 
-    start = @put_back(@standard, kept, trusted, ported)
+    start = @put_back(widest.run, kept, trusted, ported)
 
     // With nothing kept, this is the trusted run, whose answer matches itself.
     prove if is_ready and kept.size == 0 { @passes(start) } by {
@@ -121,8 +124,12 @@ internal fn Search.find<Name: Key + Copy + Owned + Shown, Value: Owned, Part: Ke
       is_unmixed(@graph, @standard.outcomes, @graph.answer + 1, trusted)
     }
 
-    if not @passes(start) { continue }
-    mend = @minimize(@narrow(start, trusted, ported), trusted, ported)
+    // The first attempt tries just the sources even if replacing more fails, since another part's
+    // error may cancel that of one in `keep`.
+    if attempt > 0 and not @passes(start) { continue }
+    narrowed = @narrow(start, trusted, ported)
+    if not @passes(narrowed) { continue }
+    mend = @minimize(narrowed, trusted, ported)
     attempts.branch(kept, mend.parts)
     mends.push(mend)
   }
@@ -168,7 +175,7 @@ internal fn Search.error_alone<Name: Key + Copy + Owned + Shown, Value: Owned, P
   trial.answer_error
 }
 
-// The sets of parts to keep ported, smallest first. Each is offered once.
+// The sets of parts to keep ported besides the caller's, smallest first. Each is offered once.
 type Attempts<Part: Key + Copy + Owned> {
   // A set is always listed in this order, so that it has only one spelling.
   ranks: Map<Part, Size>,
@@ -176,7 +183,7 @@ type Attempts<Part: Key + Copy + Owned> {
   seen: Set<List<Part>>,
 }
 
-// The first attempt keeps nothing ported.
+// The first attempt keeps nothing more ported.
 fn Attempts.new(parts: [Part]) -> Attempts<Part> {
   var attempts = Attempts<Part> { ranks: Map(), waiting: Deque(), seen: Set() }
   for rank, part in parts { attempts.ranks[part] = rank }
@@ -262,7 +269,8 @@ fn Search.put_back<Name: Key + Copy + Owned + Shown, Value: Owned, Part: Key + C
 }
 
 // Puts back ever smaller groups of parts while the answer still passes, which finds k parts among
-// n in about k log n runs. The first group is every part that has no source.
+// n in about k log n runs. The first group is every part that has no source. If the answer fails
+// both with and without that group, this returns `start`.
 fn Search.narrow<Name: Key + Copy + Owned + Shown, Value: Owned, Part: Key + Copy + Owned, E>(
   self,
   take start: Trial<Part, Value>,
@@ -284,6 +292,7 @@ fn Search.narrow<Name: Key + Copy + Owned + Shown, Value: Owned, Part: Key + Cop
   others = @standard.replaced.filter(part => not sources.has(part))
   only_sources = @put_back(start.run, others, trusted, ported)
   var best = if @passes(only_sources) { only_sources } else { start }
+  if not @passes(best) { return best }
 
   likeliest_last = suspicions.entry_list().sorted_by(entry => entry.value).map(entry => entry.key)
   var group_size = best.run.replaced.size

@@ -4,6 +4,7 @@
 pub module
 
 import ./crossing
+import ./keeping
 import ./meaning {
   applied, every_name, given, has_true_answer_errors, has_true_errors, is_as_from_scratch, is_match,
   is_minimal_mend, is_rightly_labeled, matches_on_trusted_inputs, nothing_replaced_is_unmixed,
@@ -19,6 +20,7 @@ pub type Stage<Name: Owned, Value: Owned> = wiring.Stage<Name, Value>
 pub type Graph<Name: Key + Copy + Owned + Shown, Value: Owned> = wiring.Graph<Name, Value>
 pub type GraphError = wiring.GraphError
 pub type CompareError = mixing.CompareError
+pub type KeepError = keeping.KeepError
 pub type Report<Name: Copy + Owned + Shown> = report.Report<Name>
 pub type Finding<Name: Owned> = crossing.Finding<Name>
 pub type Label = crossing.Label
@@ -34,8 +36,8 @@ pub data Options {
   amplifier_gain: F64 = 2.0,
   // The search stops once it has this many replacement sets.
   max_replacements: Size = 5,
-  // It also stops after this many attempts at one. An attempt that finds nothing costs at most one
-  // mixed run, and the first always finds a set.
+  // It also stops after this many attempts at one. The first finds a set or ends the comparison,
+  // and any other that finds nothing costs at most one mixed run.
   max_attempts: Size = 100,
 } where amplifier_gain >= 1.0 and max_replacements >= 1 and max_attempts >= 1
 
@@ -51,6 +53,20 @@ pub fn compare<Name: Key + Copy + Owned + Shown, Value: Owned, E>(
   ported: fn(Name, [read Value]) -> Value? fails E,
   options: Options = Options {},
 ) -> Report<Name> fails CompareError | E {
+  compare_keeping(graph, [], trusted, ported, options) catch KeepError(_) {
+    panic("nothing is kept")
+  }
+}
+
+// Compares as `compare` does, but proposes only sets that leave the stages in `keep` ported. It
+// also fails if one of those isn't a stage, or if the answer needs such a set and none is found.
+pub fn compare_keeping<Name: Key + Copy + Owned + Shown, Value: Owned, E>(
+  graph: Graph<Name, Value>,
+  keep: [Name],
+  trusted: fn(Name, [read Value]) -> Value? fails E,
+  ported: fn(Name, [read Value]) -> Value? fails E,
+  options: Options = Options {},
+) -> Report<Name> fails CompareError | KeepError | E {
   spec names = every_name(graph)
   spec expected = unmixed(graph, graph.nodes.size, trusted)
   spec actual = unmixed(graph, graph.nodes.size, ported)
@@ -135,6 +151,10 @@ pub fn compare<Name: Key + Copy + Owned + Shown, Value: Owned, E>(
       }
   }
 
+  if keeping.first_unknown(keep, graph.names()) is some(name) {
+    fail KeepError.not_a_stage("{name}")
+  }
+
   standard = mixing.run_trusted(graph, trusted)
   drifted = mixing.Run<Name, Value> { replaced: [], outcomes: mixing.run_whole(graph, ported) }
   baselines = crossing.Baselines { trusted: standard.outcomes, ported: drifted.outcomes }
@@ -173,7 +193,9 @@ pub fn compare<Name: Key + Copy + Owned + Shown, Value: Owned, E>(
   }
 
   searcher = search.Search { graph, parts: standard.replaced, standard, findings }
-  found = searcher.find(options.max_replacements, options.max_attempts, trusted, ported)
+  found = searcher.find(keep, options.max_replacements, options.max_attempts, trusted, ported)
+  if found.mends.is_empty() { fail KeepError.no_set_found }
+
   replacements = found.mends.map(mend => Replacement<Name> {
     stages: mend.parts,
     answer_error: mend.answer_error,
@@ -282,7 +304,7 @@ pub fn compare_by_routine<Name: Key + Copy + Owned + Shown, Value: Owned, E>(
   found = if answer.total_error <= answer.tolerance {
     search.Found<Text> { mends: [], stopped_early: false }
   } else {
-    searcher.find(options.max_replacements, options.max_attempts, trusted, ported)
+    searcher.find([], options.max_replacements, options.max_attempts, trusted, ported)
   }
 
   replacements = found.mends.map(mend => RoutineReplacement {

@@ -1,6 +1,6 @@
 // Small calculations on numbers, in which each stage is a weighted sum of its inputs.
 import stagecross {
-  Graph, Label, Options, Report, RoutineReport, Stage, compare, compare_by_routine,
+  Graph, Label, Options, Report, RoutineReport, Stage, compare, compare_by_routine, compare_keeping,
 }
 import stagecross/distances
 
@@ -39,6 +39,20 @@ fn named(sums: [Sum], name: Str) -> read Sum {
 pub fn compare_sums(sums: [Sum], options: Options = Options {}) -> Report<Text> {
   compare(
     graph_of(sums),
+    (name, inputs) => trusted_sum(sums, name, inputs),
+    (name, inputs) => ported_sum(sums, name, inputs),
+    options,
+  )
+}
+
+pub fn compare_sums_keeping(
+  sums: [Sum],
+  keep: [Text],
+  options: Options = Options {},
+) -> Report<Text> {
+  compare_keeping(
+    graph_of(sums),
+    keep,
     (name, inputs) => trusted_sum(sums, name, inputs),
     (name, inputs) => ported_sum(sums, name, inputs),
     options,

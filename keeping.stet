@@ -1,0 +1,28 @@
+// The caller's list of stages or routines to keep ported.
+
+// Why a comparison can't keep what it was asked to. These aren't cases of CompareError, since a
+// program that keeps nothing may match on all of those.
+pub type KeepError =
+  | not_a_stage(Text)
+  | no_set_found  // The answer is out of tolerance, and each set that was tried left it so.
+
+KeepError is Shown {
+  fn text(self) -> Text {
+    match self {
+      :not_a_stage(name) => "can't keep {name}, which isn't a stage"
+      :no_set_found => "found no set that mends the answer without replacing what's kept"
+    }
+  }
+}
+
+// Returns the first name in `keep` that isn't one of `parts`.
+internal fn first_unknown<Part: Key + Copy + Owned>(keep: [Part], parts: [Part]) -> Part? {
+  is_known = Set.of(in_order(keep, parts))
+  keep.first_where(name => not is_known.has(name))
+}
+
+// Returns those of `parts` that are in `keep`.
+internal fn in_order<Part: Key + Copy + Owned>(keep: [Part], parts: [Part]) -> List<Part> {
+  is_kept = Set.of(keep)
+  parts.filter(part => is_kept.has(part))
+}

@@ -1,0 +1,82 @@
+// Keeping some stages or routines ported.
+import stagecross { KeepError, Options, Replacement, compare, compare_keeping }
+import ./helpers { Sum, compare_sums, compare_sums_keeping, graph_of, sets }
+
+// Stages named "a", "b" and so on, with these biases, and "z", which adds them up.
+fn total_of(biases: [F64]) -> List<Sum> {
+  sums = List.filled_by(biases.size, at => Sum { name: "{Char(u8(97 + at))}", bias: biases[at] })
+  sums + [Sum { name: "z", terms: sums.map(sum => (sum.name, 1.0)) }]
+}
+
+test "a set with a kept stage doesn't use up a limit" {
+  sums = total_of([0.75, 0.75])
+  options = each(Options { max_replacements: 1 }, Options { max_attempts: 1 })
+  expect sets(compare_sums_keeping(sums, ["a"], options)) == [["b"]]
+  expect sets(compare_sums_keeping(sums, ["b"], options)) == [["a"]]
+}
+
+test "a set's errors include the kept stage's error" {
+  expect compare_sums_keeping(total_of([0.875, 0.5, 0.5]), ["a"]).replacements == [
+    Replacement<Text> { stages: ["b", "c"], answer_error: 0.875, put_back_errors: [1.375, 1.375] },
+  ]
+}
+
+test "a kept source is still a source" {
+  sums = [
+    Sum { name: "a", bias: 4.0 },
+    Sum { name: "b", terms: [("a", 0.125)] },
+    Sum { name: "c", terms: [("b", 1.0)], bias: 0.75 },
+  ]
+
+  report = compare_sums_keeping(sums, ["a"])
+  expect report.sources() == ["a"] and report.findings == compare_sums(sums).findings
+  expect report.replacements
+    == [Replacement<Text> { stages: ["c"], answer_error: 0.5, put_back_errors: [1.25] }]
+}
+
+test "the sources that aren't kept are proposed, even if replacing every other stage too fails" {
+  // The error of b, which isn't a source, cancels half of the kept stage's.
+  options = each(Options {}, Options { max_replacements: 1 }, Options { max_attempts: 1 })
+  expect compare_sums_keeping(total_of([1.5, -0.75, 3.0]), ["a"], options).replacements
+    == [Replacement<Text> { stages: ["c"], answer_error: 0.75, put_back_errors: [3.75] }]
+}
+
+test "a wrong port that can't be mended without a kept stage gets no report" {
+  sums = total_of([4.0, each(0.0, 0.5, 2.0)])
+  expect compare_sums_keeping(sums, ["a"]) fails KeepError.no_set_found
+  expect compare_sums_keeping(sums, ["a", "b", "z"]) fails KeepError.no_set_found
+  expect "{KeepError.no_set_found}"
+    == "found no set that mends the answer without replacing what's kept"
+}
+
+test "a port that passes gets a report, though the kept stage alone would fail" {
+  report = compare_sums_keeping(total_of([4.0, -4.0]), ["a"])
+  expect report.passes() and report.replacements.is_empty()
+}
+
+fn never_run(name: Text, _inputs: [read F64]) -> F64? { panic("{name} was run") }
+
+test "the first name that isn't a stage is refused before any stage is run" {
+  expect compare_keeping(
+    graph_of(total_of([0.75, 0.75])),
+    ["a", "y", "x"],
+    never_run,
+    never_run,
+  ) fails KeepError.not_a_stage("y")
+  expect "{KeepError.not_a_stage("y")}" == "can't keep y, which isn't a stage"
+}
+
+// This would stop compiling if `compare` could fail in a new way.
+test "a program that keeps nothing can still match on all of its failures" {
+  _ = compare(graph_of(total_of([0.75])), (_, _) => none, never_run) catch e {
+    at_fault = match e {
+      :no_trusted_result(name) | :far_from_itself(name) => name
+      :negative_distance(name) | :not_repeatable(name) => name
+    }
+
+    expect at_fault == "a"
+    return
+  }
+
+  panic("it wasn't refused")
+}
