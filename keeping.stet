@@ -15,14 +15,14 @@ KeepError is Shown {
   }
 }
 
-// Returns the first name in `keep` that isn't one of `parts`.
-internal fn first_unknown<Part: Key + Copy + Owned>(keep: [Part], parts: [Part]) -> Part? {
-  is_known = Set.of(in_order(keep, parts))
-  keep.first_where(name => not is_known.has(name))
-}
-
 // Returns those of `parts` that are in `keep`.
 internal fn in_order<Part: Key + Copy + Owned>(keep: [Part], parts: [Part]) -> List<Part> {
   is_kept = Set.of(keep)
   parts.filter(part => is_kept.has(part))
+}
+
+// Returns the first name in `keep` that isn't in `known`.
+internal fn first_unknown<Part: Key + Copy + Owned>(keep: [Part], known: [Part]) -> Part? {
+  is_known = Set.of(known)
+  keep.first_where(name => not is_known.has(name))
 }

@@ -19,6 +19,8 @@ pub data Report<Name: Copy + Owned + Shown> {
   replacements: List<Replacement<Name>>,
   // Whether a limit in Options ended the search for more of those.
   stopped_early: Bool,
+  // The stages that the caller kept ported, in the order that they run.
+  kept: List<Name> = [],
 }
 
 // Whether the ported pipeline's final answer is within tolerance as it stands.
@@ -57,7 +59,7 @@ pub fn Report.amplifiers(self) -> List<Name> {
   @findings.filter(finding => finding.label.is_amplifier).map(finding => finding.stage)
 }
 
-// A table of the findings, and then the verdict and each replacement set.
+// A table of the findings, and then the verdict, what was kept and each replacement set.
 Report<Name: Copy + Owned + Shown> is Shown {
   fn text(self) -> Text {
     var rows: List<List<Text>> = [
@@ -67,6 +69,7 @@ Report<Name: Copy + Owned + Shown> is Shown {
 
     var out = unicode.format_table(rows, [:left, :left, :right, :right, :right, :right, :right])
     out.add(verdict_line(@answer, @passes()))
+    if not @kept.is_empty() { out.add(kept_line(@kept)) }
     for found in @replacements { out.add(set_line(found.stages, found.answer_error)) }
     if @stopped_early { out.add(limit_line) }
     out
@@ -150,6 +153,10 @@ fn verdict_line<Name: Owned>(answer: Finding<Name>, passes: Bool) -> Text {
   verdict = if passes { "within" } else { "outside" }
   error = number(answer.total_error, digits_for(answer))
   "\nThe answer is off by {error}, which is {verdict} tolerance."
+}
+
+fn kept_line<Name: Shown>(names: [Name]) -> Text {
+  "\nKept ported: {names.map(name => as_in_table("{name}")).join(", ")}."
 }
 
 fn set_line<Name: Shown>(names: [Name], answer_error: F64) -> Text {

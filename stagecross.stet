@@ -151,9 +151,8 @@ pub fn compare_keeping<Name: Key + Copy + Owned + Shown, Value: Owned, E>(
       }
   }
 
-  if keeping.first_unknown(keep, graph.names()) is some(name) {
-    fail KeepError.not_a_stage("{name}")
-  }
+  kept = keeping.in_order(keep, graph.names())
+  if keeping.first_unknown(keep, kept) is some(name) { fail KeepError.not_a_stage("{name}") }
 
   standard = mixing.run_trusted(graph, trusted)
   drifted = mixing.Run<Name, Value> { replaced: [], outcomes: mixing.run_whole(graph, ported) }
@@ -189,7 +188,7 @@ pub fn compare_keeping<Name: Key + Copy + Owned + Shown, Value: Owned, E>(
   }
 
   if answer.total_error <= answer.tolerance {
-    return Report { findings, answer, replacements: [], stopped_early: false }
+    return Report { findings, answer, replacements: [], stopped_early: false, kept }
   }
 
   searcher = search.Search { graph, parts: standard.replaced, standard, findings }
@@ -202,7 +201,7 @@ pub fn compare_keeping<Name: Key + Copy + Owned + Shown, Value: Owned, E>(
     put_back_errors: mend.put_back_errors,
   })
 
-  Report { findings, answer, replacements, stopped_early: found.stopped_early }
+  Report { findings, answer, replacements, stopped_early: found.stopped_early, kept }
 }
 
 // Compares two implementations routine by routine, for a calculation that calls each routine many

@@ -8,6 +8,32 @@ fn total_of(biases: [F64]) -> List<Sum> {
   sums + [Sum { name: "z", terms: sums.map(sum => (sum.name, 1.0)) }]
 }
 
+test "a report says what was kept, straight after the verdict" {
+  expect "{compare_sums_keeping(total_of([0.75, 0.75]), ["a"])}" == """
+    stage  label     tolerance   own  inherited  total  gain
+    a      matches           1  0.75          0   0.75     -
+    b      matches           1  0.75          0   0.75     -
+    z      inherits          1     0        1.5    1.5     1
+
+    The answer is off by 1.5, which is outside tolerance.
+    Kept ported: a.
+    With trusted b, it's off by 0.75.
+    """
+}
+
+test "what's kept is listed once, in the table's order, even if the port passes" {
+  sums = [Sum { name: "a", bias: 0.5 }, Sum { name: "b", terms: [("a", 1.0)] }]
+  report = compare_sums_keeping(sums, ["b", "a", "b"])
+  expect report.passes() and report.replacements.is_empty() and report.kept == ["a", "b"]
+  expect "{report}".lines().last() == "Kept ported: a, b."
+}
+
+test "a stage that the answer doesn't need can be kept" {
+  sums = [Sum { name: "plot", bias: 9.0 }, Sum { name: "a" }, Sum { name: "answer", bias: 2.0 }]
+  report = compare_sums_keeping(sums, ["plot"])
+  expect report.kept == ["plot"] and sets(report) == [["answer"]]
+}
+
 test "a set with a kept stage doesn't use up a limit" {
   sums = total_of([0.75, 0.75])
   options = each(Options { max_replacements: 1 }, Options { max_attempts: 1 })

@@ -3,7 +3,7 @@ import random
 import stagecross {
   Finding, OnDrift, Options, Report, RoutineFinding, RoutineReport, compare, compare_by_routine,
 }
-import ./helpers { Sum, compare_routines, compare_sums, graph_of }
+import ./helpers { Sum, compare_routines, compare_sums, compare_sums_keeping, graph_of }
 
 test "a report that passes is printed with no replacement" {
   expect "{compare_sums([Sum { name: "a", bias: 0.5 }])}" == """
@@ -148,6 +148,18 @@ test "a set's line shows any name just as the table does" (before: Text, after: 
 
     expect lines[1].strip_suffix("  source          1    5          0      5     -") is some(shown)
       and lines[4] == "With trusted {shown}, it's off by 0."
+  }
+}
+
+test "the line of what's kept shows any name just as the table does" (before: Text, after: Text) {
+  for odd in odd_parts {
+    name = "stage{before}{odd}{after}"
+    text = "{compare_sums_keeping([Sum { name }], [name])}"
+    lines = text.lines()
+    expect lines.size == 5
+
+    expect lines[1].strip_suffix("  matches          1    0          0      0     -") is some(shown)
+      and lines[4] == "Kept ported: {shown}."
   }
 }
 
