@@ -4,12 +4,14 @@
 // program that keeps nothing may match on all of those.
 pub type KeepError =
   | not_a_stage(Text)
+  | not_a_routine(Text)
   | no_set_found  // The answer is out of tolerance, and each set that was tried left it so.
 
 KeepError is Shown {
   fn text(self) -> Text {
     match self {
       :not_a_stage(name) => "can't keep {name}, which isn't a stage"
+      :not_a_routine(name) => "can't keep {name}, which isn't a routine"
       :no_set_found => "found no set that mends the answer without replacing what's kept"
     }
   }

@@ -88,6 +88,8 @@ pub data RoutineReport<Name: Key + Copy + Owned + Shown> {
   replacements: List<RoutineReplacement>,
   // Whether a limit in Options ended the search for more of those.
   stopped_early: Bool,
+  // The routines that the caller kept ported, in the order of `routines`.
+  kept: List<Text> = [],
 }
 
 // Whether the ported pipeline's final answer is within tolerance as it stands.
@@ -106,7 +108,7 @@ table RoutineColumn | align: unicode.Align {
   alone             | :right
 }
 
-// A table of the routines, and then the verdict and each replacement set.
+// A table of the routines, and then the verdict, what was kept and each replacement set.
 RoutineReport<Name: Key + Copy + Owned + Shown> is Shown {
   fn text(self) -> Text {
     var rows: List<List<Text>> = [RoutineColumn.all.map(column => "{column.name}")]
@@ -114,6 +116,7 @@ RoutineReport<Name: Key + Copy + Owned + Shown> is Shown {
 
     var out = unicode.format_table(rows, RoutineColumn.all.map(column => column.align))
     out.add(verdict_line(@answer, @passes()))
+    if not @kept.is_empty() { out.add(kept_line(@kept)) }
     for found in @replacements { out.add(set_line(found.routines, found.answer_error)) }
     if @stopped_early { out.add(limit_line) }
     out

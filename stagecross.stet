@@ -214,6 +214,22 @@ pub fn compare_by_routine<Name: Key + Copy + Owned + Shown, Value: Owned, E>(
   ported: fn(Name, [read Value]) -> Value? fails E,
   options: Options = Options {},
 ) -> RoutineReport<Name> fails CompareError | E {
+  compare_by_routine_keeping(graph, routine_of, [], trusted, ported, options) catch KeepError(_) {
+    panic("nothing is kept")
+  }
+}
+
+// Compares as `compare_by_routine` does, but proposes only sets that leave the routines in `keep`
+// ported. It also fails if one of those isn't a routine, or if the answer needs such a set and none
+// is found.
+pub fn compare_by_routine_keeping<Name: Key + Copy + Owned + Shown, Value: Owned, E>(
+  graph: Graph<Name, Value>,
+  routine_of: fn(Name) -> Text,
+  keep: [Text],
+  trusted: fn(Name, [read Value]) -> Value? fails E,
+  ported: fn(Name, [read Value]) -> Value? fails E,
+  options: Options = Options {},
+) -> RoutineReport<Name> fails CompareError | KeepError | E {
   spec owners = routines.of_stages(graph, routine_of)
   spec expected = unmixed(graph, graph.nodes.size, trusted)
   spec actual = unmixed(graph, graph.nodes.size, ported)
@@ -276,6 +292,10 @@ pub fn compare_by_routine<Name: Key + Copy + Owned + Shown, Value: Owned, E>(
   }
 
   parts = routines.of_stages(graph, routine_of)
+  every_routine = routines.in_running_order(parts)
+  kept = keeping.in_order(keep, every_routine)
+  if keeping.first_unknown(keep, kept) is some(name) { fail KeepError.not_a_routine(name) }
+
   outcomes = mixing.run_trusted(graph, trusted).outcomes
   drifted = mixing.run_whole(graph, ported)
   baselines = crossing.Baselines { trusted: outcomes, ported: drifted }
@@ -297,13 +317,17 @@ pub fn compare_by_routine<Name: Key + Copy + Owned + Shown, Value: Owned, E>(
     nothing_replaced_is_unmixed(graph, parts, graph.answer + 1, trusted, ported)
   }
 
-  standard = mixing.Run<Text, Value> { replaced: routines.in_running_order(parts), outcomes }
+  standard = mixing.Run<Text, Value> { replaced: every_routine, outcomes }
   searcher = search.Search { graph, parts, standard, findings }
   labeled = routines.label_routines(searcher, trusted, ported)
   found = if answer.total_error <= answer.tolerance {
     search.Found<Text> { mends: [], stopped_early: false }
   } else {
-    searcher.find([], options.max_replacements, options.max_attempts, trusted, ported)
+    searcher.find(keep, options.max_replacements, options.max_attempts, trusted, ported)
+  }
+
+  if answer.total_error > answer.tolerance and found.mends.is_empty() {
+    fail KeepError.no_set_found
   }
 
   replacements = found.mends.map(mend => RoutineReplacement {
@@ -318,5 +342,6 @@ pub fn compare_by_routine<Name: Key + Copy + Owned + Shown, Value: Owned, E>(
     routines: labeled,
     replacements,
     stopped_early: found.stopped_early,
+    kept,
   }
 }

@@ -30,6 +30,8 @@ pub fn ported_sum(sums: [Sum], name: Str, inputs: [read F64]) -> F64 {
   trusted_sum(sums, name, inputs) + named(sums, name).bias
 }
 
+pub fn never_run(name: Text, _inputs: [read F64]) -> F64? { panic("{name} was run") }
+
 fn named(sums: [Sum], name: Str) -> read Sum {
   from sums
 

@@ -1,6 +1,6 @@
-// Keeping some stages or routines ported.
+// Keeping some stages ported. routines.tests has the cases for routines.
 import stagecross { KeepError, Options, Replacement, compare, compare_keeping }
-import ./helpers { Sum, compare_sums, compare_sums_keeping, graph_of, sets }
+import ./helpers { Sum, compare_sums, compare_sums_keeping, graph_of, never_run, sets }
 
 // Stages named "a", "b" and so on, with these biases, and "z", which adds them up.
 fn total_of(biases: [F64]) -> List<Sum> {
@@ -79,8 +79,6 @@ test "a port that passes gets a report, though the kept stage alone would fail" 
   report = compare_sums_keeping(total_of([4.0, -4.0]), ["a"])
   expect report.passes() and report.replacements.is_empty()
 }
-
-fn never_run(name: Text, _inputs: [read F64]) -> F64? { panic("{name} was run") }
 
 test "the first name that isn't a stage is refused before any stage is run" {
   expect compare_keeping(

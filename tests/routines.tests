@@ -1,6 +1,9 @@
 // Comparing by routine.
-import stagecross { Options, RoutineReplacement, RoutineReport, compare_by_routine }
-import ./helpers { Sum, compare_routines, compare_sums, graph_of }
+import stagecross {
+  KeepError, Options, RoutineReplacement, RoutineReport, compare_by_routine,
+  compare_by_routine_keeping,
+}
+import ./helpers { Sum, compare_routines, compare_sums, graph_of, never_run }
 
 fn copies(name: Str, input: Str, bias: F64 = 0.0, tolerance: F64 = 1.0) -> Sum {
   Sum { name, terms: [("{input}", 1.0)], bias, tolerance }
@@ -32,14 +35,18 @@ fn account_step(name: Str, inputs: [read F64], deposit: F64, fee: F64) -> F64 {
   }
 }
 
-test "a routine whose calls are all within tolerance builds up" {
+fn account_sums(steps: Int) -> List<Sum> {
   var sums: List<Sum> = [Sum { name: "f0" }]
-  for k in 1..=100 {
+  for k in 1..=steps {
     sums.extend([copies("d{k}", "f{k - 1}"), copies("f{k}", "d{k}")])
   }
 
+  sums
+}
+
+test "a routine whose calls are all within tolerance builds up" {
   report = compare_by_routine(
-    graph_of(sums),
+    graph_of(account_sums(100)),
     name => account_routine(name),
     (name, inputs) => account_step(name, inputs, 1.0, 0.5),
     (name, inputs) => account_step(name, inputs, 1.25, if name == "f40" { 2.5 } else { 0.5 }),
@@ -244,4 +251,50 @@ test "rounding and F64's range don't make a tie for the worst stage" {
   expect worst_among([(0.0, 1.0), (1e-300, 1e300), (2e-300, 1e300)]) == "2"
   expect worst_among([(1e300, 1e-300), (2e300, 1e-300)]) == "1"
   expect worst_among([(1e300, 1e-300), (5e-324, 0.0)]) == "1"
+}
+
+fn account_keeping(keep: [Text]) -> RoutineReport<Text> {
+  compare_by_routine_keeping(
+    graph_of(account_sums(3)),
+    name => account_routine(name),
+    keep,
+    (name, inputs) => account_step(name, inputs, 1.0, 0.5),
+    (name, inputs) => account_step(name, inputs, 1.25, 0.25),
+  )
+}
+
+test "a kept routine has its usual row, and isn't proposed" {
+  report = account_keeping(["deposit"])
+  expect report.kept == ["deposit"] and report.routines == account_keeping([]).routines
+  expect "{report}" == """
+    routine  label         stages  sources  amplifiers  fragile  worst  tolerance   own  alone
+    open     passes alone       1        0           0        0  -              -     -      0
+    deposit  passes alone       3        0           0        0  d1             1  0.25   0.75
+    fee      passes alone       3        0           0        0  f1             1  0.25   0.75
+
+    The answer is off by 1.5, which is outside tolerance.
+    Kept ported: deposit.
+    With trusted fee, it's off by 0.75.
+    """
+}
+
+test "kept routines are listed once, in the table's order" {
+  report = account_keeping(["fee", "open", "fee"])
+  expect "{report}".lines()[6..]
+    == ["Kept ported: open, fee.", "With trusted deposit, it's off by 0.75."]
+}
+
+test "a wrong port that can't be mended without a kept routine gets no report" {
+  expect account_keeping(["deposit", "fee"]) fails KeepError.no_set_found
+}
+
+test "a name that isn't a routine is refused before any stage is run" {
+  expect compare_by_routine_keeping(
+    graph_of(account_sums(3)),
+    name => account_routine(name),
+    each(["d1"], ["fee", "d1", "a"]),
+    never_run,
+    never_run,
+  ) fails KeepError.not_a_routine("d1")
+  expect "{KeepError.not_a_routine("d1")}" == "can't keep d1, which isn't a routine"
 }
