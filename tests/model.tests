@@ -2,8 +2,9 @@
 // package and runs every pipeline from scratch.
 import random
 import stagecross {
-  CompareError, Finding, Graph, Label, OnDrift, Options, Report, RoutineFinding, RoutineLabel,
-  RoutineReport, Stage, compare, compare_by_routine,
+  CompareError, Finding, Graph, KeepError, Label, OnDrift, Options, Report, RoutineFinding,
+  RoutineLabel, RoutineReplacement, RoutineReport, Stage, compare, compare_by_routine,
+  compare_by_routine_keeping, compare_keeping,
 }
 
 type Formula = sum | difference | product | remainder | not_negative
@@ -381,12 +382,15 @@ test "reports with every label agree with the model" {
 type Biases = List<Small> where 1 <= it.size <= 6
 
 // Each stage adds its bias to the result of the one before.
-test "when errors only add up, every minimal set is found" (biases: Biases, tolerance: Small) {
-  steps = List.filled_by(biases.size, at => {
+fn chain_of(biases: Biases, tolerance: Small) -> List<Step> {
+  List.filled_by(biases.size, at => {
     picks: Picks = [u8(max(at - 1, 0))]
     Step { picks, formula: :sum, flaw: :plus(biases[at]), gauge: :plain, tolerance }
   })
+}
 
+test "when errors only add up, every minimal set is found" (biases: Biases, tolerance: Small) {
+  steps = chain_of(biases, tolerance)
   var minimal = Set<List<Int>>()
   for bits in 1..1 << steps.size {
     chosen = all_stages(steps).filter(stage => ((bits >> stage) & 1) == 1)
@@ -576,4 +580,194 @@ test "reports by routine with every label agree with the model" {
 
   expect RoutineLabel.all.all(label => seen.count(each => each == label) >= 20)
   expect refused >= 20 and with_several_sets >= 20
+}
+
+// Keeping some parts ported. A part is a routine, or a stage whose name is written as a text.
+data Kept { kept: List<Text>, sets: List<RoutineReplacement>, computed: List<Set<Int>> }
+
+// Returns none if no set was found. Nothing but the sets may differ from a report with no list.
+fn run_keeping(steps: [Step], answer: Int, keep: [Int], options: Options) -> Kept? {
+  var by_trusted = List<Set<Int>>(), by_ported = List<Set<Int>>()
+  report = compare_keeping(
+    graph_of(steps, answer),
+    keep,
+    (stage, inputs) => {
+      value = try traced(steps, true, stage, inputs)
+      if stage == answer { by_trusted.push(value.trusted) }
+      value
+    },
+    (stage, inputs) => {
+      value = try traced(steps, false, stage, inputs)
+      if stage == answer { by_ported.push(value.trusted) }
+      value
+    },
+    options,
+  ) catch KeepError.no_set_found {
+    return none
+  }
+
+  plain = run_comparison(steps, answer, options).report
+  expect report.findings == plain.findings and report.answer == plain.answer
+  expect report == plain or not keep.is_empty()
+  sets = report.replacements.map(found => RoutineReplacement {
+    routines: as_texts(found.stages),
+    answer_error: found.answer_error,
+    put_back_errors: found.put_back_errors,
+  })
+
+  Kept { kept: as_texts(report.kept), sets, computed: by_trusted + by_ported }
+}
+
+fn as_texts(stages: [Int]) -> List<Text> { stages.map(stage => "{stage}") }
+
+fn run_keeping_routines(
+  steps: [Step],
+  routines: [Text],
+  answer: Int,
+  keep: [Text],
+  options: Options,
+) -> Kept? {
+  var by_trusted = List<Set<Int>>(), by_ported = List<Set<Int>>()
+  report = compare_by_routine_keeping(
+    graph_of(steps, answer),
+    stage => routines[stage],
+    keep,
+    (stage, inputs) => {
+      value = try traced(steps, true, stage, inputs)
+      if stage == answer { by_trusted.push(value.trusted) }
+      value
+    },
+    (stage, inputs) => {
+      value = try traced(steps, false, stage, inputs)
+      if stage == answer { by_ported.push(value.trusted) }
+      value
+    },
+    options,
+  ) catch KeepError.no_set_found {
+    return none
+  }
+
+  plain = run_by_routine(steps, routines, answer, options).0
+  expect report.findings == plain.findings and report.answer == plain.answer
+  expect report.routines == plain.routines
+  expect report == plain or not keep.is_empty()
+  Kept { kept: report.kept, sets: report.replacements, computed: by_trusted + by_ported }
+}
+
+type Ending = passes | has_sets | only_sources_mend | no_set_found
+
+// `parts` has each stage's part, and `outcome` is none if no set was found.
+fn check_kept(steps: [Step], parts: [Text], answer: Int, keep: [Text], outcome: Kept?) -> Ending {
+  tolerance = F64(steps[answer].tolerance)
+  free = parts.filter(part => not keep.has(part))
+  sources = all_stages(steps)
+    .filter(stage => finding_of(steps, stage, 2.0).own_error > F64(steps[stage].tolerance))
+    .map(stage => parts[stage])
+    .filter(part => free.has(part))
+  passes = error_of(steps, [], answer) <= tolerance
+  all_mend = error_of(steps, stages_in(parts, free), answer) <= tolerance
+  sources_mend = error_of(steps, stages_in(parts, sources), answer) <= tolerance
+  expect (outcome is not none) == (passes or all_mend or sources_mend)
+  Kept { kept, sets, computed } = outcome else return :no_set_found
+
+  in_order = Set.of(graph_of(steps, answer).names().map(stage => parts[stage])).keys()
+  expect kept == in_order.filter(part => keep.has(part))
+  expect sets.is_empty() == passes and sets.map(found => found.routines.size).is_sorted()
+  for found in sets {
+    replaced = stages_in(parts, found.routines)
+    expect found.routines.all(part => not keep.has(part))
+    expect sets.count(other => other.routines == found.routines) == 1
+    expect computed.has(Set.of(replaced.filter(stage => leads_to(steps, stage, answer))))
+    expect found.answer_error == error_of(steps, replaced, answer)
+    expect found.put_back_errors == found.routines.map(part => {
+      error_of(steps, replaced.filter(stage => parts[stage] != part), answer)
+    })
+
+    expect found.answer_error <= tolerance and found.put_back_errors.all(error => error > tolerance)
+  }
+
+  if passes { return :passes }
+  expect not sources_mend or sets.any(found => found.routines.all(part => sources.has(part)))
+  if all_mend { :has_sets } else { :only_sources_mend }
+}
+
+// Keeps the stages in `keep`, and then their routines. Returns how each comparison ended.
+fn checked_endings(steps: [Step], routines: [Text], answer: Int, keep: [Int]) -> List<Ending> {
+  var endings = List<Ending>()
+  if all_stages(steps).any(stage => refusal_at(steps, stage) is not none) { return endings }
+
+  names = as_texts(all_stages(steps))
+  kept_routines = keep.map(stage => routines[stage])
+  full = run_keeping(steps, answer, keep, unlimited)
+  expect run_keeping(steps, answer, keep.reversed() + keep, unlimited) == full
+  for options in [unlimited, Options { max_replacements: 2 }, Options { max_attempts: 1 }] {
+    by_stage = run_keeping(steps, answer, keep, options)
+    by_routine = run_keeping_routines(steps, routines, answer, kept_routines, options)
+    endings = [
+      check_kept(steps, names, answer, as_texts(keep), by_stage),
+      check_kept(steps, routines, answer, kept_routines, by_routine),
+    ]
+
+    limit = min(options.max_replacements, options.max_attempts)
+    expect by_stage?.sets.size == full.map(found => min(found.sets.size, limit))
+  }
+
+  endings
+}
+
+test "a report that keeps some parts agrees with the model" (
+  steps: Steps,
+  owners: [Small; 7],
+  pick: u8,
+  picks: Picks,
+) {
+  routines = all_stages(steps).map(stage => "{owners[stage]}")
+  keep = picks.map(kept => Int(kept) % steps.size)
+  _ = checked_endings(steps, routines, steps.size - 1, keep)
+  _ = checked_endings(steps, routines, Int(pick) % steps.size, keep)
+}
+
+// A step of a chain in which errors often cancel. Few of random_step's do.
+fn drifting_step(stage: Int, edit rng: random.Rng) -> Step {
+  picks: Picks = [u8(max(stage - 1, 0))]
+  bias = rng.below(4)
+  flaw: Flaw = if rng.below(2) == 0 { :plus(bias) } else { :minus(bias) }
+  Step { picks, formula: :sum, flaw, gauge: :plain, tolerance: 1 + rng.below(2) }
+}
+
+test "reports that keep some parts agree with the model, however they end" {
+  var rng = random.new(3), seen = List<List<Ending>>()
+  for round in 0..2000 {
+    var steps = List<Step>(), routines = List<Text>(), keep = List<Int>()
+    for stage in 0..6 {
+      steps.push(
+        if round % 2 == 0 { random_step(edit rng) } else { drifting_step(stage, edit rng) }
+      )
+      routines.push("{rng.below(4)}")
+      if rng.below(4) == 0 { keep.push(stage) }
+    }
+
+    seen.push(checked_endings(steps, routines, 5, keep))
+  }
+
+  for kind in 0..2 {
+    expect Ending.all.all(ending => seen.count(endings => endings.get(kind) == ending) >= 10)
+  }
+}
+
+test "when errors only add up, every minimal set without a kept stage is found" (
+  biases: Biases,
+  tolerance: Small,
+  picks: Picks,
+) {
+  steps = chain_of(biases, tolerance)
+  keep = picks.map(pick => Int(pick) % steps.size)
+  plain = run_comparison(steps, steps.size - 1, unlimited).report
+  wanted = plain.replacements.filter(found => found.stages.all(stage => not keep.has(stage)))
+  outcome = run_keeping(steps, steps.size - 1, keep, unlimited)
+  expect (outcome is none) == (wanted.is_empty() and not plain.passes())
+  if outcome is some(kept) {
+    expect kept.sets.map(found => found.routines).sorted()
+      == wanted.map(found => as_texts(found.stages)).sorted()
+  }
 }
