@@ -1,5 +1,5 @@
 // Compares calculations far larger than most real ones, and checks what's found.
-import stagecross { Graph, Report, Stage, compare, compare_by_routine }
+import stagecross { Graph, KeepError, Report, Stage, compare, compare_by_routine, compare_keeping }
 import stagecross/distances
 
 // Each stage adds up its inputs, and the last one is the answer. A ported stage is off by 1 if it's
@@ -71,6 +71,37 @@ fn check_by_routine() {
   }
 }
 
+// In a chain, each ported stage in `wrong` adds 1.
+fn compare_chain_keeping(keep: [Int], wrong: [Int]) -> Report<Int> {
+  stages = List.filled_by(100_000, name => Stage<Int, F64> {
+    name,
+    inputs: previous(name),
+    distance: distances.absolute,
+    tolerance: 0.5,
+  })
+
+  compare_keeping(
+    Graph.new(stages, 99_999),
+    keep,
+    (_, inputs) => inputs.sum(x => x),
+    (name, inputs) => inputs.sum(x => x) + if wrong.has(name) { 1.0 } else { 0.0 },
+  )
+}
+
+fn check_keeping() {
+  odd = List.filled_by(50_000, at => 99_999 - 2 * at)
+  few = [8, 50_000, 99_000]
+  check("a chain of 100,000 stages, 3 wrong, half kept", few, () => compare_chain_keeping(odd, few))
+
+  started = Clock.monotonic()
+  _ = compare_chain_keeping(odd, [7, 8]) catch KeepError.no_set_found {
+    Console.print("the same, with a wrong stage kept: {Clock.monotonic() - started}")
+    return
+  }
+
+  panic("keeping a wrong stage: it wasn't refused")
+}
+
 fn main() {
   few = [7, 50_000, 99_000]
   check("a chain of 100,000 stages, 3 wrong", few, () => {
@@ -90,4 +121,5 @@ fn main() {
   })
 
   check_by_routine()
+  check_keeping()
 }

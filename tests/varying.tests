@@ -1,6 +1,8 @@
 // Ports that don't give the same result each time.
 import random
-import stagecross { Graph, Stage, compare, compare_by_routine }
+import stagecross {
+  CompareError, Graph, KeepError, Stage, compare, compare_by_routine, compare_keeping,
+}
 import ./helpers { Sum, graph_of, sets }
 
 const chain: List<Sum> = [
@@ -143,4 +145,50 @@ fn check_noisy_routines(seed: Int) -> Bool {
 test "a noisy port gets no empty set of routines, and is refused just when it fails and then passes" {
   refused = List.filled_by(2000, seed => check_noisy_routines(seed)).count(is_refused => is_refused)
   expect 100 <= refused <= 1900
+}
+
+type Ending = reported | no_set_found | not_repeatable
+
+// As check_noisy_port, with some of the stages kept.
+fn check_noisy_keeping(seed: Int) -> Ending {
+  var rng = random.new(seed)
+  graph = random_graph(edit rng)
+  keep = graph.names().filter(_ => rng.below(2) == 0)
+
+  // For each run of the wholly ported pipeline, whether it passed.
+  var verdicts = List<Bool>()
+  report = compare_keeping(
+    graph,
+    keep,
+    (_, inputs) => Traced { number: inputs.sum(input => input.number), is_all_ported: false },
+    (name, inputs) => {
+      noise = if rng.below(2) == 0 { 0 } else { rng.below(5) - 2 }
+      number = inputs.sum(input => input.number) + noise
+      is_all_ported = inputs.all(input => input.is_all_ported)
+      if name == answer and is_all_ported { verdicts.push(number.abs() <= 1) }
+      Traced { number, is_all_ported }
+    },
+  ) catch e {
+    expect not verdicts[0]
+    if verdicts.has(true) {
+      expect e is CompareError.not_repeatable(_)
+      return :not_repeatable
+    }
+
+    expect e is KeepError.no_set_found
+    return :no_set_found
+  }
+
+  expect report.replacements.all(found => {
+    not found.stages.is_empty() and found.stages.all(stage => not keep.has(stage))
+  })
+
+  expect report.replacements.is_empty() == report.passes()
+  expect verdicts.all(passed => passed == report.passes())
+  :reported
+}
+
+test "a noisy port gets no set with a kept stage, and no report without a set that it needs" {
+  endings = List.filled_by(2000, seed => check_noisy_keeping(seed))
+  expect Ending.all.all(ending => endings.count(each => each == ending) >= 100)
 }
