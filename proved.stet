@@ -1,6 +1,9 @@
 // This file is only here for its proofs. Generic code is proved for the types and functions that
 // it's given, so this gives it implementations and distances about which nothing is known.
-import ./stagecross { Graph, Options, Report, RoutineReport, Stage, compare, compare_by_routine }
+import ./stagecross {
+  Graph, Options, Report, RoutineReport, Stage, compare, compare_by_routine,
+  compare_by_routine_keeping, compare_keeping,
+}
 
 pub type Answer = value(Int) | no_result | broke
 pub data Broke {}
@@ -54,6 +57,41 @@ pub fn compare_any_by_routine(
   compare_by_routine(
     Graph.new(stages, answer),
     name => Unknown.routine(name),
+    (name, inputs) => unwrap(Unknown.trusted(name, inputs)),
+    (name, inputs) => unwrap(Unknown.ported(name, inputs)),
+    options,
+  )
+}
+
+pub fn compare_any_keeping(
+  stages: [Stage<Int, Int>],
+  answer: Int,
+  keep: [Int],
+  options: Options,
+) -> Report<Int> {
+  claim terminates
+
+  compare_keeping(
+    Graph.new(stages, answer),
+    keep,
+    (name, inputs) => unwrap(Unknown.trusted(name, inputs)),
+    (name, inputs) => unwrap(Unknown.ported(name, inputs)),
+    options,
+  )
+}
+
+pub fn compare_any_by_routine_keeping(
+  stages: [Stage<Int, Int>],
+  answer: Int,
+  keep: [Text],
+  options: Options,
+) -> RoutineReport<Int> {
+  claim terminates
+
+  compare_by_routine_keeping(
+    Graph.new(stages, answer),
+    name => Unknown.routine(name),
+    keep,
     (name, inputs) => unwrap(Unknown.trusted(name, inputs)),
     (name, inputs) => unwrap(Unknown.ported(name, inputs)),
     options,

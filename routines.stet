@@ -42,6 +42,7 @@ internal fn of_stages<Name: Key + Copy + Owned + Shown, Value: Owned>(
 // Returns each routine once, in the order of their first stages. `parts` has each stage's routine.
 internal fn in_running_order(parts: [Text]) -> List<Text> {
   claim every part in parts { result.has(part) }
+  claim every routine in result { parts.has(routine) }
 
   Set.of(parts).keys()
 }

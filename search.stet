@@ -68,6 +68,8 @@ internal fn Search.find<Name: Key + Copy + Owned + Shown, Value: Owned, Part: Ke
   ported: Implementation<Name, Value, E>,
 ) -> Found<Part> fails CompareError | E {
   spec is_ready = is_standard(@graph, @parts, @standard, trusted)
+  spec not_kept = @standard.replaced.filter(part => not keep.has(part))
+  spec can_mend = keep.is_empty() or passes_with(@graph, @parts, not_kept, trusted, ported)
 
   claim if succeeds and is_ready {
     every found in result.mends { @is_mend(found, trusted, ported) }
@@ -75,6 +77,12 @@ internal fn Search.find<Name: Key + Copy + Owned + Shown, Value: Owned, Part: Ke
 
   claim if succeeds {
     every found in result.mends { not found.parts.is_empty() }
+  }
+
+  claim if succeeds {
+    every found in result.mends {
+      every part in found.parts { not keep.has(part) }
+    }
   }
 
   claim if is_ready and fails CompareError.not_repeatable(_) {
@@ -88,7 +96,7 @@ internal fn Search.find<Name: Key + Copy + Owned + Shown, Value: Owned, Part: Ke
     }
   }
 
-  claim if succeeds and is_ready and max_replacements > 0 and max_attempts > 0 {
+  claim if succeeds and is_ready and can_mend and max_replacements > 0 and max_attempts > 0 {
     result.mends.size > 0
   }
 
@@ -103,8 +111,12 @@ internal fn Search.find<Name: Key + Copy + Owned + Shown, Value: Owned, Part: Ke
       every found in mends { @is_mend(found, trusted, ported) }
     }
 
+    invariant every found in mends {
+      every part in found.parts { not keep.has(part) }
+    }
+
     invariant mends.size <= max_replacements
-    invariant if is_ready and mends.size == 0 {
+    invariant if is_ready and can_mend and mends.size == 0 {
       attempt == 0 and attempts.waiting.size == 1 and attempts.waiting[0].size == 0
     }
 
@@ -118,7 +130,8 @@ internal fn Search.find<Name: Key + Copy + Owned + Shown, Value: Owned, Part: Ke
     start = @put_back(widest.run, kept, trusted, ported)
 
     // With nothing kept, this is the trusted run, whose answer matches itself.
-    prove if is_ready and kept.size == 0 { @passes(start) } by {
+    prove if kept.size == 0 { start.run.replaced == not_kept }
+    prove if is_ready and keep.size == 0 and kept.size == 0 { @passes(start) } by {
       prove start.run.replaced == @standard.replaced
       is_as_from_scratch(@graph, @parts, @standard, @graph.answer + 1, trusted, ported)
       is_unmixed(@graph, @standard.outcomes, @graph.answer + 1, trusted)
@@ -277,10 +290,14 @@ fn Search.narrow<Name: Key + Copy + Owned + Shown, Value: Owned, Part: Key + Cop
   trusted: Implementation<Name, Value, E>,
   ported: Implementation<Name, Value, E>,
 ) -> Trial<Part, Value> fails CompareError | E {
-  spec is_ready = @is_sound(old start, trusted, ported) and @passes(old start)
+  spec is_ready = @is_sound(old start, trusted, ported)
 
   claim never fails CompareError.not_repeatable(_)
-  claim if succeeds and is_ready { @is_sound(result, trusted, ported) and @passes(result) }
+  claim if succeeds and is_ready { @is_sound(result, trusted, ported) }
+  claim if succeeds and @passes(old start) { @passes(result) }
+  claim if succeeds {
+    every part in result.run.replaced { (old start).run.replaced.has(part) }
+  }
 
   var sources = Set<Part>(), suspicions = Map<Part, F64>()
   for at, finding in @findings {
@@ -297,7 +314,8 @@ fn Search.narrow<Name: Key + Copy + Owned + Shown, Value: Owned, Part: Key + Cop
   likeliest_last = suspicions.entry_list().sorted_by(entry => entry.value).map(entry => entry.key)
   var group_size = best.run.replaced.size
   while group_size > 1 {
-    invariant if is_ready { @is_sound(best, trusted, ported) and @passes(best) }
+    invariant @passes(best) and if is_ready { @is_sound(best, trusted, ported) }
+    invariant every part in best.run.replaced { (old start).run.replaced.has(part) }
 
     group_size = group_size.ceil_div(2)
     is_replaced = Set.of(best.run.replaced)
@@ -328,6 +346,10 @@ fn Search.minimize<Name: Key + Copy + Owned + Shown, Value: Owned, Part: Key + C
 
   claim terminates
   claim if succeeds { not result.parts.is_empty() }
+  claim if succeeds {
+    every part in result.parts { (old start).run.replaced.has(part) }
+  }
+
   claim if succeeds and is_ready { @is_mend(result, trusted, ported) }
   claim if is_ready and fails CompareError.not_repeatable(_) {
     passes_with(@graph, @parts, [], trusted, ported)
@@ -337,6 +359,7 @@ fn Search.minimize<Name: Key + Copy + Owned + Shown, Value: Owned, Part: Key + C
   while put_back_errors.size < best.run.replaced.size {
     decreases (best.run.replaced.size, best.run.replaced.size - put_back_errors.size)
     invariant if is_ready { @is_sound(best, trusted, ported) and @passes(best) }
+    invariant every part in best.run.replaced { (old start).run.replaced.has(part) }
 
     // Each part that's been tried since `best` last changed is needed.
     invariant if is_ready {

@@ -8,7 +8,7 @@ import ./keeping
 import ./meaning {
   applied, every_name, given, has_true_answer_errors, has_true_errors, is_as_from_scratch, is_match,
   is_minimal_mend, is_rightly_labeled, matches_on_trusted_inputs, nothing_replaced_is_unmixed,
-  only_inputs_matter, passes_with, is_unmixed, unmixed, has_true_error_alone,
+  only_inputs_matter, only_sides_matter, passes_with, is_unmixed, unmixed, has_true_error_alone,
 }
 import ./mixing
 import ./report
@@ -53,6 +53,13 @@ pub fn compare<Name: Key + Copy + Owned + Shown, Value: Owned, E>(
   ported: fn(Name, [read Value]) -> Value? fails E,
   options: Options = Options {},
 ) -> Report<Name> fails CompareError | E {
+  // So the claims of `compare_keeping` hold here too.
+  claim if succeeds {
+    identical(result, compare_keeping(graph, [], trusted, ported, options))
+  }
+
+  claim never fails CompareError.not_repeatable(_)
+
   compare_keeping(graph, [], trusted, ported, options) catch KeepError(_) {
     panic("nothing is kept")
   }
@@ -151,6 +158,25 @@ pub fn compare_keeping<Name: Key + Copy + Owned + Shown, Value: Owned, E>(
       }
   }
 
+  // No set has a stage that's kept, and the report lists just those.
+  claim if succeeds {
+    every found in result.replacements {
+      every name in keep { not found.stages.has(name) }
+    }
+  }
+
+  claim if succeeds { result.kept == names.filter(name => keep.has(name)) }
+
+  // A list never costs the caller a report, unless it has a wrong name, or the port fails both as
+  // it is and with every other stage replaced.
+  claim (fails KeepError.not_a_stage(_)) == any name in keep { not names.has(name) }
+  claim never fails KeepError.not_a_routine(_)
+  claim if fails KeepError.no_set_found {
+    not keep.is_empty()
+      and not passes_with(graph, names, [], trusted, ported)
+      and not passes_with(graph, names, names.filter(name => not keep.has(name)), trusted, ported)
+  }
+
   kept = keeping.in_order(keep, graph.names())
   if keeping.first_unknown(keep, kept) is some(name) { fail KeepError.not_a_stage("{name}") }
 
@@ -214,6 +240,13 @@ pub fn compare_by_routine<Name: Key + Copy + Owned + Shown, Value: Owned, E>(
   ported: fn(Name, [read Value]) -> Value? fails E,
   options: Options = Options {},
 ) -> RoutineReport<Name> fails CompareError | E {
+  // So the claims of `compare_by_routine_keeping` hold here too.
+  claim if succeeds {
+    identical(result, compare_by_routine_keeping(graph, routine_of, [], trusted, ported, options))
+  }
+
+  claim never fails CompareError.not_repeatable(_)
+
   compare_by_routine_keeping(graph, routine_of, [], trusted, ported, options) catch KeepError(_) {
     panic("nothing is kept")
   }
@@ -291,6 +324,27 @@ pub fn compare_by_routine_keeping<Name: Key + Copy + Owned + Shown, Value: Owned
       }
   }
 
+  // No set has a routine that's kept, and the report lists just those.
+  claim if succeeds {
+    every found in result.replacements {
+      every name in keep { not found.routines.has(name) }
+    }
+  }
+
+  claim if succeeds {
+    result.kept == result.routines.map(found => found.routine).filter(name => keep.has(name))
+  }
+
+  // A list never costs the caller a report, unless it has a wrong name, or the port fails both as
+  // it is and with every other routine replaced.
+  claim (fails KeepError.not_a_routine(_)) == any name in keep { not owners.has(name) }
+  claim never fails KeepError.not_a_stage(_)
+  claim if fails KeepError.no_set_found {
+    not keep.is_empty()
+      and not passes_with(graph, owners, [], trusted, ported)
+      and not passes_with(graph, owners, owners.filter(name => not keep.has(name)), trusted, ported)
+  }
+
   parts = routines.of_stages(graph, routine_of)
   every_routine = routines.in_running_order(parts)
   kept = keeping.in_order(keep, every_routine)
@@ -320,11 +374,23 @@ pub fn compare_by_routine_keeping<Name: Key + Copy + Owned + Shown, Value: Owned
   standard = mixing.Run<Text, Value> { replaced: every_routine, outcomes }
   searcher = search.Search { graph, parts, standard, findings }
   labeled = routines.label_routines(searcher, trusted, ported)
+  prove labeled.map(found => found.routine) == standard.replaced
+
   found = if answer.total_error <= answer.tolerance {
     search.Found<Text> { mends: [], stopped_early: false }
   } else {
     searcher.find(keep, options.max_replacements, options.max_attempts, trusted, ported)
   }
+
+  proof only_sides_matter(
+    graph,
+    parts,
+    standard.replaced.filter(name => not keep.has(name)),
+    parts.filter(name => not keep.has(name)),
+    graph.answer + 1,
+    trusted,
+    ported,
+  )
 
   if answer.total_error > answer.tolerance and found.mends.is_empty() {
     fail KeepError.no_set_found
