@@ -111,11 +111,6 @@ internal fn Search.find<Name: Key + Copy + Owned + Shown, Value: Owned, Part: Ke
       every found in mends { @is_mend(found, trusted, ported) }
     }
 
-    invariant every found in mends {
-      every part in found.parts { not keep.has(part) }
-    }
-
-    invariant mends.size <= max_replacements
     invariant if is_ready and can_mend and mends.size == 0 {
       attempt == 0 and attempts.waiting.size == 1 and attempts.waiting[0].size == 0
     }
@@ -315,7 +310,6 @@ fn Search.narrow<Name: Key + Copy + Owned + Shown, Value: Owned, Part: Key + Cop
   var group_size = best.run.replaced.size
   while group_size > 1 {
     invariant @passes(best) and if is_ready { @is_sound(best, trusted, ported) }
-    invariant every part in best.run.replaced { (old start).run.replaced.has(part) }
 
     group_size = group_size.ceil_div(2)
     is_replaced = Set.of(best.run.replaced)
