@@ -56,4 +56,4 @@
 - The order of the list to keep doesn't matter, a name given twice counts once, and it may have a stage or routine that the answer doesn't need. An empty list changes nothing.
 - The first name in that list that isn't a stage, or by routine isn't a routine, is refused before any stage is run.
 - A report lists what was kept in the order of its table. If anything was, it's printed straight after the verdict, with names as the table shows them.
-- `compare` and `compare_by_routine` take no list, and never fail with a `KeepError`, so a program that handles each `CompareError` has handled all of the package's refusals from them.
+- `compare` and `compare_by_routine` take no list and never fail with a `KeepError`, so that a program which matches on every `CompareError` needs no change.

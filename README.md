@@ -145,8 +145,40 @@ That's demo/steps.stet. The arguments are those of `compare`, with `routine_of`,
 
 After the stages are labeled, there's one mixed run for each routine, and then a search among the routines. So the number of mixed runs doesn't depend on how many stages a routine has. Each run can go through the whole graph, so with nearly as many routines as stages, the time grows with the square of their number, even if the port passes.
 
+## Keeping some stages ported
+If a stage differs on purpose, say because it now runs in single precision, give `compare_keeping` a list of the stages that you won't replace. Its other arguments are those of `compare`. Here `a` and `b` are each off by 0.75, `z` adds them up, and every tolerance is 1.
+
+```stet
+report = compare_keeping(graph, keep: ["a"], trusted: trusted, ported: ported)
+```
+```
+stage  label     tolerance   own  inherited  total  gain
+a      matches           1  0.75          0   0.75     -
+b      matches           1  0.75          0   0.75     -
+z      inherits          1     0        1.5    1.5     1
+
+The answer is off by 1.5, which is outside tolerance.
+Kept ported: a.
+With trusted b, it's off by 0.75.
+```
+By routine, call `compare_by_routine_keeping(graph, routine_of, keep, trusted, ported)` with a list of routines. All that follows holds for those too.
+- No proposed set has a kept stage, so none of those uses up `max_replacements`. A kept stage stays ported while sets are tried, and a set's errors include its error.
+- If replacing all the sources that aren't kept mends the answer, one set has only those.
+- The findings, the routines' rows and the verdict are what they'd be with nothing kept. A kept source is still a source.
+- The list's order doesn't matter, a name given twice counts once, and you may keep a stage that the answer doesn't need. An empty list changes nothing.
+- `report.kept` lists what was kept, in the order of the table.
+
+These two functions can also fail with a `KeepError`, which `compare` and `compare_by_routine` never do:
+
+| Case | When |
+|-|-|
+| `not_a_stage`, `not_a_routine` | A name in the list isn't one. The first such name is given, before any stage is run. |
+| `no_set_found` | The answer is out of tolerance, and stays so both when everything that isn't kept is replaced, and when just the sources among those are. |
+
+So a report on a port that's out of tolerance always has a set. `no_set_found` usually means that what you keep does too much harm by itself, so keep less or loosen the answer's tolerance. To see the findings, compare with no list. If another stage's error cancels a kept one's, there may be a set that wasn't tried, and keeping that stage too can find it.
+
 ## What's proved
-These hold for every graph, whenever `compare` returns a report:
+These hold for every graph, whenever `compare` or `compare_keeping` returns a report:
 - A stage is labeled a source exactly when it doesn't match on trusted inputs.
 - Each stage's own, inherited and total errors, and the disagreement of its two versions on drifted inputs, are those that runs from scratch would give, with the expected result as the distance's first argument.
 - Each label is the one that the table gives for those errors and the reported gain. Working out the gain is only tested.
@@ -159,7 +191,7 @@ These hold for every graph, whenever `compare` returns a report:
 - Each stage's result is what its implementation gives for the results of its declared inputs, in their declared order.
 - In all of these, a missing result or a distance that's NaN counts as out of tolerance. The exception is that two versions don't disagree if both give no result, or if their results are no further from each other than each is from itself, as two NaNs may be.
 
-These hold for every graph and any way to group its stages, whenever `compare_by_routine` returns a report:
+These hold for every graph and any way to group its stages, whenever `compare_by_routine` or `compare_by_routine_keeping` returns a report:
 - Each stage's errors are those that runs from scratch would give, and its label is the one that the table gives for those errors and the reported gain.
 - Every stage's routine is listed. A routine is labeled a source exactly when one of its stages doesn't match on trusted inputs.
 - A routine's error alone is what a run from scratch would give. One that isn't a source is labeled `passes_alone` exactly when that run is within tolerance.
@@ -167,9 +199,14 @@ These hold for every graph and any way to group its stages, whenever `compare_by
 - The sets with fewest routines come first, and there are at most `max_replacements`.
 - `passes()` is true exactly when the ported answer is within tolerance. There's at least one set if it's false, and none if it's true.
 
+These hold for any list of stages or routines to keep:
+- No proposed set has one that's kept, and `report.kept` has just those, in the order of the table.
+- The list is refused as `not_a_stage` or `not_a_routine` exactly when one of its names isn't one.
+- A comparison fails with `no_set_found` only if something is kept, and the answer is out of tolerance both as it is and with everything that isn't kept replaced.
+
 It's also proved that making a graph and comparing in either way always come to an end, that a repeatable port is never refused as `not_repeatable`, and that a ready-made distance is never NaN or negative, is 0 exactly when the values are equal (counting two NaNs as equal), and is infinite between a NaN and a number or between lists of different sizes.
 
-The proofs suppose that an implementation always returns or fails, and always gives the same result for the same inputs, and that `routine_of` always gives a stage the same text. They're checked with Int names and results for any such functions and any distance (proved.stet), and all but a whole comparison's ending for the demos too. meaning.stet defines their terms. They don't rule out that `compare` fails in another way, or panics.
+The proofs suppose that an implementation always returns or fails, and always gives the same result for the same inputs, and that `routine_of` always gives a stage the same text. They're checked with Int names and results for any such functions and any distance (proved.stet), and all but a whole comparison's ending for the demos too, which keep nothing. meaning.stet defines their terms. They don't rule out that `compare` fails in another way, or panics.
 
 **Checked at run time:** that a stage runs after its inputs, whenever a graph is made, that options are in range, and that no proposed set is empty, even for a port that varies.
 
@@ -178,7 +215,8 @@ The proofs suppose that an implementation always returns or fails, and always gi
 - That each proposed set was really run, and that no call along the way is given an undeclared input.
 - Which sets the search finds, that none is proposed twice, and `stopped_early`.
 - That both comparisons give the same findings. The order of routines and that none is listed twice, and each one's list of stages, counts and worst stage.
-- Which graphs and comparisons are refused, which stage is named when a port isn't repeatable, that a failure ends a comparison, and that stages which the answer doesn't need come last.
+- That a list to keep changes nothing else in a finding or a routine's row, such as a gain or a count. That the sources which aren't kept give a set whenever replacing them mends the answer. Which wrong name is given, and that no stage is run first.
+- Which graphs and other comparisons are refused, which stage is named when a port isn't repeatable, that a failure ends a comparison, and that stages which the answer doesn't need come last.
 - How many runs it takes, the ready-made distances' other values, and the printed report, including that an error which is out of tolerance never prints the same as its tolerance.
 
-tests/model.tests compares whole reports of both kinds on generated calculations with a plain model, using distances that are lopsided, coarse or NaN, and shows that every label comes up. tests/gain.tests checks the gain across the whole range of F64. tests/varying.tests tries ports whose results vary. tests/graphs.tests tries every way to link four stages. test/large.stet compares up to 100,000 stages with a few wrong, and 1,000 with all wrong, and by routine 100,000 with all wrong.
+tests/model.tests compares whole reports of both kinds on generated calculations with a plain model, with and without a list to keep, using distances that are lopsided, coarse or NaN, and shows that every label comes up. tests/gain.tests checks the gain across the whole range of F64. tests/varying.tests tries ports whose results vary. tests/graphs.tests tries every way to link four stages. test/large.stet compares up to 100,000 stages with a few wrong, and 1,000 with all wrong, and by routine 100,000 with all wrong. It also keeps 50,000 of 100,000 stages.
