@@ -181,8 +181,8 @@ So a report on a port that's out of tolerance always has a set. `no_set_found` u
 These hold for every graph, whenever `compare` or `compare_keeping` returns a report:
 - A stage is labeled a source exactly when it doesn't match on trusted inputs.
 - Each stage's own, inherited and total errors, and the disagreement of its two versions on drifted inputs, are those that runs from scratch would give, with the expected result as the distance's first argument.
-- Each label is the one that the table gives for those errors and the reported gain. Working out the gain is only tested.
-- A stage labeled `matches` really is within tolerance in the ported pipeline. One that gets exactly the trusted inputs there is labeled `matches` or `source`, and nothing else.
+- Each label is the one that the table of labels gives for those errors and the reported gain. Working out the gain is only tested.
+- A stage labeled `matches` really is within tolerance in the ported pipeline. If that pipeline gives a stage exactly the trusted inputs, its label is `matches` or `source`.
 - A stage whose two versions give the same result on drifted inputs is never labeled `fragile`, whatever its distance.
 - `sources()` and `amplifiers()` list just the stages with those labels.
 - With each proposed set replaced, a run from scratch is within tolerance. With any one of its stages put back, it isn't. The errors reported with the set are those runs' errors.
@@ -192,7 +192,7 @@ These hold for every graph, whenever `compare` or `compare_keeping` returns a re
 - In all of these, a missing result or a distance that's NaN counts as out of tolerance. The exception is that two versions don't disagree if both give no result, or if their results are no further from each other than each is from itself, as two NaNs may be.
 
 These hold for every graph and any way to group its stages, whenever `compare_by_routine` or `compare_by_routine_keeping` returns a report:
-- Each stage's errors are those that runs from scratch would give, and its label is the one that the table gives for those errors and the reported gain.
+- Each stage's errors are those that runs from scratch would give, and its label is the one that the table of labels gives for those errors and the reported gain.
 - Every stage's routine is listed. A routine is labeled a source exactly when one of its stages doesn't match on trusted inputs.
 - A routine's error alone is what a run from scratch would give. One that isn't a source is labeled `passes_alone` exactly when that run is within tolerance.
 - With all the stages of a proposed set's routines trusted and the rest ported, a run from scratch is within tolerance. With any one whole routine put back, it isn't. The errors reported with the set are those runs' errors.
@@ -200,15 +200,21 @@ These hold for every graph and any way to group its stages, whenever `compare_by
 - `passes()` is true exactly when the ported answer is within tolerance. There's at least one set if it's false, and none if it's true.
 
 These hold for any list of stages or routines to keep:
-- No proposed set has one that's kept, and `report.kept` has just those, in the order of the table.
+- No proposed set has one that's kept, and `report.kept` lists just what's kept, in the order of the report's rows.
 - The list is refused as `not_a_stage` or `not_a_routine` exactly when one of its names isn't one.
-- A comparison fails with `no_set_found` only if something is kept, and the answer is out of tolerance both as it is and with everything that isn't kept replaced.
+- A comparison fails with `no_set_found` only if something is kept, and the answer is out of tolerance both as it is and with everything that isn't kept replaced. That doesn't mean that no set exists. Where errors cancel, even one that's proposed with no list, and has nothing kept, can be missed.
 
-It's also proved that making a graph and comparing in either way always come to an end, that a repeatable port is never refused as `not_repeatable`, and that a ready-made distance is never NaN or negative, is 0 exactly when the values are equal (counting two NaNs as equal), and is infinite between a NaN and a number or between lists of different sizes.
+These are proved too:
+- Making a graph and comparing in either way always come to an end. How soon isn't proved.
+- A repeatable port is never refused as `not_repeatable`.
+- A ready-made distance is never NaN or negative, and is 0 exactly when the values are equal, counting two NaNs as equal. It's infinite between a NaN and a number, and between lists of different sizes.
 
-The proofs suppose that an implementation always returns or fails, and always gives the same result for the same inputs, and that `routine_of` always gives a stage the same text. They're checked with Int names and results for any such functions and any distance (proved.stet), and all but a whole comparison's ending for the demos too, which keep nothing. meaning.stet defines their terms. They don't rule out that `compare` fails in another way, or panics.
+The proofs have these limits:
+- They suppose that an implementation always returns or fails, and always gives the same result for the same inputs, and that `routine_of` always gives a stage the same text.
+- They don't promise a report. A comparison could still fail in another way, or panic.
+- They're checked for names and results that are Ints, with any such functions and any distance (proved.stet). Other types run the same code. meaning.stet defines the proofs' terms.
 
-**Checked at run time:** that a stage runs after its inputs, whenever a graph is made, that options are in range, and that no proposed set is empty, even for a port that varies.
+**Checked at run time:** each new graph has every stage after its inputs, options are in range, and no proposed set is empty, even for a port that varies.
 
 **Only tested:**
 - The gain, and so whether a stage that inherits too much error is an amplifier. That includes the rule that, where tolerances are above 0, an amplifier with drifted inputs really inherits more than `amplifier_gain` times the error of one of them.
