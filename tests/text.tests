@@ -282,3 +282,25 @@ test "an error alone that's out of tolerance never prints as the answer's tolera
     }
   }
 }
+
+test "the verdict gives the answer's tolerance, which no routine's row may have" {
+  sums = [Sum { name: "a", bias: 0.5 }, Sum { name: "z", terms: [("a", 1.0)], tolerance: 0.01 }]
+  expect "{compare_routines(sums, ["p", "q"])}".lines().last_items(2) == [
+    "The answer is off by 0.5, which is outside its tolerance of 0.01.",
+    "With trusted p, it's off by 0.",
+  ]
+}
+
+test "a set doesn't seem to leave the answer further off than it was" {
+  sums = [
+    Sum { name: "a", bias: 0.00012, tolerance: 0.9996 },
+    Sum { name: "b", terms: [("a", 1.0)], bias: 0.99956, tolerance: 0.9996 },
+  ]
+
+  text = each("{compare_sums(sums)}", "{compare_routines(sums, ["a", "b"])}")
+  expect text.lines().last_items(3) == [
+    "The answer is off by 0.9997, which is outside its tolerance of 0.9996.",
+    "With trusted b, it's off by 0.00012.",
+    "With trusted a, it's off by 0.9996.",
+  ]
+}
