@@ -1,7 +1,8 @@
 import printf
 import random
 import stagecross {
-  Finding, OnDrift, Options, Report, RoutineFinding, RoutineReport, compare, compare_by_routine,
+  Finding, OnDrift, Options, Replacement, Report, RoutineFinding, RoutineReplacement, RoutineReport,
+  compare, compare_by_routine,
 }
 import ./helpers { Sum, compare_routines, compare_sums, compare_sums_keeping, graph_of }
 
@@ -202,8 +203,12 @@ fn finding_near(stage: Int, tolerance: F64, edit rng: random.Rng) -> Finding<Int
   }
 }
 
-// The tolerance, own error and error alone in the row of a report with one routine.
-fn routine_cells(worst: Finding<Int>, answer: Finding<Int>, error_alone: F64) -> List<Text> {
+// A report with one routine.
+fn routine_report(
+  worst: Finding<Int>,
+  answer: Finding<Int>,
+  error_alone: F64,
+) -> RoutineReport<Int> {
   routine = RoutineFinding<Int> {
     routine: "r",
     label: :source,
@@ -215,15 +220,18 @@ fn routine_cells(worst: Finding<Int>, answer: Finding<Int>, error_alone: F64) ->
     error_alone,
   }
 
-  report = RoutineReport<Int> {
+  RoutineReport {
     findings: [],
     answer,
     routines: [routine],
     replacements: [],
     stopped_early: false,
   }
+}
 
-  copy "{report}".lines()[1].words().map(word => "{word}")[7..]
+// The tolerance, own error and error alone in that report's row.
+fn routine_cells(worst: Finding<Int>, answer: Finding<Int>, error_alone: F64) -> List<Text> {
+  copy "{routine_report(worst, answer, error_alone)}".lines()[1].words().map(word => "{word}")[7..]
 }
 
 // The tolerance and own error in a stage's row.
@@ -303,4 +311,60 @@ test "a set doesn't seem to leave the answer further off than it was" {
     "With trusted b, it's off by 0.00012.",
     "With trusted a, it's off by 0.9996.",
   ]
+}
+
+// The answer's tolerance, its error and the set's error, from a report with one row and one set.
+// Read as numbers, they have to say what the words beside them do.
+fn checked_verdict(text: Str, passes: Bool) -> List<Text> {
+  verdict = text.lines()[3].trim_suffix(".").replace(",", "").words().map(word => "{word}")
+  set = text.lines()[4].trim_suffix(".").words().map(word => "{word}")
+  expect verdict.size == 13 and verdict[8] == if passes { "within" } else { "outside" }
+
+  printed: List<Text> = [verdict[12], verdict[5], set[6]]
+  shown = printed.map(word => word.to_float() else panic("it's a number"))
+  expect (shown[1] <= shown[0]) == passes and shown[2] <= shown[0]
+  printed
+}
+
+test "the numbers in a verdict and a set's line bear out the words, in both reports" (seed: Int) {
+  var rng = random.new(seed)
+  ordinary = rng.float().ldexp(rng.below(2000) - 1000)
+  for tolerance in [0.0, 5e-324, 0.9996, 1.0, 1.005, 999.5, rng.float(), ordinary] {
+    close = finding_near(0, tolerance, edit rng)
+    within = min(near(tolerance, edit rng), tolerance)
+    for answer in [
+      close,
+      Finding { ..close, own_error: 0.0, total_error: within, on_drift: none },
+    ] {
+      answer_error = min(near(tolerance, edit rng), tolerance)
+      numbers = [tolerance, answer.total_error, answer_error]
+      choices = List.filled_by(15, more => rounded(numbers, 3 + more))
+      by_stage = Report<Int> {
+        findings: [answer],
+        answer,
+        replacements: [Replacement { stages: [0], answer_error, put_back_errors: [] }],
+        stopped_early: false,
+      }
+
+      // All three have the digits of the answer's row.
+      usual = checked_verdict("{by_stage}", by_stage.passes())
+      row = "{by_stage}".lines()[1].words().map(word => "{word}")
+      expect choices.has(usual) and usual[..2] == [row[2], row[5]]
+
+      as_shown = usual[0].to_float() else panic("it's a number")
+      for alone in [as_shown, near(as_shown, edit rng), near(tolerance, edit rng)] {
+        worst = if rng.below(2) == 0 { answer } else { finding_near(1, rng.float(), edit rng) }
+        by_routine = RoutineReport {
+          ..routine_report(worst, answer, alone),
+          replacements: [RoutineReplacement { routines: ["r"], answer_error, put_back_errors: [] }],
+        }
+
+        // They get more only to tell the tolerance from an error alone that's outside it.
+        printed = checked_verdict("{by_routine}", by_stage.passes())
+        alone_cell = routine_cells(worst, answer, alone)[2]
+        expect choices.has(printed) and is_clear([tolerance, alone], [printed[0], alone_cell])
+        expect printed == usual or (alone > tolerance and alone_cell == usual[0])
+      }
+    }
+  }
 }
