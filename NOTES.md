@@ -2,6 +2,7 @@
 
 ## Open questions
 - What should happen when no set can do without what's kept, as when a kept stage alone puts the answer out of tolerance? The ticket for keeping stages doesn't say. A report with no sets would break rule 5, and a set with a kept stage would break rule 14, so the comparison fails. If you'd rather have the report, rule 5 needs an exception.
+- Should a verdict by routine always have enough digits to show that an error alone is outside the answer's tolerance? It has those of the answer's row, as the owner asked, and gets more only where rule 10 needs them. So a tolerance of 0.9996 can still print as 1 below a routine that `builds up` with 0.9998.
 
 ## Rules that must always hold
 1. A stage that matches on trusted inputs is never labeled a source of error, and one that doesn't match always is.
@@ -41,7 +42,7 @@
 - A disagreement that's out of tolerance is reported as 0 if each of the two results is at least that far from itself. So with `abs(a - b)`, the versions agree if both give a NaN or an infinity, of any sign.
 - A stage has an infinite gain if it inherits an error though every one of its inputs is at a distance of 0, since those distances can't see what changed. An input at a distance of 0 is never fed alone.
 - Rounding can put a gain just over the true one, so with an `amplifier_gain` of exactly 1 a plain sum may be labeled an amplifier. If rounding would break rule 8, the gain is reported as `amplifier_gain`.
-- A row's tolerance and three errors are printed with the fewest significant digits, three at least, at which none of its errors that's out of tolerance looks equal to the tolerance. The verdict gives the answer's error as its row does. Gains and the errors of sets have three digits.
+- A row's tolerance and three errors are printed with the fewest significant digits, three at least, at which none of its errors that's out of tolerance looks equal to the tolerance. The verdict's error and tolerance, and each set's error, have the digits of the answer's row. Gains have three.
 - A set's line shows a stage's name just as the table does, so a newline or another control character is U+FFFD in both.
 - A comparison by routine has the same findings, verdict and refusals as one by stage, and searches only for sets of routines. The limits and `not_repeatable` apply to that search in the same way. A run for an error alone is no part of the search, so it never causes that refusal.
 - Stages whose routines are equal texts are one routine, wherever they are in the graph. Routines are listed in the running order of their first stages, in sets too.
@@ -50,7 +51,7 @@
 - A routine with no stage that the answer needs is never proposed. If replacing all the source routines that aren't kept mends the answer, one set has only those. No set is repeated, and those with fewer routines come first.
 - The number of mixed runs in a comparison by routine depends on the number of routines and the limits, and not on how many stages a routine has.
 - A routine's row prints its worst stage's tolerance and own error as that stage's row would. Its error alone has three digits, or, if it's outside the answer's tolerance, the fewest at which the two differ.
-- If a routine's worst stage is the answer, and its tolerance would then print the same as an error alone that's outside it, as 0.9996 and 1 do, that tolerance and own error get more digits, to keep rule 10.
+- By routine, if the answer's tolerance would print the same as an error alone that's outside it, as 0.9996 and 1 do, it gets more digits, to keep rule 10. So do the verdict's error, each set's error, and the own error in a row whose worst stage is the answer.
 - A kept stage or routine stays ported while sets are tried, so a set's errors include its error. The limits count only the sets and attempts that do without it.
 - If the answer is out of tolerance, and neither replacing all that isn't kept nor replacing just the sources among those mends it, the comparison fails with `no_set_found`. No other set is tried then, though one might pass where errors cancel.
 - The order of the list to keep doesn't matter, a name given twice counts once, and it may have a stage or routine that the answer doesn't need. An empty list changes nothing.

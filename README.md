@@ -38,7 +38,7 @@ radius  matches        0.001         0          0         0         -
 area    matches        0.001  0.000403          0  0.000403         -
 excess  amplifier      0.001         0      0.794     0.794  1.97e+03
 
-The answer is off by 0.794, which is outside tolerance.
+The answer is off by 0.794, which is outside its tolerance of 0.001.
 With trusted area, it's off by 0.
 ```
 demo/main.stet is a longer example, with lists of numbers and a stage that's a source.
@@ -125,7 +125,7 @@ thrust   passes alone    3000        0           0        0  -                  
 gravity  builds up       3000        0           0        0  gravity 168      0.001  3.35e-05  0.0318
 drag     passes alone    3000        0           0        0  -                    -         -       0
 
-The answer is off by 0.0318, which is outside tolerance.
+The answer is off by 0.0318, which is outside its tolerance of 0.001.
 With trusted gravity, it's off by 0.
 ```
 That's demo/steps.stet. The arguments are those of `compare`, with `routine_of`, which gives each stage's routine as a text. Stages with equal texts are one routine wherever they are in the graph, so routines may feed each other both ways. The same things are refused, and `not_repeatable` still names a stage.
@@ -157,7 +157,7 @@ a      matches           1  0.75          0   0.75     -
 b      matches           1  0.75          0   0.75     -
 z      inherits          1     0        1.5    1.5     1
 
-The answer is off by 1.5, which is outside tolerance.
+The answer is off by 1.5, which is outside its tolerance of 1.
 Kept ported: a.
 With trusted b, it's off by 0.75.
 ```

@@ -68,9 +68,10 @@ Report<Name: Copy + Owned + Shown> is Shown {
     for finding in @findings { rows.push(row_for(finding)) }
 
     var out = unicode.format_table(rows, [:left, :left, :right, :right, :right, :right, :right])
-    out.add(verdict_line(@answer, @passes()))
+    digits = digits_for(@answer)
+    out.add(verdict_line(@answer, @passes(), digits))
     if not @kept.is_empty() { out.add(kept_line(@kept)) }
-    for found in @replacements { out.add(set_line(found.stages, found.answer_error)) }
+    for found in @replacements { out.add(set_line(found.stages, found.answer_error, digits)) }
     if @stopped_early { out.add(limit_line) }
     out
   }
@@ -115,9 +116,13 @@ RoutineReport<Name: Key + Copy + Owned + Shown> is Shown {
     for routine in @routines { rows.push(@row_for(routine)) }
 
     var out = unicode.format_table(rows, RoutineColumn.all.map(column => column.align))
-    out.add(verdict_line(@answer, @passes()))
+    digits = @digits_for_answer()
+    out.add(verdict_line(@answer, @passes(), digits))
     if not @kept.is_empty() { out.add(kept_line(@kept)) }
-    for found in @replacements { out.add(set_line(found.routines, found.answer_error)) }
+    for found in @replacements {
+      out.add(set_line(found.routines, found.answer_error, digits))
+    }
+
     if @stopped_early { out.add(limit_line) }
     out
   }
@@ -133,38 +138,34 @@ fn RoutineReport.row_for(self, routine: RoutineFinding<Name>) -> List<Text> {
 
 fn RoutineReport.cells_for_worst(self, finding: Finding<Name>?) -> List<Text> {
   worst = finding else return ["-", "-", "-"]
-
-  // The answer's tolerance is also that of every error alone, so it can't look like one that's
-  // over.
-  taken = if worst.stage == @answer.stage {
-    @routines
-      .filter(routine => routine.error_alone > worst.tolerance)
-      .map(routine => @text_alone(routine))
-  } else {
-    []
-  }
-
-  digits = digits_for(worst, taken)
+  digits = if worst.stage == @answer.stage { @digits_for_answer() } else { digits_for(worst) }
   ["{worst.stage}", number(worst.tolerance, digits), number(worst.own_error, digits)]
+}
+
+// The answer's tolerance is also that of every error alone, so it can't look like one that's over.
+fn RoutineReport.digits_for_answer(self) -> Size {
+  too_large = @routines.filter(routine => routine.error_alone > @answer.tolerance)
+  digits_for(@answer, taken: too_large.map(routine => @text_alone(routine)))
 }
 
 fn RoutineReport.text_alone(self, routine: RoutineFinding<Name>) -> Text {
   number(routine.error_alone, fewest_digits([routine.error_alone], @answer.tolerance))
 }
 
-fn verdict_line<Name: Owned>(answer: Finding<Name>, passes: Bool) -> Text {
+fn verdict_line<Name: Owned>(answer: Finding<Name>, passes: Bool, digits: Size) -> Text {
   verdict = if passes { "within" } else { "outside" }
-  error = number(answer.total_error, digits_for(answer))
-  "\nThe answer is off by {error}, which is {verdict} tolerance."
+  error = number(answer.total_error, digits)
+  tolerance = number(answer.tolerance, digits)
+  "\nThe answer is off by {error}, which is {verdict} its tolerance of {tolerance}."
 }
 
 fn kept_line<Name: Shown>(names: [Name]) -> Text {
   "\nKept ported: {names.map(name => as_in_table("{name}")).join(", ")}."
 }
 
-fn set_line<Name: Shown>(names: [Name], answer_error: F64) -> Text {
+fn set_line<Name: Shown>(names: [Name], answer_error: F64, digits: Size) -> Text {
   joined = names.map(name => as_in_table("{name}")).join(" + ")
-  "\nWith trusted {joined}, it's off by {number(answer_error)}."
+  "\nWith trusted {joined}, it's off by {number(answer_error, digits)}."
 }
 
 // A table replaces or drops the characters that could break its lines.

@@ -13,7 +13,7 @@ test "the demo finds both slips, though only one of them is a source" {
     variance     source         1e-06     0.167    0.00101     0.166      1.08
     uncertainty  inherits       1e-06         0     0.0867    0.0867     0.523
 
-    The answer is off by 0.0867, which is outside tolerance.
+    The answer is off by 0.0867, which is outside its tolerance of 1e-06.
     With trusted calibrated + variance, it's off by 0.
 
     """

@@ -10,7 +10,7 @@ test "README.md's time-stepped example finds the routine with the wrong constant
     gravity  builds up       3000        0           0        0  gravity 168      0.001  3.35e-05  0.0318
     drag     passes alone    3000        0           0        0  -                    -         -       0
 
-    The answer is off by 0.0318, which is outside tolerance.
+    The answer is off by 0.0318, which is outside its tolerance of 0.001.
     With trusted gravity, it's off by 0.
 
     """

@@ -15,7 +15,7 @@ test "a report says what was kept, straight after the verdict" {
     b      matches           1  0.75          0   0.75     -
     z      inherits          1     0        1.5    1.5     1
 
-    The answer is off by 1.5, which is outside tolerance.
+    The answer is off by 1.5, which is outside its tolerance of 1.
     Kept ported: a.
     With trusted b, it's off by 0.75.
     """

@@ -58,7 +58,7 @@ test "a routine whose calls are all within tolerance builds up" {
     deposit  builds up        100        0           0        0  d1             1  0.25     25
     fee      source           100        1           0        0  f40            1     2      2
 
-    The answer is off by 23, which is outside tolerance.
+    The answer is off by 23, which is outside its tolerance of 1.
     With trusted deposit + fee, it's off by 0.
     """
 
@@ -126,7 +126,7 @@ test "a routine that the answer doesn't need is labeled" {
     r        passes alone       3        0           1        0  b              1    0.5    3.5
     draw     source             2        2           1        0  axis           0  0.125      0
 
-    The answer is off by 3.5, which is within tolerance.
+    The answer is off by 3.5, which is within its tolerance of 10.
     """
 }
 
@@ -272,7 +272,7 @@ test "a kept routine has its usual row, and isn't proposed" {
     deposit  passes alone       3        0           0        0  d1             1  0.25   0.75
     fee      passes alone       3        0           0        0  f1             1  0.25   0.75
 
-    The answer is off by 1.5, which is outside tolerance.
+    The answer is off by 1.5, which is outside its tolerance of 1.
     Kept ported: deposit.
     With trusted fee, it's off by 0.75.
     """

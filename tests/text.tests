@@ -11,7 +11,7 @@ test "a report that passes is printed with no replacement" {
     stage  label    tolerance  own  inherited  total  gain
     a      matches          1  0.5          0    0.5     -
 
-    The answer is off by 0.5, which is within tolerance.
+    The answer is off by 0.5, which is within its tolerance of 1.
     """
 }
 
@@ -23,7 +23,7 @@ test "a report shows what couldn't be measured, and that its search was cut shor
     a      source          1  inf          0    inf     -
     b      source          1  inf          -    inf     -
 
-    The answer is off by inf, which is outside tolerance.
+    The answer is off by inf, which is outside its tolerance of 1.
     With trusted a + b, it's off by 0.
     The search reached a limit, so there may be other sets.
     """
@@ -42,7 +42,7 @@ test "a report shows each set with its own error, and a label in plain words" {
     b      source and amplifier       0.25  0.75          1   1.75    16
     c      inherits                      1     0       1.75   1.75  0.25
 
-    The answer is off by 1.75, which is outside tolerance.
+    The answer is off by 1.75, which is outside its tolerance of 1.
     With trusted b, it's off by 1.
     With trusted a, it's off by 0.75.
     """
@@ -57,7 +57,7 @@ test "an error that's just out of tolerance is printed with enough digits to sho
     stage  label   tolerance     own  inherited   total  gain
     a      source          1  1.0001          0  1.0001     -
 
-    The answer is off by 1.0001, which is outside tolerance.
+    The answer is off by 1.0001, which is outside its tolerance of 1.
     With trusted a, it's off by 0.
     """
 
@@ -65,12 +65,12 @@ test "an error that's just out of tolerance is printed with enough digits to sho
     stage  label   tolerance  own  inherited  total  gain
     a      source          1  1.5          0    1.5     -
 
-    The answer is off by 1.5, which is outside tolerance.
+    The answer is off by 1.5, which is outside its tolerance of 1.
     With trusted a, it's off by 0.
     """
 }
 
-test "other rows, gains and the errors of sets keep three digits" {
+test "other rows and gains keep three digits, and the errors of sets get the verdict's" {
   report = compare_sums([
     Sum { name: "a", bias: 0.123456 },
     Sum { name: "b", terms: [("a", 1.23456)], bias: 0.84779 },
@@ -81,9 +81,9 @@ test "other rows, gains and the errors of sets keep three digits" {
     a      matches           1    0.123          0   0.123     -
     b      inherits          1  0.84779    0.15241  1.0002  1.23
 
-    The answer is off by 1.0002, which is outside tolerance.
-    With trusted b, it's off by 0.152.
-    With trusted a, it's off by 0.848.
+    The answer is off by 1.0002, which is outside its tolerance of 1.
+    With trusted b, it's off by 0.15241.
+    With trusted a, it's off by 0.84779.
     """
 }
 
@@ -132,7 +132,7 @@ test "a newline in a stage's name doesn't split a set's line" {
     stage    label   tolerance  own  inherited  total  gain
     net\u{fffd}pay  source          1    5          0      5     -
 
-    The answer is off by 5, which is outside tolerance.
+    The answer is off by 5, which is outside its tolerance of 1.
     With trusted net\u{fffd}pay, it's off by 0.
     """
 }
@@ -175,7 +175,7 @@ test "a routine's row shows a small excess, and a newline doesn't split its line
     routine  label   stages  sources  amplifiers  fragile  worst  tolerance     own   alone
     net\u{fffd}pay  source       1        1           0        0  a              1  1.0001  1.0001
 
-    The answer is off by 1.0001, which is outside tolerance.
+    The answer is off by 1.0001, which is outside its tolerance of 1.
     With trusted net\u{fffd}pay, it's off by 0.
     """
 }
@@ -271,7 +271,7 @@ test "the answer's tolerance gets more digits if it would look equal to an error
     q        passes alone       1        0           1        0  b          0.9996   0.5    0.5
     r        passes alone       1        0           0        0  answer     0.9996  0.25   0.25
 
-    The answer is off by 0.25, which is within tolerance.
+    The answer is off by 0.25, which is within its tolerance of 0.9996.
     """
 }
 
