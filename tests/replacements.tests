@@ -154,3 +154,36 @@ test "one wrong stage in a long chain is found in few runs" {
   expect report.replacements.map(replacement => replacement.stages) == [[300]]
   expect trusted_calls + ported_calls <= size * 25
 }
+
+fn gathered(name: Str, inputs: [read List<F64>], fraction: F64) -> List<F64> {
+  match name {
+    "pressure" => [101_325.0]
+    "fraction" => [fraction]
+    else => inputs[0] + inputs[1]
+  }
+}
+
+// The end of the report on a port that has 40 for a fraction of 0.4.
+fn verdict_on_gathered(take distance: fn(List<F64>, List<F64>) -> F64) -> Text {
+  pressure = Stage<Text, List<F64>> { name: "pressure", distance, tolerance: 0.001 }
+  stages = [
+    pressure,
+    Stage { ..pressure, name: "fraction" },
+    Stage { ..pressure, name: "both", inputs: ["pressure", "fraction"] },
+  ]
+
+  report = compare(
+    Graph.new(stages, "both"),
+    (name, inputs) => gathered(name, inputs, 0.4),
+    (name, inputs) => gathered(name, inputs, 40.0),
+  )
+
+  "{report}".lines()[5..].join("\n")
+}
+
+test "a small final number that's wrong isn't hidden by a large one" {
+  expect verdict_on_gathered(distances.largest_relative) == """
+    The answer is off by 99, which is outside its tolerance of 0.001.
+    With trusted fraction, it's off by 0.
+    """
+}
