@@ -74,6 +74,25 @@ pub fn largest_relative(expected: [F64], actual: [F64]) -> F64 {
   largest
 }
 
+// The greatest of the relative distances between items in the same place, so that a large item
+// can't hide an error in a small one. Lists of different sizes are infinitely far apart.
+pub fn relative_by_item(expected: [F64], actual: [F64]) -> F64 {
+  claim result >= 0.0
+  claim (result == 0.0) == are_same(expected, actual)
+  claim if are_incomparable(expected, actual) { result == F64.infinity() }
+
+  // By any tolerance that a stage can have, two lists match exactly when all their items do.
+  claim every tolerance: F64 {
+    if tolerance.is_finite() and tolerance >= 0.0 {
+      (result <= tolerance)
+        == (expected.size == actual.size
+          and every at, item in expected { relative(item, actual[at]) <= tolerance })
+    }
+  }
+
+  largest_relative(expected, actual)
+}
+
 // The difference between two numbers, as a fraction of `scale`.
 fn fraction_of(expected: F64, actual: F64, scale: F64) -> F64 {
   claim if scale.is_finite() or not expected.is_finite() { result >= 0.0 }
