@@ -20,6 +20,7 @@
 13. A routine's error alone is what a run from scratch would give.
 14. No proposed set has a stage or a routine that the caller keeps.
 15. In any report, the findings, the routines' rows and the verdict are what they'd be with nothing kept.
+16. `relative_by_item` is within a tolerance exactly when the lists are of one size and every item's relative distance is within it.
 
 ## Other rules
 - An amplifier is a stage whose trusted version, fed drifted inputs, ends out of tolerance with a gain over `amplifier_gain`, which is 2 by default. Drift is counted in each result's own tolerances.

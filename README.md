@@ -44,8 +44,10 @@ With trusted area, it's off by 0.
 demo/main.stet is a longer example, with lists of numbers and a stage that's a source.
 
 ## What you supply
-- **The stages,** in any order. A name can be a case, a text or a number. Results are all of one type of your choice, so use a variant if they differ. If there are several final numbers, end with a stage that gathers them.
-- **A distance and a tolerance** for each stage. `distances` has `absolute` and `relative`, and for lists `largest_absolute` and `largest_relative`. A result matches if its distance from the trusted one is at most the tolerance.
+- **The stages,** in any order. A name can be a case, a text or a number. Results are all of one type of your choice, so use a variant if they differ. If there are several final numbers, end with a stage that gathers them, and give it `distances.relative_by_item`, so that a large number can't hide a wrong small one.
+- **A distance and a tolerance** for each stage. `distances` has `absolute` and `relative`, and for lists `largest_absolute` and two relative ones. A result matches if its distance from the trusted one is at most the tolerance.
+  - `relative_by_item` divides each difference by its own expected item, and gives the greatest. Only 0 is close to an expected 0.
+  - `largest_relative` divides the largest difference by the largest finite item that was expected. That suits samples of one quantity, some of which are near 0. But beside 101,325, it puts 40 in place of 0.4 at only 0.000391.
 - **Both implementations.** Each gets a stage's name and the results of its inputs, and has to give the same result whenever those are the same. It can use ports, say to run the old program. It can be given a mix of trusted and drifted inputs that neither pipeline produces. If a stage has no result for its inputs, return `none`, which never matches. If it fails, `compare` stops with that failure.
 
 **A port that varies** between calls, as one with a race may, isn't always noticed, and its labels and sets can then mislead. If the search happens to find that the wholly ported pipeline passes after its first run failed, `compare` fails with `CompareError.not_repeatable`. That names the first stage whose distance from the trusted result differed between the two runs. No runs are added to look for this, and no other port is refused for varying, since a parallel sum often varies harmlessly.
@@ -208,6 +210,7 @@ These are proved too:
 - Making a graph and comparing in either way always come to an end. How soon isn't proved.
 - A repeatable port is never refused as `not_repeatable`.
 - A ready-made distance is never NaN or negative, and is 0 exactly when the values are equal, counting two NaNs as equal. It's infinite between a NaN and a number, and between lists of different sizes.
+- `relative_by_item` is within a stage's tolerance exactly when the lists are of one size and every item's `relative` distance is within it.
 
 The proofs have these limits:
 - They suppose that an implementation always returns or fails, and always gives the same result for the same inputs, and that `routine_of` always gives a stage the same text.

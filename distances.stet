@@ -90,7 +90,18 @@ pub fn relative_by_item(expected: [F64], actual: [F64]) -> F64 {
     }
   }
 
-  largest_relative(expected, actual)
+  if expected.size != actual.size { return F64.infinity() }
+
+  var largest = 0.0
+  for at, item in expected {
+    invariant every done in 0..at { relative(expected[done], actual[done]) <= largest }
+    invariant largest == 0.0
+      or any done in 0..at { relative(expected[done], actual[done]) == largest }
+
+    largest = max(largest, relative(item, actual[at]))
+  }
+
+  largest
 }
 
 // The difference between two numbers, as a fraction of `scale`.

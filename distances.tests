@@ -36,6 +36,15 @@ test "a list's relative distance is a fraction of its largest item" {
   expect largest_relative([1.0, 2.0], [1.0]) == infinity
 }
 
+test "a relative distance by item is that of the worst item" {
+  expect relative_by_item([], []) == 0.0
+  expect relative_by_item([0.0, 8.0, -1000.0], [0.0, 10.0, -1001.0]) == 0.25
+  expect relative_by_item([nan, 2.0], [nan, 2.0]) == 0.0
+  expect relative_by_item([0.0, 8.0], [1e-9, 8.0]) == infinity
+  expect relative_by_item([1.0, 2.0], [1.0, nan]) == infinity
+  expect relative_by_item([1.0], [1.0, 1.0]) == infinity
+}
+
 test "a distance is never NaN or negative, and is 0 from a value to itself" (a: F64, b: F64) {
   expect absolute(a, b) >= 0.0 and relative(a, b) >= 0.0
   expect largest_absolute([a, b], [b, a]) >= 0.0 and largest_relative([a, b], [b, a]) >= 0.0

@@ -182,8 +182,12 @@ fn verdict_on_gathered(take distance: fn(List<F64>, List<F64>) -> F64) -> Text {
 }
 
 test "a small final number that's wrong isn't hidden by a large one" {
-  expect verdict_on_gathered(distances.largest_relative) == """
+  expect verdict_on_gathered(distances.relative_by_item) == """
     The answer is off by 99, which is outside its tolerance of 0.001.
     With trusted fraction, it's off by 0.
     """
+
+  // This distance divides by the largest item, so it isn't the one for gathering final numbers.
+  expect verdict_on_gathered(distances.largest_relative)
+    == "The answer is off by 0.000391, which is within its tolerance of 0.001."
 }
