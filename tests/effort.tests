@@ -1,0 +1,91 @@
+// How many runs the search takes on ports whose errors go both ways.
+import random
+import stagecross { Graph, Report, Stage, compare }
+import stagecross/distances
+
+const size = 400
+
+// Compares a chain whose stages are given the result before them, or 0. However the errors cancel,
+// the last stage may run only 20 times for each stage.
+fn compare_chain(
+  tolerance: F64,
+  trusted: fn(Int, F64) -> F64,
+  ported: fn(Int, F64) -> F64,
+) -> Report<Int> {
+  stages = List.filled_by(size, name => Stage<Int, F64> {
+    name,
+    inputs: if name == 0 { [] } else { [name - 1] },
+    distance: distances.absolute,
+    tolerance,
+  })
+
+  var trusted_runs = 0, ported_runs = 0
+  report = compare(
+    Graph.new(stages, size - 1),
+    (name, inputs) => {
+      if name == size - 1 { trusted_runs += 1 }
+      trusted(name, inputs.sum(x => x))
+    },
+    (name, inputs) => {
+      if name == size - 1 { ported_runs += 1 }
+      ported(name, inputs.sum(x => x))
+    },
+  )
+
+  expect trusted_runs + ported_runs <= 20 * size
+
+  // The search tries stages out of order, but a set's errors still go with its stages.
+  for found in report.replacements {
+    expect found.stages.is_sorted()
+    for at in [0, found.stages.size / 2, found.stages.size - 1] {
+      var expected = 0.0, actual = 0.0
+      replaced = Set.of(found.stages.filter(name => name != found.stages[at]))
+      for name in 0..size {
+        expected = trusted(name, expected)
+        actual = if replaced.has(name) { trusted(name, actual) } else { ported(name, actual) }
+      }
+
+      expect found.put_back_errors[at] == (expected - actual).abs()
+    }
+  }
+
+  report
+}
+
+// Each stage's error, in a few stretches that drift up and down by turns.
+fn random_drifts(edit rng: random.Rng) -> List<F64> {
+  turns = List.filled_by(1 + rng.below(3), _ => rng.below(size))
+  steps = [0.05 + rng.float(), -0.05 - rng.float()]
+  List.filled_by(size, name => steps[turns.count(turn => turn <= name) % 2])
+}
+
+test "a port that drifts up and down takes few runs" {
+  var rng = random.new(each(0..30))
+  drifts = random_drifts(edit rng)
+  _ = compare_chain(1.0, (_, x) => x, (name, x) => x + drifts[name])
+}
+
+// The last `slips` stages only copy their input, and ported they add 5.
+fn compare_chaos(seed: Int, slips: Int) -> Report<Int> {
+  var rng = random.new(seed)
+  rate = 3.87 + 0.12 * rng.float()
+  compare_chain(
+    0.002 + 0.02 * rng.float(),
+    (name, x) => if name < size - slips { logistic(name, rate, x) } else { x },
+    (name, x) => if name < size - slips { F64(F32(logistic(name, rate, x))) } else { x + 5.0 },
+  )
+}
+
+fn logistic(name: Int, rate: F64, x: F64) -> F64 {
+  if name == 0 { 0.3 } else { rate * x * (1.0 - x) }
+}
+
+// Here a mixed run only passes by luck, however many stages it replaces.
+test "a chaotic port in single precision takes few runs" {
+  _ = compare_chaos(each(0..10), slips: each(0, 1, 4))
+}
+
+test "the same comparison always gives the same report" {
+  seed = each(0..3)
+  expect compare_chaos(seed, slips: 1) == compare_chaos(seed, slips: 1)
+}
