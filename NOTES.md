@@ -21,6 +21,7 @@
 14. No proposed set has a stage or a routine that the caller keeps.
 15. In any report, the findings, the routines' rows and the verdict are what they'd be with nothing kept.
 16. `relative_by_item` is within a tolerance exactly when the lists are of one size and every item's relative distance is within it.
+17. The same comparison of a repeatable port always gives the same report.
 
 ## Other rules
 - An amplifier is a stage whose trusted version, fed drifted inputs, ends out of tolerance with a gain over `amplifier_gain`, which is 2 by default. Drift is counted in each result's own tolerances.

@@ -75,7 +75,12 @@ demo/main.stet is a longer example, with lists of numbers and a stage that's a s
 
 A fourth argument, `Options { amplifier_gain: 2.0, max_replacements: 5, max_attempts: 100 }`, sets the gain that counts and how long the search goes on. `report.stopped_early` says whether a limit ended it.
 
-Labeling costs four runs of each stage, and one more for each drifted input of a stage that inherits too much error from several. Finding k stages among n typically takes about k log n mixed runs, and each repeats only the stages that a change reaches. If nearly every stage has to be replaced, the time grows with the square of n, and no option cuts the first set's search short. Results are shared and never copied.
+Labeling costs four runs of each stage, and one more for each drifted input of a stage that inherits too much error from several. Results are shared and never copied. The search makes mixed runs, each of which repeats only the stages that a change reaches, which may be all n of them. For each set:
+- If errors only add up, finding k stages typically takes about k log n runs, and a few times n if k is large.
+- If errors cancel or the calculation is chaotic, as with many single-precision ports, it typically takes a few times n runs, so the time grows with the square of n. A clock of 6,000 cheap stages takes about 2 s in all.
+- **At worst the runs grow with the square of n, and the time with its cube.** That happens if, again and again, only one of the remaining stages can be put back. A port of 1,000 stages that was built to do that took 312,000 runs. No option cuts the first set's search short.
+
+The search shuffles stages with a fixed seed, so the same comparison always gives the same report.
 
 ## Comparing by routine
 Use `compare` when each stage is its own piece of code, or to see where along a calculation the error enters and grows. Use `compare_by_routine` when the same code runs at many stages, as in a time-stepped model. You can't mend one call there, and a slightly wrong routine can be within tolerance at every call, so `compare` would give thousands of rows and a set of thousands of stages.
@@ -222,10 +227,10 @@ The proofs have these limits:
 **Only tested:**
 - The gain, and so whether a stage that inherits too much error is an amplifier. That includes the rule that, where tolerances are above 0, an amplifier with drifted inputs really inherits more than `amplifier_gain` times the error of one of them.
 - That each proposed set was really run, and that no call along the way is given an undeclared input.
-- Which sets the search finds, that none is proposed twice, and `stopped_early`.
+- Which sets the search finds, that they're the same each time, that none is proposed twice, and `stopped_early`.
 - That both comparisons give the same findings. The order of routines and that none is listed twice, and each one's list of stages, counts and worst stage.
 - That a list to keep changes nothing else in a finding or a routine's row, such as a gain or a count. That the sources which aren't kept give a set whenever replacing them mends the answer. Which wrong name is given, and that no stage is run first.
 - Which graphs and other comparisons are refused, which stage is named when a port isn't repeatable, that a failure ends a comparison, and that stages which the answer doesn't need come last.
 - How many runs it takes, the ready-made distances' other values, and the printed report, including that an error which is out of tolerance never prints the same as its tolerance.
 
-tests/model.tests compares whole reports of both kinds on generated calculations with a plain model, with and without a list to keep, using distances that are lopsided, coarse or NaN, and shows that every label comes up. tests/gain.tests checks the gain across the whole range of F64. tests/varying.tests tries ports whose results vary. tests/graphs.tests tries every way to link four stages. test/large.stet compares up to 100,000 stages with a few wrong, and 1,000 with all wrong, and by routine 100,000 with all wrong. It also keeps 50,000 of 100,000 stages.
+tests/model.tests compares whole reports of both kinds on generated calculations with a plain model, with and without a list to keep, using distances that are lopsided, coarse or NaN, and shows that every label comes up. tests/gain.tests checks the gain across the whole range of F64. tests/varying.tests tries ports whose results vary. tests/graphs.tests tries every way to link four stages. test/large.stet compares up to 100,000 stages with a few wrong, and 1,000 with all wrong, and by routine 100,000 with all wrong. It also keeps 50,000 of 100,000 stages. That script and tests/effort.tests hold the search to 20 runs of the last stage for each stage, on chains whose errors cancel or are chaotic. That's not a limit for every port.

@@ -3,6 +3,7 @@
 //
 // Errors can cancel, so replacing more parts isn't always better. Nothing is assumed here about a
 // pipeline that hasn't been run.
+import random
 import ./crossing { Finding }
 import ./meaning {
   answer_error_with, has_true_answer_errors, is_as_from_scratch, is_genuine, is_minimal_mend,
@@ -10,6 +11,13 @@ import ./meaning {
 }
 import ./mixing { CompareError, Implementation, Run, measure, run_mixed }
 import ./wiring { Graph }
+
+// Neighbors tend to err the same way, so the search shuffles parts to meet errors that cancel. The
+// seed is fixed, so that a comparison always gives the same report.
+const seed = 0
+
+// Where groups never pass, trying one after every part that's needed would double the runs.
+const parts_per_group = 4
 
 // With the trusted versions of these stages, and the ported versions of the rest, the final answer
 // is within tolerance. If any one of them is put back, it isn't.
@@ -307,13 +315,16 @@ fn Search.narrow<Name: Key + Copy + Owned + Shown, Value: Owned, Part: Key + Cop
   if not @passes(best) { return best }
 
   likeliest_last = suspicions.entry_list().sorted_by(entry => entry.value).map(entry => entry.key)
-  var group_size = best.run.replaced.size
+  var group_size = best.run.replaced.size, rng = random.new(seed)
   while group_size > 1 {
     invariant @passes(best) and if is_ready { @is_sound(best, trusted, ported) }
 
     group_size = group_size.ceil_div(2)
     is_replaced = Set.of(best.run.replaced)
-    candidates = likeliest_last.filter(part => is_replaced.has(part))
+    var candidates = likeliest_last.filter(part => is_replaced.has(part))
+
+    // By now the least likely parts are back, so all but the next can be tried in any order.
+    if group_size == 1 and candidates.size > 1 { rng.shuffle(edit candidates[1..]) }
     for group in candidates.chunks(group_size) {
       trial = @put_back(best.run, group, trusted, ported)
       if @passes(trial) { best = trial }
@@ -329,7 +340,11 @@ fn suspicion<Name: Owned>(finding: Finding<Name>) -> F64 {
 }
 
 // Puts back single parts until none can be. Once one has been, a part that was needed before may
-// not be any more, so they're all tried again.
+// not be any more, so they're all tried again, starting with those that have waited longest.
+//
+// After `narrow`, that only happens where errors cancel or a run passes by luck. Then a large group
+// may be about as likely to pass as one part, so some of the parts that are needed are also tried
+// in a group.
 fn Search.minimize<Name: Key + Copy + Owned + Shown, Value: Owned, Part: Key + Copy + Owned, E>(
   self,
   take start: Trial<Part, Value>,
@@ -349,59 +364,73 @@ fn Search.minimize<Name: Key + Copy + Owned + Shown, Value: Owned, Part: Key + C
     passes_with(@graph, @parts, [], trusted, ported)
   }
 
-  var best = start, put_back_errors = List<F64>()
-  while put_back_errors.size < best.run.replaced.size {
-    decreases (best.run.replaced.size, best.run.replaced.size - put_back_errors.size)
+  var best = start, order = copy best.run.replaced, rng = random.new(seed), has_shrunk = false
+  rng.shuffle(edit order)
+
+  // How many of `order` have been tried since `best` last changed, and the error without each.
+  var tried = 0, errors = Map<Part, F64>()
+  while tried < order.size {
+    decreases (best.run.replaced.size, order.size - tried)
     invariant if is_ready { @is_sound(best, trusted, ported) and @passes(best) }
     invariant every part in best.run.replaced { (old start).run.replaced.has(part) }
+    invariant every part in best.run.replaced { order.has(part) }
+    invariant every part in order { best.run.replaced.has(part) }
+    invariant 0 <= tried <= order.size and every done in 0..tried { errors.has(order[done]) }
 
-    // Each part that's been tried since `best` last changed is needed.
+    // Each part that's been tried is needed.
     invariant if is_ready {
-      every at, part in best.run.replaced {
-        if at < put_back_errors.size {
-          not passes_with(
-            @graph,
-            @parts,
-            best.run.replaced.filter(other => other != part),
-            trusted,
-            ported,
-          )
-        }
-      }
+      every part, error in errors { @is_needed(part, best.run.replaced, error, trusted, ported) }
     }
 
-    invariant put_back_errors.size <= best.run.replaced.size
-    invariant if is_ready {
-      every at, error in put_back_errors {
-        error == answer_error_with(
-          @graph,
-          @parts,
-          best.run.replaced.filter(other => other != best.run.replaced[at]),
-          trusted,
-          ported,
-        )
-      }
-    }
-
-    part = best.run.replaced[put_back_errors.size]
-    trial = @put_back(best.run, [part], trusted, ported)
+    part = order[tried]
+    var trial = @put_back(best.run, [part], trusted, ported)
     prove trial.run.replaced == best.run.replaced.filter(other => other != part)
+
+    tried += 1
+    if not @passes(trial) {
+      errors[part] = trial.answer_error
+      if not has_shrunk or tried % parts_per_group != 0 { continue }
+      others = some_of(order, turn: tried / parts_per_group, edit rng)
+      trial = @put_back(best.run, [part] + others, trusted, ported)
+      if not @passes(trial) { continue }
+    }
 
     // So the loop can only start over as many times as there are parts.
     prove trial.run.replaced.size < best.run.replaced.size
 
-    if @passes(trial) {
-      best = trial
-      put_back_errors.clear()
-    } else {
-      put_back_errors.push(trial.answer_error)
-    }
+    best = trial
+    is_replaced = Set.of(best.run.replaced)
+    order = (order[tried..] + order[..tried]).filter(other => is_replaced.has(other))
+    has_shrunk = true
+    tried = 0
+    errors.clear()
   }
 
   // The search only began because the wholly ported pipeline failed, and now it has passed.
   if best.run.replaced.is_empty() { fail CompareError.not_repeatable(@first_to_vary(best.run)) }
 
+  put_back_errors = best.run.replaced.map(part => errors.get(part) else panic("each was tried"))
   Mend { parts: best.run.replaced, answer_error: best.answer_error, put_back_errors }
+}
+
+// Draws half of the parts on every second turn, a quarter on every fourth, and so on. Large groups
+// gain the most, but only small ones are likely to miss all of the parts that are really wrong.
+fn some_of<Part: Copy + Owned>(parts: [Part], turn: Int, edit rng: random.Rng) -> List<Part> {
+  rng.sample(parts, parts.size >> (1 + turn.trailing_zeros()))
+}
+
+// Whether the answer fails, and has this error, when one part of a set is put back.
+spec fn Search.is_needed<Name: Key + Copy + Owned + Shown, Value: Owned, Part: Key + Copy + Owned, E>(
+  self,
+  part: Part,
+  replaced: [Part],
+  error: F64,
+  trusted: Implementation<Name, Value, E>,
+  ported: Implementation<Name, Value, E>,
+) -> Bool {
+  others = replaced.filter(other => other != part)
+  not passes_with(@graph, @parts, others, trusted, ported)
+    and error == answer_error_with(@graph, @parts, others, trusted, ported)
 }
 
 // Names the first stage whose error in `rerun` isn't its error in the first ported run.

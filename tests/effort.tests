@@ -5,8 +5,8 @@ import stagecross/distances
 
 const size = 400
 
-// Compares a chain whose stages are given the result before them, or 0. However the errors cancel,
-// the last stage may run only 20 times for each stage.
+// Compares a chain whose stages are given the result before them, or 0. The last stage may run only
+// 20 times for each stage.
 fn compare_chain(
   tolerance: F64,
   trusted: fn(Int, F64) -> F64,
