@@ -1,6 +1,10 @@
 // Keeping some stages ported. routines.tests has the cases for routines.
-import stagecross { KeepError, Options, Replacement, compare, compare_keeping }
-import ./helpers { Sum, compare_sums, compare_sums_keeping, graph_of, never_run, sets }
+import stagecross {
+  KeepError, Options, Replacement, Report, compare, compare_by_routine_keeping, compare_keeping,
+}
+import ./helpers {
+  Sum, compare_sums, compare_sums_keeping, graph_of, never_run, ported_sum, sets, trusted_sum,
+}
 
 // Stages named "a", "b" and so on, with these biases, and "z", which adds them up.
 fn total_of(biases: [F64]) -> List<Sum> {
@@ -103,4 +107,47 @@ test "a program that keeps nothing can still match on all of its failures" {
   }
 
   panic("it wasn't refused")
+}
+
+fn sets_and_errors(report: Report<Text>) -> List<(List<Text>, F64)> {
+  report.replacements.map(found => (found.stages, found.answer_error)).sorted_by(found => found.0)
+}
+
+test "keeping a stage whose error another cancels doesn't lose the sets that never had it" {
+  sums = total_of([4.0, -4.0, 0.75, 0.75])
+  expect sets_and_errors(compare_sums_keeping(sums, ["a"])) == [(["c"], 0.75), (["d"], 0.75)]
+  expect compare_sums_keeping(sums, ["a", "c", "d"]) fails KeepError.no_set_found
+
+  by_routine = compare_by_routine_keeping(
+    graph_of(sums),
+    name => name,
+    ["a"],
+    (name, inputs) => trusted_sum(sums, name, inputs),
+    (name, inputs) => ported_sum(sums, name, inputs),
+  )
+
+  expect by_routine.replacements.map(found => (found.routines[0], found.answer_error)).sorted()
+    == [("c", 0.75), ("d", 0.75)]
+  expect by_routine.replacements.all(found => found.routines.size == 1)
+}
+
+test "nor does keeping a stage whose drift a trusted stage refuses" {
+  sums = [
+    Sum { name: "a", bias: 0.25 },
+    Sum { name: "c", bias: 0.875 },
+    Sum { name: "check", terms: [("a", 1.0)] },
+    Sum { name: "z", terms: [("check", 1.0), ("c", 1.0)] },
+  ]
+
+  report = compare_keeping(
+    graph_of(sums),
+    ["a"],
+    (name, inputs) => {
+      if name == "check" and inputs[0] != 0.0 { return none }
+      trusted_sum(sums, name, inputs)
+    },
+    (name, inputs) => ported_sum(sums, name, inputs),
+  )
+
+  expect sets_and_errors(report) == [(["c"], 0.25)]
 }
