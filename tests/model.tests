@@ -583,7 +583,12 @@ test "reports by routine with every label agree with the model" {
 }
 
 // Keeping some parts ported. A part is a routine, or a stage whose name is written as a text.
-data Kept { kept: List<Text>, sets: List<RoutineReplacement>, computed: List<Set<Int>> }
+data Kept {
+  kept: List<Text>,
+  sets: List<RoutineReplacement>,
+  stopped_early: Bool,
+  computed: List<Set<Int>>,
+}
 
 // Returns none if no set was found. Nothing but the sets may differ from a report with no list.
 fn run_keeping(steps: [Step], answer: Int, keep: [Int], options: Options) -> Kept? {
@@ -615,7 +620,12 @@ fn run_keeping(steps: [Step], answer: Int, keep: [Int], options: Options) -> Kep
     put_back_errors: found.put_back_errors,
   })
 
-  Kept { kept: as_texts(report.kept), sets, computed: by_trusted + by_ported }
+  Kept {
+    kept: as_texts(report.kept),
+    sets,
+    stopped_early: report.stopped_early,
+    computed: by_trusted + by_ported,
+  }
 }
 
 fn as_texts(stages: [Int]) -> List<Text> { stages.map(stage => "{stage}") }
@@ -651,13 +661,28 @@ fn run_keeping_routines(
   expect report.findings == plain.findings and report.answer == plain.answer
   expect report.routines == plain.routines
   expect report == plain or not keep.is_empty()
-  Kept { kept: report.kept, sets: report.replacements, computed: by_trusted + by_ported }
+  Kept {
+    kept: report.kept,
+    sets: report.replacements,
+    stopped_early: report.stopped_early,
+    computed: by_trusted + by_ported,
+  }
 }
 
-type Ending = passes | has_sets | only_sources_mend | no_set_found
+type Ending = passes | has_sets | only_sources_mend | only_plain_sets | no_set_found
 
-// `parts` has each stage's part, and `outcome` is none if no set was found.
-fn check_kept(steps: [Step], parts: [Text], answer: Int, keep: [Text], outcome: Kept?) -> Ending {
+// `parts` has each stage's part, and `outcome` is none if no set was found. `with_no_list` is the
+// outcome with the same options and nothing kept.
+fn check_kept(
+  steps: [Step],
+  parts: [Text],
+  answer: Int,
+  keep: [Text],
+  outcome: Kept?,
+  with_no_list: Kept?,
+) -> Ending {
+  plain = with_no_list else panic("only a list can leave no set")
+  spared = plain.sets.filter(found => found.routines.all(part => not keep.has(part)))
   tolerance = F64(steps[answer].tolerance)
   free = parts.filter(part => not keep.has(part))
   sources = all_stages(steps)
@@ -667,8 +692,8 @@ fn check_kept(steps: [Step], parts: [Text], answer: Int, keep: [Text], outcome: 
   passes = error_of(steps, [], answer) <= tolerance
   all_mend = error_of(steps, stages_in(parts, free), answer) <= tolerance
   sources_mend = error_of(steps, stages_in(parts, sources), answer) <= tolerance
-  expect (outcome is not none) == (passes or all_mend or sources_mend)
-  Kept { kept, sets, computed } = outcome else return :no_set_found
+  expect (outcome is not none) == (passes or all_mend or sources_mend or not spared.is_empty())
+  Kept { kept, sets, stopped_early, computed } = outcome else return :no_set_found
 
   in_order = Set.of(graph_of(steps, answer).names().map(stage => parts[stage])).keys()
   expect kept == in_order.filter(part => keep.has(part))
@@ -688,7 +713,10 @@ fn check_kept(steps: [Step], parts: [Text], answer: Int, keep: [Text], outcome: 
 
   if passes { return :passes }
   expect not sources_mend or sets.any(found => found.routines.all(part => sources.has(part)))
-  if all_mend { :has_sets } else { :only_sources_mend }
+  if all_mend { return :has_sets }
+  if sources_mend { return :only_sources_mend }
+  expect sets == spared and stopped_early == plain.stopped_early
+  :only_plain_sets
 }
 
 // Keeps the stages in `keep`, and then their routines. Returns how each comparison ended.
@@ -701,13 +729,17 @@ fn checked_endings(steps: [Step], routines: [Text], answer: Int, keep: [Int]) ->
   full = run_keeping(steps, answer, keep, unlimited)
   expect run_keeping(steps, answer, keep.reversed() + keep, unlimited) == full
   for options in [unlimited, Options { max_replacements: 2 }, Options { max_attempts: 1 }] {
+    plain = run_keeping(steps, answer, [], options)
+    plain_by_routine = run_keeping_routines(steps, routines, answer, [], options)
     by_stage = run_keeping(steps, answer, keep, options)
     by_routine = run_keeping_routines(steps, routines, answer, kept_routines, options)
     endings = [
-      check_kept(steps, names, answer, as_texts(keep), by_stage),
-      check_kept(steps, routines, answer, kept_routines, by_routine),
+      check_kept(steps, names, answer, as_texts(keep), by_stage, plain),
+      check_kept(steps, routines, answer, kept_routines, by_routine, plain_by_routine),
     ]
 
+    // A set with a kept stage uses up no limit, unless it's the search with no list that finds it.
+    if endings[0] is :only_plain_sets | :no_set_found { continue }
     limit = min(options.max_replacements, options.max_attempts)
     expect by_stage?.sets.size == full.map(found => min(found.sets.size, limit))
   }
