@@ -1,7 +1,6 @@
 # Notes
 
 ## Open questions
-- What should happen when no set can do without what's kept, as when a kept stage alone puts the answer out of tolerance? The ticket for keeping stages doesn't say. A report with no sets would break rule 5, and a set with a kept stage would break rule 14, so the comparison fails. If you'd rather have the report, rule 5 needs an exception.
 - Should a verdict by routine always have enough digits to show that an error alone is outside the answer's tolerance? It has those of the answer's row, as the owner asked, and gets more only where rule 10 needs them. So a tolerance of 0.9996 can still print as 1 below a routine that `builds up` with 0.9998.
 
 ## Rules that must always hold
@@ -22,6 +21,7 @@
 15. In any report, the findings, the routines' rows and the verdict are what they'd be with nothing kept.
 16. `relative_by_item` is within a tolerance exactly when the lists are of one size and every item's relative distance is within it.
 17. The same comparison of a repeatable port always gives the same report.
+18. If a set that's proposed with no list has nothing that the caller keeps, then that list and the same options give a set.
 
 ## Other rules
 - An amplifier is a stage whose trusted version, fed drifted inputs, ends out of tolerance with a gain over `amplifier_gain`, which is 2 by default. Drift is counted in each result's own tolerances.
@@ -54,8 +54,8 @@
 - The number of mixed runs in a comparison by routine depends on the number of routines and the limits, and not on how many stages a routine has.
 - A routine's row prints its worst stage's tolerance and own error as that stage's row would. Its error alone has three digits, or, if it's outside the answer's tolerance, the fewest at which the two differ.
 - By routine, if the answer's tolerance would print the same as an error alone that's outside it, as 0.9996 and 1 do, it gets more digits, to keep rule 10. So do the verdict's error, each set's error, and the own error in a row whose worst stage is the answer.
-- A kept stage or routine stays ported while sets are tried, so a set's errors include its error. The limits count only the sets and attempts that do without it.
-- If the answer is out of tolerance, and neither replacing all that isn't kept nor replacing just the sources among those mends it, the comparison fails with `no_set_found`. No other set is tried then, though one might pass where errors cancel.
+- A kept stage or routine stays ported while sets are tried, so a set's errors include its error. The limits count only the sets and attempts that do without it, except as in the next line.
+- If the answer is out of tolerance, and neither replacing all that isn't kept nor replacing just the sources among those mends it, the search is made as with no list and the same options. Those of its sets that have nothing kept are proposed, in its order and with its `stopped_early`. If there are none, the comparison fails with `no_set_found`, though a set that wasn't tried might pass.
 - The order of the list to keep doesn't matter, a name given twice counts once, and it may have a stage or routine that the answer doesn't need. An empty list changes nothing.
 - The first name in that list that isn't a stage, or by routine isn't a routine, is refused before any stage is run.
 - A report lists what was kept in the order of its table. If anything was, it's printed straight after the verdict, with names as the table shows them.

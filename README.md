@@ -169,8 +169,9 @@ Kept ported: a.
 With trusted b, it's off by 0.75.
 ```
 By routine, call `compare_by_routine_keeping(graph, routine_of, keep, trusted, ported)` with a list of routines. All that follows holds for those too.
-- No proposed set has a kept stage, so none of those uses up `max_replacements`. A kept stage stays ported while sets are tried, and a set's errors include its error.
+- No proposed set has a kept stage. A kept stage stays ported while sets are tried, and a set's errors include its error.
 - If replacing all the sources that aren't kept mends the answer, one set has only those.
+- If that mends it, or replacing everything that isn't kept does, no set with a kept stage uses up a limit. Otherwise you get those sets that you'd get with no list and the same options, and that have nothing kept. That takes as long as comparing with no list.
 - The findings, the routines' rows and the verdict are what they'd be with nothing kept. A kept source is still a source.
 - The list's order doesn't matter, a name given twice counts once, and you may keep a stage that the answer doesn't need. An empty list changes nothing.
 - `report.kept` lists what was kept, in the order of the table.
@@ -180,9 +181,9 @@ These two functions can also fail with a `KeepError`, which `compare` and `compa
 | Case | When |
 |-|-|
 | `not_a_stage`, `not_a_routine` | A name in the list isn't one. The first such name is given, before any stage is run. |
-| `no_set_found` | The answer is out of tolerance, and stays so both when everything that isn't kept is replaced, and when just the sources among those are. |
+| `no_set_found` | The answer is out of tolerance, and stays so both when everything that isn't kept is replaced, and when just the sources among those are. And each set that you'd get with no list has something kept. |
 
-So a report on a port that's out of tolerance always has a set. `no_set_found` usually means that what you keep does too much harm by itself, so keep less or loosen the answer's tolerance. To see the findings, compare with no list. If another stage's error cancels a kept one's, there may be a set that wasn't tried, and keeping that stage too can find it.
+So a report on a port that's out of tolerance always has a set. `no_set_found` usually means that what you keep does too much harm by itself, so keep less or loosen the answer's tolerance. To see the findings, compare with no list. There may still be a set that wasn't tried, if another stage's error cancels a kept one's, or a trusted stage has no result for a kept one's drift. Keeping that stage too, or raising the limits, can find it.
 
 ## What's proved
 These hold for every graph, whenever `compare` or `compare_keeping` returns a report:
@@ -209,7 +210,7 @@ These hold for every graph and any way to group its stages, whenever `compare_by
 These hold for any list of stages or routines to keep:
 - No proposed set has one that's kept, and `report.kept` lists just what's kept, in the order of the report's rows.
 - The list is refused as `not_a_stage` or `not_a_routine` exactly when one of its names isn't one.
-- A comparison fails with `no_set_found` only if something is kept, and the answer is out of tolerance both as it is and with everything that isn't kept replaced. That doesn't mean that no set exists. Where errors cancel, even one that's proposed with no list, and has nothing kept, can be missed.
+- A comparison fails with `no_set_found` only if something is kept, and the answer is out of tolerance both as it is and with everything that isn't kept replaced. That doesn't mean that no set exists.
 
 These are proved too:
 - Making a graph and comparing in either way always come to an end. How soon isn't proved.

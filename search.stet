@@ -61,13 +61,68 @@ data Trial<Part: Owned, Value: Owned> { run: Run<Part, Value>, answer_error: F64
 internal data Found<Part: Owned> { mends: List<Mend<Part>>, stopped_early: Bool }
 
 // Returns replacement sets that have no part in `keep`, for a port whose answer is out of
-// tolerance. There's at least one if replacing all the other parts mends it, or just the sources
-// among them. Fails if the port turns out to pass with nothing replaced.
+// tolerance. Fails if the port turns out to pass with nothing replaced.
+internal fn Search.find<Name: Key + Copy + Owned + Shown, Value: Owned, Part: Key + Copy + Owned, E>(
+  self,
+  keep: [Part],
+  max_replacements: Size,
+  max_attempts: Size,
+  trusted: Implementation<Name, Value, E>,
+  ported: Implementation<Name, Value, E>,
+) -> Found<Part> fails CompareError | E {
+  spec is_ready = is_standard(@graph, @parts, @standard, trusted)
+  spec not_kept = @standard.replaced.filter(part => not keep.has(part))
+  spec can_mend = keep.is_empty() or passes_with(@graph, @parts, not_kept, trusted, ported)
+
+  claim if succeeds and is_ready {
+    every found in result.mends { @is_mend(found, trusted, ported) }
+  }
+
+  claim if succeeds {
+    every found in result.mends { not found.parts.is_empty() }
+  }
+
+  claim if succeeds {
+    every found in result.mends {
+      every part in found.parts { not keep.has(part) }
+    }
+  }
+
+  claim if is_ready and fails CompareError.not_repeatable(_) {
+    passes_with(@graph, @parts, [], trusted, ported)
+  }
+
+  claim if succeeds { result.mends.size <= max_replacements }
+  claim if succeeds {
+    every at in 1..result.mends.size {
+      result.mends[at - 1].parts.size <= result.mends[at].parts.size
+    }
+  }
+
+  claim if succeeds and is_ready and can_mend and max_replacements > 0 and max_attempts > 0 {
+    result.mends.size > 0
+  }
+
+  keeping = @explore(keep, max_replacements, max_attempts, trusted, ported)
+  if not keeping.mends.is_empty() { return keeping }
+
+  // A trusted stage can make a kept one's error worse, so a search that starts from the trusted run
+  // may still reach sets that this one couldn't.
+  plain = @explore([], max_replacements, max_attempts, trusted, ported)
+  is_kept = Set.of(keep)
+  Found {
+    mends: plain.mends.filter(mend => not mend.parts.any(part => is_kept.has(part))),
+    stopped_early: plain.stopped_early,
+  }
+}
+
+// Searches with the parts in `keep` ported throughout. It finds at least one set if replacing all
+// the other parts mends the answer, or just the sources among them.
 //
 // A new set has to leave out a part of each set that's been found. So each attempt keeps some more
 // parts ported, and leads on to attempts that also keep one part of a set that it has to avoid.
 // This is Reiter's hitting-set tree.
-internal fn Search.find<Name: Key + Copy + Owned + Shown, Value: Owned, Part: Key + Copy + Owned, E>(
+fn Search.explore<Name: Key + Copy + Owned + Shown, Value: Owned, Part: Key + Copy + Owned, E>(
   self,
   keep: [Part],
   max_replacements: Size,

@@ -36,8 +36,8 @@ pub data Options {
   amplifier_gain: F64 = 2.0,
   // The search stops once it has this many replacement sets.
   max_replacements: Size = 5,
-  // It also stops after this many attempts at one. The first finds a set or ends the comparison,
-  // and any other that finds nothing costs at most one mixed run.
+  // It also stops after this many attempts at one. With nothing kept, the first finds a set or ends
+  // the comparison. Any later one that finds nothing costs at most one mixed run.
   max_attempts: Size = 100,
 } where amplifier_gain >= 1.0 and max_replacements >= 1 and max_attempts >= 1
 

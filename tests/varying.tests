@@ -149,8 +149,8 @@ test "a noisy port gets no empty set of routines, and is refused just when it fa
 
 type Ending = reported | no_set_found | not_repeatable
 
-// As check_noisy_port, with some of the stages kept.
-fn check_noisy_keeping(seed: Int) -> Ending {
+// As check_noisy_port, with some of the stages kept. Ported, stage 0 also adds `slip`.
+fn check_noisy_keeping(seed: Int, slip: Int) -> Ending {
   var rng = random.new(seed)
   graph = random_graph(edit rng)
   keep = graph.names().filter(_ => rng.below(2) == 0)
@@ -163,7 +163,7 @@ fn check_noisy_keeping(seed: Int) -> Ending {
     (_, inputs) => Traced { number: inputs.sum(input => input.number), is_all_ported: false },
     (name, inputs) => {
       noise = if rng.below(2) == 0 { 0 } else { rng.below(5) - 2 }
-      number = inputs.sum(input => input.number) + noise
+      number = inputs.sum(input => input.number) + noise + if name == 0 { slip } else { 0 }
       is_all_ported = inputs.all(input => input.is_all_ported)
       if name == answer and is_all_ported { verdicts.push(number.abs() <= 1) }
       Traced { number, is_all_ported }
@@ -189,6 +189,7 @@ fn check_noisy_keeping(seed: Int) -> Ending {
 }
 
 test "a noisy port gets no set with a kept stage, and no report without a set that it needs" {
-  endings = List.filled_by(2000, seed => check_noisy_keeping(seed))
+  endings = List.filled_by(2000, seed => check_noisy_keeping(seed, slip: 0))
+    + List.filled_by(500, seed => check_noisy_keeping(seed, slip: 9))
   expect Ending.all.all(ending => endings.count(each => each == ending) >= 100)
 }
