@@ -1,4 +1,6 @@
-import stagecross { Graph, Options, Replacement, Stage, compare }
+import stagecross {
+  Graph, Options, Replacement, RoutineReplacement, Stage, compare, compare_by_routine,
+}
 import stagecross/distances
 import ./helpers { Sum, compare_sums, graph_of, ported_sum, sets, trusted_sum }
 
@@ -190,4 +192,42 @@ test "a small final number that's wrong isn't hidden by a large one" {
   // This distance divides by the largest item, so it isn't the one for gathering final numbers.
   expect verdict_on_gathered(distances.largest_relative)
     == "The answer is off by 0.000391, which is within its tolerance of 0.001."
+}
+
+// The first two stages change units together, and z has a slip.
+fn journey(name: Str, inputs: [read F64], is_ported: Bool) -> F64 {
+  match name {
+    "km" => if is_ported { 5000.0 } else { 5.0 }
+    "t" => if is_ported { inputs[0] / 500.0 } else { 2.0 * inputs[0] }
+    else => inputs[0] + if is_ported { 4.0 } else { 1.0 }
+  }
+}
+
+test "a stage that mends the answer alone is proposed alone" {
+  graph = graph_of([
+    Sum { name: "km" },
+    Sum { name: "t", terms: [("km", 1.0)] },
+    Sum { name: "z", terms: [("t", 1.0)] },
+  ])
+
+  options = each(Options {}, Options { max_replacements: 1, max_attempts: 1 })
+  by_stage = compare(
+    graph,
+    (name, inputs) => journey(name, inputs, is_ported: false),
+    (name, inputs) => journey(name, inputs, is_ported: true),
+    options,
+  )
+
+  by_routine = compare_by_routine(
+    graph,
+    name => name,
+    (name, inputs) => journey(name, inputs, is_ported: false),
+    (name, inputs) => journey(name, inputs, is_ported: true),
+    options,
+  )
+
+  expect by_stage.replacements
+    == [Replacement<Text> { stages: ["z"], answer_error: 0.0, put_back_errors: [3.0] }]
+  expect by_routine.replacements
+    == [RoutineReplacement { routines: ["z"], answer_error: 0.0, put_back_errors: [3.0] }]
 }
