@@ -178,6 +178,17 @@ internal spec fn is_minimal_mend<Name: Key + Copy + Owned + Shown, Value: Owned,
   }
 }
 
+// Whether there are several of these parts, though replacing just one of them passes.
+internal spec fn hides_lone_mend<Name: Key + Copy + Owned + Shown, Value: Owned, Part: Key + Copy + Owned, E>(
+  graph: Graph<Name, Value>,
+  parts: [Part],
+  replaced: [Part],
+  trusted: Implementation<Name, Value, E>,
+  ported: Implementation<Name, Value, E>,
+) -> Bool {
+  replaced.size > 1 and any part in replaced { passes_with(graph, parts, [part], trusted, ported) }
+}
+
 // The final answer's error when these parts are replaced.
 internal spec fn answer_error_with<Name: Key + Copy + Owned + Shown, Value: Owned, Part: Key + Copy + Owned, E>(
   graph: Graph<Name, Value>,

@@ -9,6 +9,7 @@ import ./meaning {
   applied, every_name, given, has_true_answer_errors, has_true_errors, is_as_from_scratch, is_match,
   is_minimal_mend, is_rightly_labeled, matches_on_trusted_inputs, nothing_replaced_is_unmixed,
   only_inputs_matter, only_sides_matter, passes_with, is_unmixed, unmixed, has_true_error_alone,
+  hides_lone_mend,
 }
 import ./mixing
 import ./report
@@ -144,6 +145,13 @@ pub fn compare_keeping<Name: Key + Copy + Owned + Shown, Value: Owned, E>(
       has_true_answer_errors(
         graph, names, found.stages, found.answer_error, found.put_back_errors, trusted, ported,
       )
+    }
+  }
+
+  // Nobody is told to replace several stages where one of them would do.
+  claim if succeeds {
+    every found in result.replacements {
+      not hides_lone_mend(graph, names, found.stages, trusted, ported)
     }
   }
 
@@ -315,6 +323,13 @@ pub fn compare_by_routine_keeping<Name: Key + Copy + Owned + Shown, Value: Owned
 
   claim if succeeds { result.replacements.is_empty() == result.passes() }
   claim never fails CompareError.not_repeatable(_)
+
+  // Nobody is told to replace several routines where one of them would do.
+  claim if succeeds {
+    every found in result.replacements {
+      not hides_lone_mend(graph, owners, found.routines, trusted, ported)
+    }
+  }
 
   // The set with the fewest routines comes first, and there are no more than were asked for.
   claim if succeeds {

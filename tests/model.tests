@@ -276,6 +276,12 @@ fn named(findings: [Finding<Int>], labels: [Label]) -> List<Int> {
   findings.filter(finding => labels.has(finding.label)).map(finding => finding.stage)
 }
 
+// `set` has the stages of each part of a proposed set.
+fn check_none_mends_alone(steps: [Step], answer: Int, set: [List<Int>]) {
+  expect set.size == 1
+    or set.all(part => error_of(steps, part, answer) > F64(steps[answer].tolerance))
+}
+
 fn check_replacements(steps: [Step], answer: Int, report: Report<Int>, computed: [Set<Int>]) {
   tolerance = F64(steps[answer].tolerance)
   expect report.passes() == (error_of(steps, [], answer) <= tolerance)
@@ -291,6 +297,7 @@ fn check_replacements(steps: [Step], answer: Int, report: Report<Int>, computed:
     })
 
     expect found.put_back_errors.all(error => error > tolerance)
+    check_none_mends_alone(steps, answer, found.stages.map(stage => [stage]))
     expect report.findings.map(finding => finding.stage).filter(stage => found.stages.has(stage))
       == found.stages
   }
@@ -497,6 +504,7 @@ fn check_routine_sets(steps: [Step], routines: [Text], answer: Int, options: Opt
     })
 
     expect found.put_back_errors.all(error => error > tolerance)
+    check_none_mends_alone(steps, answer, found.routines.map(name => stages_in(routines, [name])))
   }
 
   sources = report.routines.filter(found => found.label == :source).map(found => found.routine)
@@ -709,6 +717,7 @@ fn check_kept(
     })
 
     expect found.answer_error <= tolerance and found.put_back_errors.all(error => error > tolerance)
+    check_none_mends_alone(steps, answer, found.routines.map(part => stages_in(parts, [part])))
   }
 
   if passes { return :passes }
