@@ -22,11 +22,13 @@
 16. `relative_by_item` is within a tolerance exactly when the lists are of one size and every item's relative distance is within it.
 17. The same comparison of a repeatable port always gives the same report.
 18. If a set that's proposed with no list has nothing that the caller keeps, then that list and the same options give a set.
+19. No proposed set of several stages, or routines, has one that mends the answer alone.
 
 ## Other rules
 - An amplifier is a stage whose trusted version, fed drifted inputs, ends out of tolerance with a gain over `amplifier_gain`, which is 2 by default. Drift is counted in each result's own tolerances.
 - In a replacement, the trusted stage stands in for the ported one, and "putting back" restores the ported one.
 - The search is bounded. There can be exponentially many sets, so it proposes a few, and the caller sets how hard it looks.
+- If the search reaches a set in which several stages or routines each mend the answer alone, the first in running order takes its place. The others are only proposed if a later attempt reaches them.
 - A graph is refused if it has a cycle, two stages with one name, an input or an answer that isn't a stage, or a tolerance that's negative, infinite or NaN.
 - Options with an `amplifier_gain` under 1 or NaN, or a limit of 0, are the caller's mistake, and making them panics.
 - A comparison fails if a trusted stage gives no result for trusted inputs, if a trusted result doesn't match itself, or if a distance is negative.

@@ -71,7 +71,7 @@ demo/main.stet is a longer example, with lists of numbers and a stage that's a s
 - `100 * (x + y)` is `inherits` if x and y only do harm together, and an input that it ignores has drifted far.
 - `1000 * (x - y) + z` can be an `amplifier` if x and y drift alike and cancel, though all of its error comes from a larger drift in z.
 
-`report.replacements` has sets of stages whose trusted versions bring the answer within tolerance, smallest first. Putting back any one stage of a set fails. As above, a set may hold a stage that matches, if its small error is magnified later. When errors cancel each other, there may be other or smaller sets that the search doesn't find.
+`report.replacements` has sets of stages whose trusted versions bring the answer within tolerance, smallest first. Putting back any one stage of a set fails, and no set of several has a stage that mends the answer alone. As above, a set may hold a stage that matches, if its small error is magnified later. When errors cancel each other, there may be other or smaller sets that the search doesn't find.
 
 A fourth argument, `Options { amplifier_gain: 2.0, max_replacements: 5, max_attempts: 100 }`, sets the gain that counts and how long the search goes on. `report.stopped_early` says whether a limit ended it.
 
@@ -80,7 +80,7 @@ Labeling costs four runs of each stage, and one more for each drifted input of a
 - If errors cancel or the calculation is chaotic, as with many single-precision ports, it typically takes a few times n runs, so the time grows with the square of n. A clock of 6,000 cheap stages takes about 2 s in all.
 - **At worst the runs grow with the square of n, and the time with its cube.** That happens if, again and again, only one of the remaining stages can be put back. A port of 1,000 stages that was built to do that took 312,000 runs. No option cuts the first set's search short.
 
-The search shuffles stages with a fixed seed, so the same comparison always gives the same report.
+Each stage of a set of several is also tried alone, once in the whole search. The search shuffles stages with a fixed seed, so the same comparison always gives the same report.
 
 ## Comparing by routine
 Use `compare` when each stage is its own piece of code, or to see where along a calculation the error enters and grows. Use `compare_by_routine` when the same code runs at many stages, as in a time-stepped model. You can't mend one call there, and a slightly wrong routine can be within tolerance at every call, so `compare` would give thousands of rows and a set of thousands of stages.
@@ -148,7 +148,7 @@ That's demo/steps.stet. The arguments are those of `compare`, with `routine_of`,
 | `builds_up` | Its error alone is outside the answer's tolerance. |
 | `passes_alone` | It does no harm by itself, though it may together with other routines. |
 
-`report.replacements` has sets of `routines`, fewest first, and no sets of stages are looked for. Replacing a routine makes all its stages trusted, and putting back any one whole routine of a set fails. A routine with no stage that the answer needs is never proposed. If replacing all the source routines mends the answer, one set has only those. `Options` and `report.stopped_early` work as above.
+`report.replacements` has sets of `routines`, fewest first, and no sets of stages are looked for. Replacing a routine makes all its stages trusted, and putting back any one whole routine of a set fails. No set of several has a routine that mends the answer alone. A routine with no stage that the answer needs is never proposed. If replacing all the source routines mends the answer, one set has only those. `Options` and `report.stopped_early` work as above.
 
 After the stages are labeled, there's one mixed run for each routine, and then a search among the routines. So the number of mixed runs doesn't depend on how many stages a routine has. Each run can go through the whole graph, so with nearly as many routines as stages, the time grows with the square of their number, even if the port passes.
 
@@ -194,6 +194,7 @@ These hold for every graph, whenever `compare` or `compare_keeping` returns a re
 - A stage whose two versions give the same result on drifted inputs is never labeled `fragile`, whatever its distance.
 - `sources()` and `amplifiers()` list just the stages with those labels.
 - With each proposed set replaced, a run from scratch is within tolerance. With any one of its stages put back, it isn't. The errors reported with the set are those runs' errors.
+- No set of several stages has one whose replacement alone brings the answer within tolerance.
 - The sets come smallest first, and there are at most `max_replacements`.
 - `passes()` is true exactly when the ported answer is within tolerance. If it's false, there's at least one set.
 - Each stage's result is what its implementation gives for the results of its declared inputs, in their declared order.
@@ -204,6 +205,7 @@ These hold for every graph and any way to group its stages, whenever `compare_by
 - Every stage's routine is listed. A routine is labeled a source exactly when one of its stages doesn't match on trusted inputs.
 - A routine's error alone is what a run from scratch would give. One that isn't a source is labeled `passes_alone` exactly when that run is within tolerance.
 - With all the stages of a proposed set's routines trusted and the rest ported, a run from scratch is within tolerance. With any one whole routine put back, it isn't. The errors reported with the set are those runs' errors.
+- No set of several routines has one whose replacement alone brings the answer within tolerance.
 - The sets with fewest routines come first, and there are at most `max_replacements`.
 - `passes()` is true exactly when the ported answer is within tolerance. There's at least one set if it's false, and none if it's true.
 

@@ -6,8 +6,8 @@
 import random
 import ./crossing { Finding }
 import ./meaning {
-  answer_error_with, has_true_answer_errors, is_as_from_scratch, is_genuine, is_minimal_mend,
-  is_standard, is_unmixed, only_sides_matter, passes_with, standard_is_genuine,
+  answer_error_with, has_true_answer_errors, hides_lone_mend, is_as_from_scratch, is_genuine,
+  is_minimal_mend, is_standard, is_unmixed, only_sides_matter, passes_with, standard_is_genuine,
 }
 import ./mixing { CompareError, Implementation, Run, measure, run_mixed }
 import ./wiring { Graph }
@@ -51,6 +51,8 @@ internal data Search<Name: Key + Copy + Owned + Shown, Value: Owned, Part: Key +
   parts: [Part],
   // The run in which every part was trusted. It lists each once, in the order that sets do.
   standard: read Run<Part, Value>,
+  // The run in which every part was ported.
+  drifted: read Run<Part, Value>,
   findings: [Finding<Name>],
 }
 
@@ -71,11 +73,15 @@ internal fn Search.find<Name: Key + Copy + Owned + Shown, Value: Owned, Part: Ke
   ported: Implementation<Name, Value, E>,
 ) -> Found<Part> fails CompareError | E {
   spec is_ready = is_standard(@graph, @parts, @standard, trusted)
+    and is_genuine(@graph, @parts, @drifted, trusted, ported)
   spec not_kept = @standard.replaced.filter(part => not keep.has(part))
   spec can_mend = keep.is_empty() or passes_with(@graph, @parts, not_kept, trusted, ported)
 
   claim if succeeds and is_ready {
-    every found in result.mends { @is_mend(found, trusted, ported) }
+    every found in result.mends {
+      @is_mend(found, trusted, ported)
+        and not hides_lone_mend(@graph, @parts, found.parts, trusted, ported)
+    }
   }
 
   claim if succeeds {
@@ -131,11 +137,15 @@ fn Search.explore<Name: Key + Copy + Owned + Shown, Value: Owned, Part: Key + Co
   ported: Implementation<Name, Value, E>,
 ) -> Found<Part> fails CompareError | E {
   spec is_ready = is_standard(@graph, @parts, @standard, trusted)
+    and is_genuine(@graph, @parts, @drifted, trusted, ported)
   spec not_kept = @standard.replaced.filter(part => not keep.has(part))
   spec can_mend = keep.is_empty() or passes_with(@graph, @parts, not_kept, trusted, ported)
 
   claim if succeeds and is_ready {
-    every found in result.mends { @is_mend(found, trusted, ported) }
+    every found in result.mends {
+      @is_mend(found, trusted, ported)
+        and not hides_lone_mend(@graph, @parts, found.parts, trusted, ported)
+    }
   }
 
   claim if succeeds {
@@ -169,10 +179,16 @@ fn Search.explore<Name: Key + Copy + Owned + Shown, Value: Owned, Part: Key + Co
 
   widest = @put_back(@standard, keep, trusted, ported)
   var mends = List<Mend<Part>>(), attempts = Attempts<Part>.new(@standard.replaced)
+  var fail_alone = Set<Part>()
   for attempt in 0..max_attempts {
     invariant if is_ready {
-      every found in mends { @is_mend(found, trusted, ported) }
+      every found in mends {
+        @is_mend(found, trusted, ported)
+          and not hides_lone_mend(@graph, @parts, found.parts, trusted, ported)
+      }
     }
+
+    invariant if is_ready { @all_fail_alone(fail_alone, trusted, ported) }
 
     invariant if is_ready and can_mend and mends.size == 0 {
       attempt == 0 and attempts.waiting.size == 1 and attempts.waiting[0].size == 0
@@ -200,7 +216,8 @@ fn Search.explore<Name: Key + Copy + Owned + Shown, Value: Owned, Part: Key + Co
     if attempt > 0 and not @passes(start) { continue }
     narrowed = @narrow(start, trusted, ported)
     if not @passes(narrowed) { continue }
-    mend = @minimize(narrowed, trusted, ported)
+    minimal = @minimize(narrowed, trusted, ported)
+    mend = @prefer_lone_part(minimal, edit fail_alone, trusted, ported)
     attempts.branch(kept, mend.parts)
     mends.push(mend)
   }
@@ -324,7 +341,24 @@ fn Search.put_back<Name: Key + Copy + Owned + Shown, Value: Owned, Part: Key + C
   claim if succeeds and is_ready { @is_sound(result, trusted, ported) }
 
   is_put_back = Set.of(group)
-  replaced = base.replaced.filter(part => not is_put_back.has(part))
+  @run_with(base, base.replaced.filter(part => not is_put_back.has(part)), trusted, ported)
+}
+
+// Runs `base` again with the trusted versions of just these parts.
+fn Search.run_with<Name: Key + Copy + Owned + Shown, Value: Owned, Part: Key + Copy + Owned, E>(
+  self,
+  base: Run<Part, Value>,
+  take replaced: List<Part>,
+  trusted: Implementation<Name, Value, E>,
+  ported: Implementation<Name, Value, E>,
+) -> Trial<Part, Value> fails CompareError | E {
+  spec is_ready = is_standard(@graph, @parts, @standard, trusted)
+    and is_genuine(@graph, @parts, base, trusted, ported)
+
+  claim never fails CompareError.not_repeatable(_)
+  claim if succeeds { result.run.replaced == old replaced }
+  claim if succeeds and is_ready { @is_sound(result, trusted, ported) }
+
   run = run_mixed(@graph, @parts, base, replaced, trusted, ported)
   answer = @graph.answer
   answer_error =
@@ -409,7 +443,7 @@ fn Search.minimize<Name: Key + Copy + Owned + Shown, Value: Owned, Part: Key + C
   spec is_ready = @is_sound(old start, trusted, ported) and @passes(old start)
 
   claim terminates
-  claim if succeeds { not result.parts.is_empty() }
+  claim if succeeds { 0 < result.parts.size <= (old start).run.replaced.size }
   claim if succeeds {
     every part in result.parts { (old start).run.replaced.has(part) }
   }
@@ -486,6 +520,60 @@ spec fn Search.is_needed<Name: Key + Copy + Owned + Shown, Value: Owned, Part: K
   others = replaced.filter(other => other != part)
   not passes_with(@graph, @parts, others, trusted, ported)
     and error == answer_error_with(@graph, @parts, others, trusted, ported)
+}
+
+// Returns the first of a set's parts that mends the answer alone, or else the whole set. Putting
+// back one part at a time can't get there if the others only work together, as when two change
+// units. Sets often overlap, so `fail_alone` has the parts that needn't be tried again.
+fn Search.prefer_lone_part<Name: Key + Copy + Owned + Shown, Value: Owned, Part: Key + Copy + Owned, E>(
+  self,
+  take mend: Mend<Part>,
+  edit fail_alone: Set<Part>,
+  trusted: Implementation<Name, Value, E>,
+  ported: Implementation<Name, Value, E>,
+) -> Mend<Part> fails CompareError | E {
+  spec is_ready = is_standard(@graph, @parts, @standard, trusted)
+    and is_genuine(@graph, @parts, @drifted, trusted, ported)
+    and @is_mend(old mend, trusted, ported)
+    and @all_fail_alone(old fail_alone, trusted, ported)
+
+  claim if succeeds { result.parts.is_empty() == (old mend).parts.is_empty() }
+  claim if succeeds {
+    every part in result.parts { (old mend).parts.has(part) }
+  }
+
+  claim if succeeds and is_ready {
+    @is_mend(result, trusted, ported)
+      and not hides_lone_mend(@graph, @parts, result.parts, trusted, ported)
+      and @all_fail_alone(fail_alone, trusted, ported)
+  }
+
+  claim if is_ready and fails CompareError.not_repeatable(_) {
+    passes_with(@graph, @parts, [], trusted, ported)
+  }
+
+  if mend.parts.size == 1 { return mend }
+  for at, part in mend.parts {
+    invariant if is_ready { @all_fail_alone(fail_alone, trusted, ported) }
+    invariant every done in 0..at { fail_alone.has(mend.parts[done]) }
+
+    if fail_alone.has(part) { continue }
+    trial = @run_with(@drifted, [part], trusted, ported)
+    if @passes(trial) { return @minimize(trial, trusted, ported) }
+    fail_alone.add(part)
+  }
+
+  mend
+}
+
+// Whether the answer fails with any one of these parts replaced, and all the rest ported.
+spec fn Search.all_fail_alone<Name: Key + Copy + Owned + Shown, Value: Owned, Part: Key + Copy + Owned, E>(
+  self,
+  parts: Set<Part>,
+  trusted: Implementation<Name, Value, E>,
+  ported: Implementation<Name, Value, E>,
+) -> Bool {
+  every part in parts { not passes_with(@graph, @parts, [part], trusted, ported) }
 }
 
 // Names the first stage whose error in `rerun` isn't its error in the first ported run.

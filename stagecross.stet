@@ -225,7 +225,7 @@ pub fn compare_keeping<Name: Key + Copy + Owned + Shown, Value: Owned, E>(
     return Report { findings, answer, replacements: [], stopped_early: false, kept }
   }
 
-  searcher = search.Search { graph, parts: standard.replaced, standard, findings }
+  searcher = search.Search { graph, parts: standard.replaced, standard, drifted, findings }
   found = searcher.find(keep, options.max_replacements, options.max_attempts, trusted, ported)
   if found.mends.is_empty() { fail KeepError.no_set_found }
 
@@ -366,11 +366,11 @@ pub fn compare_by_routine_keeping<Name: Key + Copy + Owned + Shown, Value: Owned
   if keeping.first_unknown(keep, kept) is some(name) { fail KeepError.not_a_routine(name) }
 
   outcomes = mixing.run_trusted(graph, trusted).outcomes
-  drifted = mixing.run_whole(graph, ported)
-  baselines = crossing.Baselines { trusted: outcomes, ported: drifted }
+  drifted = mixing.Run<Text, Value> { replaced: [], outcomes: mixing.run_whole(graph, ported) }
+  baselines = crossing.Baselines { trusted: outcomes, ported: drifted.outcomes }
   findings = crossing.cross(graph, baselines, options.amplifier_gain, trusted, ported)
   proof is_unmixed(graph, outcomes, graph.nodes.size, trusted)
-  proof is_unmixed(graph, drifted, graph.nodes.size, ported)
+  proof is_unmixed(graph, drifted.outcomes, graph.nodes.size, ported)
   prove every at, finding in findings {
     finding.label.is_source == not matches_on_trusted_inputs(graph, at, trusted, ported)
   } by {
@@ -382,12 +382,12 @@ pub fn compare_by_routine_keeping<Name: Key + Copy + Owned + Shown, Value: Owned
   prove (answer.total_error <= answer.tolerance)
       == passes_with(graph, parts, [], trusted, ported) by {
     is_unmixed(graph, outcomes, graph.answer + 1, trusted)
-    is_unmixed(graph, drifted, graph.answer + 1, ported)
+    is_unmixed(graph, drifted.outcomes, graph.answer + 1, ported)
     nothing_replaced_is_unmixed(graph, parts, graph.answer + 1, trusted, ported)
   }
 
   standard = mixing.Run<Text, Value> { replaced: every_routine, outcomes }
-  searcher = search.Search { graph, parts, standard, findings }
+  searcher = search.Search { graph, parts, standard, drifted, findings }
   labeled = routines.label_routines(searcher, trusted, ported)
   prove labeled.map(found => found.routine) == standard.replaced
 
