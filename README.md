@@ -236,4 +236,4 @@ The proofs have these limits:
 - Which graphs and other comparisons are refused, which stage is named when a port isn't repeatable, that a failure ends a comparison, and that stages which the answer doesn't need come last.
 - How many runs it takes, the ready-made distances' other values, and the printed report, including that an error which is out of tolerance never prints the same as its tolerance.
 
-tests/model.tests compares whole reports of both kinds on generated calculations with a plain model, with and without a list to keep, using distances that are lopsided, coarse or NaN, and shows that every label comes up. tests/gain.tests checks the gain across the whole range of F64. tests/varying.tests tries ports whose results vary. tests/graphs.tests tries every way to link four stages. test/large.stet compares up to 100,000 stages with a few wrong, and 1,000 with all wrong, and by routine 100,000 with all wrong. It also keeps 50,000 of 100,000 stages. That script and tests/effort.tests hold the search to 20 runs of the last stage for each stage, on chains whose errors cancel or are chaotic. That's not a limit for every port.
+tests/model.tests compares whole reports of both kinds on generated calculations with a plain model, with and without a list to keep, using distances that are lopsided, coarse or NaN, and shows that every label comes up. tests/gain.tests checks the gain across the whole range of F64. tests/varying.tests tries ports whose results vary. tests/graphs.tests tries every way to link four stages. test/large.stet compares up to 100,000 stages with a few wrong, and 1,000 with all wrong, and by routine 100,000 with all wrong. It also keeps 50,000 of 100,000 stages. tests/effort.tests holds the search to 20 runs of the last stage for each stage, on chains of up to 6,000 whose errors cancel or are chaotic. That's not a limit for every port.

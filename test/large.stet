@@ -102,75 +102,6 @@ fn check_keeping() {
   panic("keeping a wrong stage: it wasn't refused")
 }
 
-// Compares a chain whose stages are given the result before them, or 0. It has to find a set with
-// at most 20 runs of the last stage for each stage.
-fn compare_quickly(
-  title: Str,
-  size: Size,
-  tolerance: F64,
-  trusted: fn(Int, F64) -> F64,
-  ported: fn(Int, F64) -> F64,
-) -> Report<Int> {
-  stages = List.filled_by(size, name => Stage<Int, F64> {
-    name,
-    inputs: previous(name),
-    distance: distances.absolute,
-    tolerance,
-  })
-
-  var trusted_runs = 0, ported_runs = 0
-  started = Clock.monotonic()
-  report = compare(
-    Graph.new(stages, size - 1),
-    (name, inputs) => {
-      if name == size - 1 { trusted_runs += 1 }
-      trusted(name, inputs.sum(x => x))
-    },
-    (name, inputs) => {
-      if name == size - 1 { ported_runs += 1 }
-      ported(name, inputs.sum(x => x))
-    },
-  )
-
-  runs = trusted_runs + ported_runs
-  Console.print("{title}: {runs} runs in {Clock.monotonic() - started}")
-  if runs > 20 * size { panic("{title}: too many runs") }
-  if report.replacements.is_empty() { panic("{title}: no set") }
-  report
-}
-
-fn logistic(name: Int, x: F64) -> F64 {
-  if name == 0 { 0.3 } else { 3.9 * x * (1.0 - x) }
-}
-
-fn check_cancelling() {
-  first = compare_quickly(
-    "2,000 stages that drift up and then down",
-    2000,
-    1.0,
-    (_, x) => x,
-    (name, x) => if name < 1002 { x + 0.75 } else { x - 0.75 },
-  ).replacements[0]
-
-  if first.stages.size != 3 or first.answer_error != 0.75 { panic("up and down: wrong first set") }
-
-  _ = compare_quickly(
-    "a clock of 6,000 stages in single precision",
-    6000,
-    0.0001,
-    (_, x) => x + 0.1,
-    (_, x) => F64(F32(x + 0.1)),
-  )
-
-  _ = compare_quickly(
-    "the logistic map of 6,000 stages in single precision",
-    6000,
-    0.001,
-    logistic,
-    (name, x) => F64(F32(logistic(name, x))),
-  )
-}
-
 fn main() {
   few = [7, 50_000, 99_000]
   check("a chain of 100,000 stages, 3 wrong", few, () => {
@@ -191,5 +122,4 @@ fn main() {
 
   check_by_routine()
   check_keeping()
-  check_cancelling()
 }
