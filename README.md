@@ -212,7 +212,7 @@ These hold for every graph and any way to group its stages, whenever `compare_by
 These hold for any list of stages or routines to keep:
 - No proposed set has one that's kept, and `report.kept` lists just what's kept, in the order of the report's rows.
 - The list is refused as `not_a_stage` or `not_a_routine` exactly when one of its names isn't one.
-- A comparison fails with `no_set_found` only if something is kept, and the answer is out of tolerance both as it is and with everything that isn't kept replaced. That doesn't mean that no set exists.
+- A comparison fails with `no_set_found` only if something is kept, and the answer is out of tolerance both as it is and with everything that isn't kept replaced. Then each set that's proposed with no list and the same options has something kept. That doesn't mean that no set exists.
 
 These are proved too:
 - Making a graph and comparing in either way always come to an end. How soon isn't proved.
@@ -232,7 +232,7 @@ The proofs have these limits:
 - That each proposed set was really run, and that no call along the way is given an undeclared input.
 - Which sets the search finds, that they're the same each time, that none is proposed twice, and `stopped_early`.
 - That both comparisons give the same findings. The order of routines and that none is listed twice, and each one's list of stages, counts and worst stage.
-- That a list to keep changes nothing else in a finding or a routine's row, such as a gain or a count. That the sources which aren't kept give a set whenever replacing them mends the answer. Which wrong name is given, and that no stage is run first.
+- That a list to keep changes nothing else in a finding or a routine's row, such as a gain or a count. That the sources which aren't kept give a set whenever replacing them mends the answer, and that a list which would otherwise fail gets all of the sets from no list that do without it. Which wrong name is given, and that no stage is run first.
 - Which graphs and other comparisons are refused, which stage is named when a port isn't repeatable, that a failure ends a comparison, and that stages which the answer doesn't need come last.
 - How many runs it takes, the ready-made distances' other values, and the printed report, including that an error which is out of tolerance never prints the same as its tolerance.
 

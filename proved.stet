@@ -1,7 +1,7 @@
 // This file is only here for its proofs. Generic code is proved for the types and functions that
 // it's given, so this gives it implementations and distances about which nothing is known.
 import ./stagecross {
-  Graph, Options, Report, RoutineReport, Stage, compare, compare_by_routine,
+  Graph, KeepError, Options, Report, RoutineReport, Stage, compare, compare_by_routine,
   compare_by_routine_keeping, compare_keeping,
 }
 
@@ -96,4 +96,50 @@ pub fn compare_any_by_routine_keeping(
     (name, inputs) => unwrap(Unknown.ported(name, inputs)),
     options,
   )
+}
+
+// If a set that's proposed with no list has nothing in `keep`, then that list gets a set too.
+pub proof fn keeping_loses_no_set(graph: Graph<Int, Int>, keep: [Int], options: Options) {
+  claim if compare_keeping(
+    graph, keep, by_trusted, by_ported, options,
+  ) fails KeepError.no_set_found {
+    if compare_keeping(graph, [], by_trusted, by_ported, options) returns plain {
+      every found in plain.replacements {
+        any name in found.stages { keep.has(name) }
+      }
+    }
+  }
+}
+
+pub proof fn keeping_loses_no_set_of_routines(
+  graph: Graph<Int, Int>,
+  keep: [Text],
+  options: Options,
+) {
+  claim if compare_by_routine_keeping(
+    graph, routine_of, keep, by_trusted, by_ported, options,
+  ) fails KeepError.no_set_found {
+    if compare_by_routine_keeping(
+      graph,
+      routine_of,
+      [],
+      by_trusted,
+      by_ported,
+      options,
+    ) returns plain {
+      every found in plain.replacements {
+        any name in found.routines { keep.has(name) }
+      }
+    }
+  }
+}
+
+fn routine_of(name: Int) -> Text { Unknown.routine(name) }
+
+fn by_trusted(name: Int, inputs: [read Int]) -> Int? fails Broke {
+  unwrap(Unknown.trusted(name, inputs))
+}
+
+fn by_ported(name: Int, inputs: [read Int]) -> Int? fails Broke {
+  unwrap(Unknown.ported(name, inputs))
 }

@@ -109,6 +109,13 @@ internal fn Search.find<Name: Key + Copy + Owned + Shown, Value: Owned, Part: Ke
     result.mends.size > 0
   }
 
+  // A list never costs the caller every set, if one that's found with no list does without it.
+  claim if succeeds and result.mends.is_empty() {
+    every found in @explore([], max_replacements, max_attempts, trusted, ported).mends {
+      any part in found.parts { keep.has(part) }
+    }
+  }
+
   keeping = @explore(keep, max_replacements, max_attempts, trusted, ported)
   if not keeping.mends.is_empty() { return keeping }
 
@@ -498,7 +505,24 @@ fn Search.minimize<Name: Key + Copy + Owned + Shown, Value: Owned, Part: Key + C
   // The search only began because the wholly ported pipeline failed, and now it has passed.
   if best.run.replaced.is_empty() { fail CompareError.not_repeatable(@first_to_vary(best.run)) }
 
-  put_back_errors = best.run.replaced.map(part => errors.get(part) else panic("each was tried"))
+  var put_back_errors = List<F64>()
+  for at, part in best.run.replaced {
+    invariant put_back_errors.size == at
+    invariant if is_ready {
+      every done in 0..at {
+        @is_needed(
+          best.run.replaced[done],
+          best.run.replaced,
+          put_back_errors[done],
+          trusted,
+          ported,
+        )
+      }
+    }
+
+    put_back_errors.push(errors.get(part) else panic("each part was tried"))
+  }
+
   Mend { parts: best.run.replaced, answer_error: best.answer_error, put_back_errors }
 }
 
