@@ -469,7 +469,6 @@ fn Search.minimize<Name: Key + Copy + Owned + Shown, Value: Owned, Part: Key + C
     decreases (best.run.replaced.size, order.size - tried)
     invariant if is_ready { @is_sound(best, trusted, ported) and @passes(best) }
     invariant every part in best.run.replaced { (old start).run.replaced.has(part) }
-    invariant every part in best.run.replaced { order.has(part) }
     invariant every part in order { best.run.replaced.has(part) }
     invariant 0 <= tried <= order.size and every done in 0..tried { errors.has(order[done]) }
 
@@ -577,9 +576,8 @@ fn Search.prefer_lone_part<Name: Key + Copy + Owned + Shown, Value: Owned, Part:
   }
 
   if mend.parts.size == 1 { return mend }
-  for at, part in mend.parts {
+  for part in mend.parts {
     invariant if is_ready { @all_fail_alone(fail_alone, trusted, ported) }
-    invariant every done in 0..at { fail_alone.has(mend.parts[done]) }
 
     if fail_alone.has(part) { continue }
     trial = @run_with(@drifted, [part], trusted, ported)
