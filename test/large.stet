@@ -2,29 +2,29 @@
 import stagecross { Graph, KeepError, Report, Stage, compare, compare_by_routine, compare_keeping }
 import stagecross/distances
 
-// Each stage adds up its inputs, and the last one is the answer. A ported stage is off by 1 if it's
-// wrong.
-fn compare_sums(
-  size: Size,
-  inputs_of: fn(Int) -> List<Int>,
-  is_wrong: fn(Int) -> Bool,
-) -> Report<Int> {
+// Stages named from 0 up, of which the last is the answer.
+fn graph_of(size: Size, inputs_of: fn(Int) -> List<Int>, tolerance: F64) -> Graph<Int, F64> {
   stages = List.filled_by(size, name => Stage<Int, F64> {
     name,
     inputs: inputs_of(name),
     distance: distances.absolute,
-    tolerance: 0.5,
+    tolerance,
   })
 
+  Graph.new(stages.reversed(), size - 1)
+}
+
+fn chain_of(size: Size, tolerance: F64) -> Graph<Int, F64> {
+  graph_of(size, name => if name == 0 { [] } else { [name - 1] }, tolerance)
+}
+
+// Each stage adds up its inputs. A ported stage is off by 1 if it's wrong.
+fn compare_sums(graph: Graph<Int, F64>, is_wrong: fn(Int) -> Bool) -> Report<Int> {
   compare(
-    Graph.new(stages.reversed(), size - 1),
+    graph,
     (_, inputs) => inputs.sum(x => x),
     (name, inputs) => inputs.sum(x => x) + if is_wrong(name) { 1.0 } else { 0.0 },
   )
-}
-
-fn previous(name: Int) -> List<Int> {
-  if name == 0 { [] } else { [name - 1] }
 }
 
 fn check<E>(title: Str, wrong: [Int], run: fn() -> Report<Int> fails E) {
@@ -43,16 +43,9 @@ fn check<E>(title: Str, wrong: [Int], run: fn() -> Report<Int> fails E) {
 // Each stage copies the one before, and every ported stage adds 2.
 fn check_by_routine() {
   names: List<Text> = ["w", "x", "y", "z"]
-  stages = List.filled_by(100_000, name => Stage<Int, F64> {
-    name,
-    inputs: previous(name),
-    distance: distances.absolute,
-    tolerance: 1.0,
-  })
-
   started = Clock.monotonic()
   report = compare_by_routine(
-    Graph.new(stages, 99_999),
+    chain_of(100_000, tolerance: 1.0),
     name => names[name % 4],
     (_, inputs) => inputs.sum(x => x),
     (_, inputs) => inputs.sum(x => x) + 2.0,
@@ -73,15 +66,8 @@ fn check_by_routine() {
 
 // In a chain, each ported stage in `wrong` adds 1.
 fn compare_chain_keeping(keep: [Int], wrong: [Int]) -> Report<Int> {
-  stages = List.filled_by(100_000, name => Stage<Int, F64> {
-    name,
-    inputs: previous(name),
-    distance: distances.absolute,
-    tolerance: 0.5,
-  })
-
   compare_keeping(
-    Graph.new(stages, 99_999),
+    chain_of(100_000, tolerance: 0.5),
     keep,
     (_, inputs) => inputs.sum(x => x),
     (name, inputs) => inputs.sum(x => x) + if wrong.has(name) { 1.0 } else { 0.0 },
@@ -105,19 +91,21 @@ fn check_keeping() {
 fn main() {
   few = [7, 50_000, 99_000]
   check("a chain of 100,000 stages, 3 wrong", few, () => {
-    compare_sums(100_000, previous, name => few.has(name))
+    compare_sums(chain_of(100_000, tolerance: 0.5), name => few.has(name))
   })
 
   check("a chain of 1,000 stages, all wrong", List.filled_by(1000, name => name), () => {
-    compare_sums(1000, previous, _ => true)
+    compare_sums(chain_of(1000, tolerance: 0.5), _ => true)
   })
 
   check("a stage with 20,000 inputs, 200 wrong", List.filled_by(200, at => at * 100), () => {
-    compare_sums(
+    graph = graph_of(
       20_001,
       name => if name == 20_000 { List.filled_by(20_000, input => input) } else { [] },
-      name => name % 100 == 0 and name < 20_000,
+      tolerance: 0.5,
     )
+
+    compare_sums(graph, name => name % 100 == 0 and name < 20_000)
   })
 
   check_by_routine()

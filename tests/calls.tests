@@ -1,6 +1,6 @@
 // What `compare` does with the functions and results that it's given.
 import stagecross { CompareError, Graph, Stage, compare, compare_by_routine }
-import ./helpers { Sum, graph_of, ported_sum, trusted_sum }
+import ./helpers { graph_of, ported_sum, total_of, trusted_sum }
 
 data Crashed {}
 
@@ -19,11 +19,7 @@ FakeFuse is Fuse {
 }
 
 // This takes every kind of run: the answer inherits too much from two inputs, and has two sets.
-const sums: List<Sum> = [
-  Sum { name: "a", bias: 0.75 },
-  Sum { name: "b", bias: 0.75 },
-  Sum { name: "answer", terms: [("a", 1.0), ("b", 1.0)] },
-]
+const sums = total_of([0.75, 0.75])
 
 fn compare_with_fuse() {
   _ = compare(

@@ -1,7 +1,7 @@
 // How many runs the search takes on ports whose errors go both ways.
 import random
-import stagecross { Graph, Report, Stage, compare }
-import stagecross/distances
+import stagecross { Report, compare }
+import ./helpers { numbered_chain }
 
 const drawn_size = 400
 
@@ -13,16 +13,9 @@ fn compare_chain(
   trusted: fn(Int, F64) -> F64,
   ported: fn(Int, F64) -> F64,
 ) -> Report<Int> {
-  stages = List.filled_by(size, name => Stage<Int, F64> {
-    name,
-    inputs: if name == 0 { [] } else { [name - 1] },
-    distance: distances.absolute,
-    tolerance,
-  })
-
   var trusted_runs = 0, ported_runs = 0
   report = compare(
-    Graph.new(stages, size - 1),
+    numbered_chain(size, _ => tolerance),
     (name, inputs) => {
       if name == size - 1 { trusted_runs += 1 }
       trusted(name, inputs.sum(x => x))

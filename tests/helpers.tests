@@ -7,6 +7,37 @@ import stagecross/distances
 // The ported stage adds `bias` to what the trusted one gives.
 pub data Sum { name: Text, terms: List<(Text, F64)> = [], bias: F64 = 0.0, tolerance: F64 = 1.0 }
 
+// "a" to "z", and then "aa" and so on.
+fn name_at(at: Size) -> Text { "{Char(u8(97 + at % 26))}".repeat(1 + at / 26) }
+
+// Stages named "a", "b" and so on, with these biases, and "z", which adds them up.
+pub fn total_of(biases: [F64]) -> List<Sum> {
+  sums = List.filled_by(biases.size, at => Sum { name: name_at(at), bias: biases[at] })
+  sums + [Sum { name: "z", terms: sums.map(sum => (sum.name, 1.0)) }]
+}
+
+// Stages named "a", "b" and so on, with these biases. Each copies the one before.
+pub fn chain_of(biases: [F64], tolerance: F64 = 1.0) -> List<Sum> {
+  List.filled_by(biases.size, at => Sum {
+    name: name_at(at),
+    terms: if at == 0 { [] } else { [(name_at(at - 1), 1.0)] },
+    bias: biases[at],
+    tolerance,
+  })
+}
+
+// Stages named from 0 up, each of which takes the one before. The last is the answer.
+pub fn numbered_chain(size: Size, tolerance_of: fn(Int) -> F64) -> Graph<Int, F64> {
+  stages = List.filled_by(size, name => Stage<Int, F64> {
+    name,
+    inputs: if name == 0 { [] } else { [name - 1] },
+    distance: distances.absolute,
+    tolerance: tolerance_of(name),
+  })
+
+  Graph.new(stages, size - 1) catch e { panic("{e}") }
+}
+
 // The answer is the last stage, unless one is named "answer".
 pub fn graph_of(sums: [Sum]) -> Graph<Text, F64> {
   stages = sums.map(sum => Stage<Text, F64> {

@@ -3,13 +3,8 @@ import stagecross {
   KeepError, Options, Replacement, Report, compare, compare_by_routine_keeping, compare_keeping,
 }
 import ./helpers {
-  Sum, compare_sums, compare_sums_keeping, graph_of, never_run, ported_sum, sets, trusted_sum,
-}
-
-// Stages named "a", "b" and so on, with these biases, and "z", which adds them up.
-fn total_of(biases: [F64]) -> List<Sum> {
-  sums = List.filled_by(biases.size, at => Sum { name: "{Char(u8(97 + at))}", bias: biases[at] })
-  sums + [Sum { name: "z", terms: sums.map(sum => (sum.name, 1.0)) }]
+  Sum, chain_of, compare_sums, compare_sums_keeping, graph_of, never_run, ported_sum, sets,
+  total_of, trusted_sum,
 }
 
 test "a report says what was kept, straight after the verdict" {
@@ -26,8 +21,7 @@ test "a report says what was kept, straight after the verdict" {
 }
 
 test "what's kept is listed once, in the table's order, even if the port passes" {
-  sums = [Sum { name: "a", bias: 0.5 }, Sum { name: "b", terms: [("a", 1.0)] }]
-  report = compare_sums_keeping(sums, ["b", "a", "b"])
+  report = compare_sums_keeping(chain_of([0.5, 0.0]), ["b", "a", "b"])
   expect report.passes() and report.replacements.is_empty() and report.kept == ["a", "b"]
   expect "{report}".lines().last() == "Kept ported: a, b."
 }

@@ -1,6 +1,6 @@
 import stagecross { Graph, Label, OnDrift, Options, Stage, compare }
 import stagecross/distances
-import ./helpers { Sum, compare_sums, graph_of, labels, ported_sum, sets, trusted_sum }
+import ./helpers { Sum, chain_of, compare_sums, graph_of, labels, ported_sum, sets, trusted_sum }
 
 test "an error is blamed on its source, and not on the stages that carry or magnify it" {
   report = compare_sums([
@@ -310,20 +310,12 @@ test "a relative error stays finite when the difference behind it overflows" {
   expect labels(report) == [:source, :inherits] and report.answer.total_error == 2.0
 }
 
-fn chain(first_bias: F64) -> List<Sum> {
-  [
-    Sum { name: "a", bias: first_bias },
-    Sum { name: "b", terms: [("a", 1.0)] },
-    Sum { name: "c", terms: [("b", 1.0)] },
-  ]
-}
-
 test "no options make an amplifier of a stage that only passes its drift on" (options: Options) {
-  expect labels(compare_sums(chain(4.0), options)) == [:source, :inherits, :inherits]
+  expect labels(compare_sums(chain_of([4.0, 0.0, 0.0]), options)) == [:source, :inherits, :inherits]
 }
 
 test "a ported stage that goes wrong only on drifted inputs is fragile, and not a source" {
-  sums = chain(0.5)
+  sums = chain_of([0.5, 0.0, 0.0])
   report = compare(
     graph_of(sums),
     (name, inputs) => trusted_sum(sums, name, inputs),
@@ -337,7 +329,7 @@ test "a ported stage that goes wrong only on drifted inputs is fragile, and not 
 
 // On the drifted 0.75, which the trusted stage "b" passes on, the ported one gives `on_drift`.
 fn label_if_drift_gives(on_drift: F64) -> Label {
-  sums = chain(0.75)
+  sums = chain_of([0.75, 0.0, 0.0])
   report = compare(
     graph_of(sums),
     (name, inputs) => trusted_sum(sums, name, inputs),
@@ -362,7 +354,7 @@ test "versions that disagree by exactly the tolerance aren't fragile" {
 }
 
 test "a ported stage that gives NaN or nothing is a source, and later ones are still checked" {
-  graph = graph_of(chain(0.0))
+  graph = graph_of(chain_of([0.0, 0.0, 0.0]))
   with_nan = compare(
     graph,
     (_, inputs) => inputs.sum(x => x),
@@ -387,7 +379,7 @@ test "a ported stage that gives NaN or nothing is a source, and later ones are s
 }
 
 test "a trusted stage that refuses drifted inputs is an amplifier" {
-  graph = graph_of(chain(0.0))
+  graph = graph_of(chain_of([0.0, 0.0, 0.0]))
   report = compare(
     graph,
     (_, inputs) => if inputs.any(x => x < 0.0) { none } else { 0.0 },
@@ -476,7 +468,7 @@ test "a stage that's harmed by a change which its input's distance can't see is 
 data Crashed {}
 
 test "an implementation's failure ends the comparison" {
-  graph = graph_of(chain(0.0))
+  graph = graph_of(chain_of([0.0, 0.0, 0.0]))
   expect compare(
     graph,
     (_, _) => 0.0,

@@ -2,15 +2,8 @@ import stagecross {
   Graph, Options, Replacement, RoutineReplacement, Stage, compare, compare_by_routine,
 }
 import stagecross/distances
-import ./helpers { Sum, compare_sums, graph_of, ported_sum, sets, trusted_sum }
-
-// Stages named "a", "b" and so on, with these biases, and an answer that adds them up.
-fn total_of(biases: [F64]) -> List<Sum> {
-  var sums =
-    List.filled_by(biases.size, at => Sum { name: "{Char(u8(97 + at))}", bias: biases[at] })
-  terms = sums.map(sum => (sum.name, 1.0))
-  sums.push(Sum { name: "answer", terms })
-  sums
+import ./helpers {
+  Sum, chain_of, compare_sums, graph_of, numbered_chain, ported_sum, sets, total_of, trusted_sum,
 }
 
 test "a port that passes needs no replacement, even if it has sources" {
@@ -51,7 +44,7 @@ test "a stage is tried again after another has been put back" {
   report = compare(
     graph_of(sums),
     (name, inputs) => verdict_on(trusted_sum(sums, name, inputs)),
-    (name, inputs) => if name == "answer" {
+    (name, inputs) => if name == "z" {
       verdict_on(inputs.sum(x => x))
     } else {
       ported_sum(sums, name, inputs)
@@ -104,14 +97,8 @@ test "by default the search stops at 5 sets or 100 attempts" {
   expect many_sets.replacements.size == 5 and many_sets.stopped_early
 
   // One attempt finds the only set, and then there's one for each of its stages.
-  expect not compare_sums(all_wrong(99)).stopped_early
-  expect compare_sums(all_wrong(100)).stopped_early
-}
-
-fn all_wrong(size: Size) -> List<Sum> {
-  List.filled_by(size, at => {
-    Sum { name: "{at}", terms: if at == 0 { [] } else { [("{at - 1}", 1.0)] }, bias: 2.0 }
-  })
+  expect not compare_sums(chain_of(List.filled(99, 2.0))).stopped_early
+  expect compare_sums(chain_of(List.filled(100, 2.0))).stopped_early
 }
 
 test "no attempt is made twice" {
@@ -132,16 +119,9 @@ test "a limit stops the search, and the report says so" {
 
 test "one wrong stage in a long chain is found in few runs" {
   size = 1024
-  stages = List.filled_by(size, at => Stage<Int, F64> {
-    name: at,
-    inputs: if at == 0 { [] } else { [at - 1] },
-    distance: distances.absolute,
-    tolerance: if at == size - 1 { 0.125 } else { 1.0 },
-  })
-
   var trusted_calls = 0, ported_calls = 0
   report = compare(
-    Graph.new(stages, size - 1),
+    numbered_chain(size, name => if name == size - 1 { 0.125 } else { 1.0 }),
     (_, inputs) => {
       trusted_calls += 1
       inputs.sum(x => x)

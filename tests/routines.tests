@@ -3,7 +3,7 @@ import stagecross {
   KeepError, Options, RoutineReplacement, RoutineReport, compare_by_routine,
   compare_by_routine_keeping,
 }
-import ./helpers { Sum, compare_routines, compare_sums, graph_of, never_run }
+import ./helpers { Sum, chain_of, compare_routines, compare_sums, graph_of, never_run }
 
 fn copies(name: Str, input: Str, bias: F64 = 0.0, tolerance: F64 = 1.0) -> Sum {
   Sum { name, terms: [("{input}", 1.0)], bias, tolerance }
@@ -97,7 +97,7 @@ test "a routine whose errors cancel is still a source" {
 }
 
 test "routines may feed each other both ways" {
-  sums = [Sum { name: "a", bias: 4.0 }, copies("b", "a", -4.0), copies("c", "b", 4.0)]
+  sums = chain_of([4.0, -4.0, 4.0])
   report = compare_routines(sums, ["p", "q", "p"])
   expect report.findings == compare_sums(sums).findings and report.answer.total_error == 4.0
   expect errors_alone(report) == [("p", 8.0), ("q", 4.0)] and worst_stages(report) == ["a", "b"]
@@ -132,7 +132,7 @@ test "a routine that the answer doesn't need is labeled" {
 
 test "routines that each pass alone can fail together" {
   report = compare_by_routine(
-    graph_of([Sum { name: "a" }, copies("b", "a")]),
+    graph_of(chain_of([0.0, 0.0])),
     name => if name == "a" { "read" } else { "lookup" },
     (name, inputs) => if name == "a" { 2.0 } else { inputs[0] },
     (name, inputs) => {
@@ -155,7 +155,7 @@ test "routines that each pass alone can fail together" {
 test "a port that fails once and then passes is refused, with the stage that varied" {
   var calls_of_b = 0
   _ = compare_by_routine(
-    graph_of([Sum { name: "a" }, copies("b", "a"), copies("c", "b")]),
+    graph_of(chain_of([0.0, 0.0, 0.0])),
     name => if name == "a" { "load" } else { "step" },
     (_, inputs) => inputs.sum(x => x),
     (name, inputs) => {
@@ -168,17 +168,6 @@ test "a port that fails once and then passes is refused, with the stage that var
   }
 
   panic("it wasn't refused")
-}
-
-// Each stage adds its bias to the one before.
-fn chain_of(biases: [F64]) -> List<Sum> {
-  List.filled_by(biases.size, at => {
-    if at == 0 {
-      Sum { name: "0", bias: biases[0] }
-    } else {
-      copies("{at}", "{at - 1}", biases[at])
-    }
-  })
 }
 
 test "a set with fewer routines goes first, however many stages they have" {

@@ -4,7 +4,7 @@ import stagecross {
   Finding, OnDrift, Options, Replacement, Report, RoutineFinding, RoutineReplacement, RoutineReport,
   compare, compare_by_routine,
 }
-import ./helpers { Sum, compare_routines, compare_sums, compare_sums_keeping, graph_of }
+import ./helpers { Sum, chain_of, compare_routines, compare_sums, compare_sums_keeping, graph_of }
 
 test "a report that passes is printed with no replacement" {
   expect "{compare_sums([Sum { name: "a", bias: 0.5 }])}" == """
@@ -16,7 +16,7 @@ test "a report that passes is printed with no replacement" {
 }
 
 test "a report shows what couldn't be measured, and that its search was cut short" {
-  graph = graph_of([Sum { name: "a" }, Sum { name: "b", terms: [("a", 1.0)] }])
+  graph = graph_of(chain_of([0.0, 0.0]))
   report = compare(graph, (_, _) => 0.0, (_, _) => none, Options { max_replacements: 1 })
   expect "{report}" == """
     stage  label   tolerance  own  inherited  total  gain
@@ -300,11 +300,7 @@ test "the verdict gives the answer's tolerance, which no routine's row may have"
 }
 
 test "a set doesn't seem to leave the answer further off than it was" {
-  sums = [
-    Sum { name: "a", bias: 0.00012, tolerance: 0.9996 },
-    Sum { name: "b", terms: [("a", 1.0)], bias: 0.99956, tolerance: 0.9996 },
-  ]
-
+  sums = chain_of([0.00012, 0.99956], tolerance: 0.9996)
   text = each("{compare_sums(sums)}", "{compare_routines(sums, ["a", "b"])}")
   expect text.lines().last_items(3) == [
     "The answer is off by 0.9997, which is outside its tolerance of 0.9996.",

@@ -3,18 +3,12 @@ import random
 import stagecross {
   CompareError, Graph, KeepError, Stage, compare, compare_by_routine, compare_keeping,
 }
-import ./helpers { Sum, graph_of, sets }
-
-const chain: List<Sum> = [
-  Sum { name: "a" },
-  Sum { name: "b", terms: [("a", 1.0)] },
-  Sum { name: "c", terms: [("b", 1.0)] },
-]
+import ./helpers { chain_of, graph_of, sets }
 
 test "a port that fails once and then passes is refused, with the stage that varied" {
   var calls_of_b = 0
   report = compare(
-    graph_of(chain),
+    graph_of(chain_of([0.0, 0.0, 0.0])),
     (_, inputs) => inputs.sum(x => x),
     (name, inputs) => {
       if name == "b" { calls_of_b += 1 }
@@ -31,7 +25,7 @@ test "a port that fails once and then passes is refused, with the stage that var
 test "a port that varies harmlessly still gets a report" {
   var calls_of_a = 0
   report = compare(
-    graph_of(chain[..2]),
+    graph_of(chain_of([0.0, 0.0])),
     (_, inputs) => inputs.sum(x => x),
     (name, inputs) => {
       if name == "a" { calls_of_a += 1 }
