@@ -55,40 +55,56 @@ fn random_graph(edit rng: random.Rng) -> Graph<Int, Traced> {
   Graph.new(stages.reversed(), answer) catch e { panic("{e}") }
 }
 
-// Every trusted result is 0, and each call of a ported stage adds fresh noise. Returns whether the
-// comparison was refused.
-fn check_noisy_port(seed: Int) -> Bool {
-  var rng = random.new(seed)
-  graph = random_graph(edit rng)
+// Every trusted result is 0.
+fn trusted(_name: Int, inputs: [read Traced]) -> Traced {
+  Traced { number: inputs.sum(input => input.number), is_all_ported: false }
+}
 
+// Each call of a ported stage adds fresh noise, and stage 0 also adds `slip`.
+type NoisyPort {
+  rng: random.Rng,
+  slip: Int = 0,
   // For each run of the wholly ported pipeline, every stage's error as far as the answer.
-  var runs = List<List<Int>>(), calls_since_run = 0
-  report = compare(
-    graph,
-    (_, inputs) => Traced { number: inputs.sum(input => input.number), is_all_ported: false },
-    (name, inputs) => {
-      calls_since_run += 1
-      noise = if rng.below(2) == 0 { 0 } else { rng.below(5) - 2 }
-      number = inputs.sum(input => input.number) + noise
-      is_all_ported = inputs.all(input => input.is_all_ported)
-      if name == answer and is_all_ported {
-        runs.push(inputs.map(input => input.number.abs()) + [number.abs()])
-        calls_since_run = 0
-      }
+  runs: List<List<Int>> = [],
+  calls_since_run: Int = 0,
+}
 
-      Traced { number, is_all_ported }
-    },
-  ) catch e {
-    (first, last) = (runs[0], runs[runs.size - 1])
-    expect first[answer] > 1 and last[answer] <= 1 and calls_since_run == 0
-    varied = graph.names().filter(name => name <= answer and first[name] != last[name])
-    expect "{e}" == "the port isn't repeatable: two runs first differ at stage {varied[0]}"
+fn NoisyPort.call(edit self, name: Int, inputs: [read Traced]) -> Traced {
+  @calls_since_run += 1
+  noise = if @rng.below(2) == 0 { 0 } else { @rng.below(5) - 2 }
+  number = inputs.sum(input => input.number) + noise + if name == 0 { @slip } else { 0 }
+  is_all_ported = inputs.all(input => input.is_all_ported)
+  if name == answer and is_all_ported {
+    @runs.push(inputs.map(input => input.number.abs()) + [number.abs()])
+    @calls_since_run = 0
+  }
+
+  Traced { number, is_all_ported }
+}
+
+// Whether each run of the wholly ported pipeline passed.
+fn NoisyPort.verdicts(self) -> List<Bool> { @runs.map(run => run[answer] <= 1) }
+
+// A port is refused as soon as it passes after failing, with the first stage that varied.
+fn check_refusal(graph: Graph<Int, Traced>, noisy: NoisyPort, message: Str) {
+  (first, last) = (noisy.runs[0], noisy.runs[noisy.runs.size - 1])
+  expect first[answer] > 1 and last[answer] <= 1 and noisy.calls_since_run == 0
+  varied = graph.names().filter(name => name <= answer and first[name] != last[name])
+  expect message == "the port isn't repeatable: two runs first differ at stage {varied[0]}"
+}
+
+// Returns whether the comparison was refused.
+fn check_noisy_port(seed: Int) -> Bool {
+  var noisy = NoisyPort { rng: random.new(seed) }
+  graph = random_graph(edit noisy.rng)
+  report = compare(graph, trusted, (name, inputs) => noisy.call(name, inputs)) catch e {
+    check_refusal(graph, noisy, "{e}")
     return true
   }
 
   expect report.replacements.all(found => not found.stages.is_empty())
   expect report.replacements.is_empty() == report.passes()
-  expect runs.all(run => (run[answer] <= 1) == report.passes())
+  expect noisy.verdicts().all(passed => passed == report.passes())
   false
 }
 
@@ -99,28 +115,15 @@ test "a noisy port gets no empty set, and is refused just when it fails and then
 
 // As above, with stages 0 and 2 in one routine. Returns whether the comparison was refused.
 fn check_noisy_routines(seed: Int) -> Bool {
-  var rng = random.new(seed)
-  graph = random_graph(edit rng)
-  var runs = List<List<Int>>()
+  var noisy = NoisyPort { rng: random.new(seed) }
+  graph = random_graph(edit noisy.rng)
   report = compare_by_routine(
     graph,
     name => ["even", "one", "even", "answer", "unneeded"][name],
-    (_, inputs) => Traced { number: inputs.sum(input => input.number), is_all_ported: false },
-    (name, inputs) => {
-      noise = if rng.below(2) == 0 { 0 } else { rng.below(5) - 2 }
-      number = inputs.sum(input => input.number) + noise
-      is_all_ported = inputs.all(input => input.is_all_ported)
-      if name == answer and is_all_ported {
-        runs.push(inputs.map(input => input.number.abs()) + [number.abs()])
-      }
-
-      Traced { number, is_all_ported }
-    },
+    trusted,
+    (name, inputs) => noisy.call(name, inputs),
   ) catch e {
-    (first, last) = (runs[0], runs[runs.size - 1])
-    expect first[answer] > 1 and last[answer] <= 1
-    varied = graph.names().filter(name => name <= answer and first[name] != last[name])
-    expect "{e}" == "the port isn't repeatable: two runs first differ at stage {varied[0]}"
+    check_refusal(graph, noisy, "{e}")
     return true
   }
 
@@ -132,7 +135,7 @@ fn check_noisy_routines(seed: Int) -> Bool {
     report.replacements.count(other => other.routines == found.routines) == 1
   })
 
-  expect runs.all(run => (run[answer] <= 1) == report.passes())
+  expect noisy.verdicts().all(passed => passed == report.passes())
   false
 }
 
@@ -143,28 +146,19 @@ test "a noisy port gets no empty set of routines, and is refused just when it fa
 
 type Ending = reported | no_set_found | not_repeatable
 
-// As check_noisy_port, with some of the stages kept. Ported, stage 0 also adds `slip`.
+// As check_noisy_port, with some of the stages kept.
 fn check_noisy_keeping(seed: Int, slip: Int) -> Ending {
-  var rng = random.new(seed)
-  graph = random_graph(edit rng)
-  keep = graph.names().filter(_ => rng.below(2) == 0)
-
-  // For each run of the wholly ported pipeline, whether it passed.
-  var verdicts = List<Bool>()
+  var noisy = NoisyPort { rng: random.new(seed), slip }
+  graph = random_graph(edit noisy.rng)
+  keep = graph.names().filter(_ => noisy.rng.below(2) == 0)
   report = compare_keeping(
     graph,
     keep,
-    (_, inputs) => Traced { number: inputs.sum(input => input.number), is_all_ported: false },
-    (name, inputs) => {
-      noise = if rng.below(2) == 0 { 0 } else { rng.below(5) - 2 }
-      number = inputs.sum(input => input.number) + noise + if name == 0 { slip } else { 0 }
-      is_all_ported = inputs.all(input => input.is_all_ported)
-      if name == answer and is_all_ported { verdicts.push(number.abs() <= 1) }
-      Traced { number, is_all_ported }
-    },
+    trusted,
+    (name, inputs) => noisy.call(name, inputs),
   ) catch e {
-    expect not verdicts[0]
-    if verdicts.has(true) {
+    expect not noisy.verdicts()[0]
+    if noisy.verdicts().has(true) {
       expect e is CompareError.not_repeatable(_)
       return :not_repeatable
     }
@@ -178,7 +172,7 @@ fn check_noisy_keeping(seed: Int, slip: Int) -> Ending {
   })
 
   expect report.replacements.is_empty() == report.passes()
-  expect verdicts.all(passed => passed == report.passes())
+  expect noisy.verdicts().all(passed => passed == report.passes())
   :reported
 }
 
