@@ -1,6 +1,6 @@
 // What `compare` does with the functions and results that it's given.
 import stagecross { CompareError, Graph, Stage, compare, compare_by_routine }
-import ./helpers { graph_of, ported_sum, total_of, trusted_sum }
+import ./helpers { Sum, graph_of, never_run, ported_sum, total_of, trusted_sum }
 
 data Crashed {}
 
@@ -104,6 +104,21 @@ test "a distance that's even slightly negative is refused, in whichever run it t
       else => 0.0
     },
   ) fails CompareError.negative_distance(at_fault)
+}
+
+fn without_plot(name: Text, _inputs: [read F64]) -> F64? {
+  if name == "plot" { none } else { 0.0 }
+}
+
+test "a trusted stage has to give a result, even if the answer doesn't need it" {
+  graph = graph_of([Sum { name: "answer" }, Sum { name: "plot", terms: [("answer", 1.0)] }])
+  by_stage = "{compare(graph, without_plot, never_run)}" catch e { "{e}" }
+  by_routine = "{compare_by_routine(graph, name => name, without_plot, never_run)}" catch e {
+    "{e}"
+  }
+
+  expect by_stage == "trusted stage plot gave no result for trusted inputs"
+    and by_routine == by_stage
 }
 
 unique type Buffer { number: F64 }

@@ -1,6 +1,7 @@
 // Small calculations on numbers, in which each stage is a weighted sum of its inputs.
 import stagecross {
-  Graph, Label, Options, Report, RoutineReport, Stage, compare, compare_by_routine, compare_keeping,
+  Graph, Label, Options, Report, RoutineReport, Stage, compare, compare_by_routine,
+  compare_by_routine_keeping, compare_keeping,
 }
 import stagecross/distances
 
@@ -107,6 +108,22 @@ pub fn compare_routines(
   compare_by_routine(
     graph_of(sums),
     name => routines[sums.find_where(sum => sum.name == name) else panic("it's one of sums")],
+    (name, inputs) => trusted_sum(sums, name, inputs),
+    (name, inputs) => ported_sum(sums, name, inputs),
+    options,
+  )
+}
+
+// Each stage is its own routine.
+pub fn compare_routines_keeping(
+  sums: [Sum],
+  keep: [Text],
+  options: Options = Options {},
+) -> RoutineReport<Text> {
+  compare_by_routine_keeping(
+    graph_of(sums),
+    name => name,
+    keep,
     (name, inputs) => trusted_sum(sums, name, inputs),
     (name, inputs) => ported_sum(sums, name, inputs),
     options,

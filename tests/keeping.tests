@@ -1,10 +1,8 @@
 // Keeping some stages ported. routines.tests has the cases for routines.
-import stagecross {
-  KeepError, Options, Replacement, Report, compare, compare_by_routine_keeping, compare_keeping,
-}
+import stagecross { KeepError, Options, Replacement, Report, compare, compare_keeping }
 import ./helpers {
-  Sum, chain_of, compare_sums, compare_sums_keeping, graph_of, never_run, ported_sum, sets,
-  total_of, trusted_sum,
+  Sum, chain_of, compare_routines_keeping, compare_sums, compare_sums_keeping, graph_of, never_run,
+  ported_sum, sets, total_of, trusted_sum,
 }
 
 test "a report says what was kept, straight after the verdict" {
@@ -18,6 +16,22 @@ test "a report says what was kept, straight after the verdict" {
     Kept ported: a.
     With trusted b, it's off by 0.75.
     """
+}
+
+test "both reports end with the verdict, what was kept, the sets and the limit" {
+  sums = total_of([0.25, 0.5, 0.625])
+  options = Options { max_replacements: 1 }
+  text = each(
+    "{compare_sums_keeping(sums, ["a"], options)}",
+    "{compare_routines_keeping(sums, ["a"], options)}",
+  )
+
+  expect text.lines().last_items(4) == [
+    "The answer is off by 1.38, which is outside its tolerance of 1.",
+    "Kept ported: a.",
+    "With trusted c, it's off by 0.75.",
+    "The search reached a limit, so there may be other sets.",
+  ]
 }
 
 test "what's kept is listed once, in the table's order, even if the port passes" {
@@ -112,14 +126,7 @@ test "keeping a stage whose error another cancels doesn't lose the sets that nev
   expect sets_and_errors(compare_sums_keeping(sums, ["a"])) == [(["c"], 0.75), (["d"], 0.75)]
   expect compare_sums_keeping(sums, ["a", "c", "d"]) fails KeepError.no_set_found
 
-  by_routine = compare_by_routine_keeping(
-    graph_of(sums),
-    name => name,
-    ["a"],
-    (name, inputs) => trusted_sum(sums, name, inputs),
-    (name, inputs) => ported_sum(sums, name, inputs),
-  )
-
+  by_routine = compare_routines_keeping(sums, ["a"])
   expect by_routine.replacements.map(found => (found.routines[0], found.answer_error)).sorted()
     == [("c", 0.75), ("d", 0.75)]
   expect by_routine.replacements.all(found => found.routines.size == 1)

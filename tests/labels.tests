@@ -1,4 +1,4 @@
-import stagecross { Graph, Label, OnDrift, Options, Stage, compare }
+import stagecross { Graph, Label, OnDrift, Options, Stage, compare, compare_by_routine }
 import stagecross/distances
 import ./helpers { Sum, chain_of, compare_sums, graph_of, labels, ported_sum, sets, trusted_sum }
 
@@ -312,6 +312,31 @@ test "a relative error stays finite when the difference behind it overflows" {
 
 test "no options make an amplifier of a stage that only passes its drift on" (options: Options) {
   expect labels(compare_sums(chain_of([4.0, 0.0, 0.0]), options)) == [:source, :inherits, :inherits]
+}
+
+test "a stage that inherits may still make nearly all of its error itself" {
+  report = compare_sums(chain_of([0.01, 0.995]))
+  expect labels(report) == [:matches, :inherits] and report.sources().is_empty()
+  expect "{report}".lines()[2].words().list()
+    == ["b", "inherits", "1", "0.995", "0.01", "1.005", "1"]
+}
+
+fn times_8(name: Text, inputs: [read F64]) -> F64? {
+  if name == "a" { 0.0 } else { 8.0 * inputs[0] }
+}
+
+fn drifted_times_100(name: Text, inputs: [read F64]) -> F64? {
+  if name == "a" { 0.5 } else { 100.0 * inputs[0] }
+}
+
+test "an amplifier whose versions also disagree on drift isn't counted as fragile" {
+  graph = graph_of(chain_of([0.0, 0.0]))
+  b = compare(graph, times_8, drifted_times_100).answer
+  expect b.label == :amplifier and b.own_error == 0.0
+  expect b.on_drift == OnDrift { inherited_error: 4.0, disagreement: 46.0, gain: 8.0 }
+
+  routine = compare_by_routine(graph, name => name, times_8, drifted_times_100).routines[1]
+  expect routine.amplifiers == 1 and routine.fragile == 0
 }
 
 test "a ported stage that goes wrong only on drifted inputs is fragile, and not a source" {

@@ -3,7 +3,8 @@ import stagecross {
 }
 import stagecross/distances
 import ./helpers {
-  Sum, chain_of, compare_sums, graph_of, numbered_chain, ported_sum, sets, total_of, trusted_sum,
+  Sum, chain_of, compare_routines, compare_sums, graph_of, numbered_chain, ported_sum, sets,
+  total_of, trusted_sum,
 }
 
 test "a port that passes needs no replacement, even if it has sources" {
@@ -210,4 +211,13 @@ test "a stage that mends the answer alone is proposed alone" {
     == [Replacement<Text> { stages: ["z"], answer_error: 0.0, put_back_errors: [3.0] }]
   expect by_routine.replacements
     == [RoutineReplacement { routines: ["z"], answer_error: 0.0, put_back_errors: [3.0] }]
+}
+
+test "of a set's stages that each mend the answer alone, the first in running order is proposed" {
+  sums = total_of([4.0, 4.0, -4.0])
+  options = Options { max_replacements: 1, max_attempts: 1 }
+  expect compare_sums(sums, options).replacements
+    == [Replacement<Text> { stages: ["a"], answer_error: 0.0, put_back_errors: [4.0] }]
+  expect compare_routines(sums, ["a", "b", "c", "z"], options).replacements
+    == [RoutineReplacement { routines: ["a"], answer_error: 0.0, put_back_errors: [4.0] }]
 }

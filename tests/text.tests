@@ -29,6 +29,28 @@ test "a report shows what couldn't be measured, and that its search was cut shor
     """
 }
 
+test "a report shows a fragile stage that gives no result, and the stage that it leaves unreached" {
+  report = compare(
+    graph_of(chain_of([0.0, 0.0, 0.0])),
+    (_, inputs) => inputs.sum(x => x),
+    (name, inputs) => {
+      if name == "a" { return 0.5 }
+      if name == "b" and inputs[0] != 0.0 { none } else { inputs[0] }
+    },
+  )
+
+  expect "{report}" == """
+    stage  label        tolerance  own  inherited  total  gain
+    a      matches              1  0.5          0    0.5     -
+    b      fragile              1    0        0.5    inf     1
+    c      not reached          1    0          -    inf     -
+
+    The answer is off by inf, which is outside its tolerance of 1.
+    With trusted a, it's off by 0.
+    With trusted b, it's off by 0.5.
+    """
+}
+
 test "a report shows each set with its own error, and a label in plain words" {
   report = compare_sums([
     Sum { name: "a", bias: 0.25 },
@@ -273,6 +295,18 @@ test "the answer's tolerance gets more digits if it would look equal to an error
 
     The answer is off by 0.25, which is within its tolerance of 0.9996.
     """
+}
+
+test "the answer's tolerance gets no more digits for an error alone that looks different" {
+  sums = [
+    Sum { name: "a", bias: 0.9998, tolerance: 2.0 },
+    Sum { name: "b", terms: [("a", 1.0)], bias: -0.5, tolerance: 0.9996 },
+    Sum { name: "answer", terms: [("b", 1.0)], tolerance: 0.9996 },
+  ]
+
+  lines = "{compare_routines(sums, ["p", "q", "q"])}".lines().map(line => "{line}")
+  expect lines[1].starts_with("p        builds up") and lines[1].ends_with(" 0.9998")
+  expect lines[4] == "The answer is off by 0.5, which is within its tolerance of 1."
 }
 
 test "an error alone that's out of tolerance never prints as the answer's tolerance" (seed: Int) {
