@@ -1,5 +1,5 @@
 // Runs each version of a stage on each version of its inputs, and labels the stage by the outcome.
-import math
+import ./drift { Drift, gain_of, without_false_excess }
 import ./meaning {
   applied, disagreement_between, error_between, given, has_true_errors, is_match,
   is_rightly_labeled, value_of,
@@ -50,9 +50,6 @@ pub data OnDrift {
   // in and none came out, or if both were infinite.
   gain: F64?,
 }
-
-// How far a result is from the trusted one, and how far it may be.
-data Drift { error: F64, tolerance: F64 }
 
 // The outcomes of the two unmixed pipelines.
 internal data Baselines<Value: Owned> { trusted: [Outcome<Value>], ported: [Outcome<Value>] }
@@ -187,11 +184,11 @@ fn feed_drift<Name: Owned + Shown, Value: Owned, E>(
     }
   }
 
-  // Rounding can put a gain just over `amplifier_gain`, though no input's error grew by that much.
-  is_over = gain is some(found) and found > amplifier_gain
-  if is_over and grew_at_most(amplifier_gain, drifts, came_out) { gain = amplifier_gain }
-
-  OnDrift { inherited_error, disagreement, gain }
+  OnDrift {
+    inherited_error,
+    disagreement,
+    gain: gain.map(found => without_false_excess(found, amplifier_gain, drifts, came_out)),
+  }
 }
 
 // Only trusted results are known to match themselves. A drifted one, such as a NaN, may not, so two
@@ -218,56 +215,6 @@ fn greater(a: F64?, b: F64?) -> F64? { max(a else return b, b else return a) }
 
 fn drift_of<Name: Owned>(finding: Finding<Name>) -> Drift {
   Drift { error: finding.total_error, tolerance: finding.tolerance }
-}
-
-// The result's drift over the sum of its inputs' drifts, so that adding errors up isn't a gain.
-// Results have different units, so each is counted in its own tolerances. A tolerance of 0 is no
-// unit, and if there's one of those, the plain distances are compared.
-fn gain_of(drifted: [Drift], output: Drift) -> F64? {
-  has_units = all_have_units(drifted, output)
-  came_out = magnitude_of(output, has_units)
-  inputs = drifted.map(input => magnitude_of(input, has_units))
-  exponent: Int = inputs.map(input => input.exponent).max() else 0
-  went_in = inputs.sum(input => input.factor.ldexp(input.exponent - exponent))
-  gain = (came_out.factor / went_in).ldexp(came_out.exponent - exponent)
-  if gain.is_nan() { none } else { gain }
-}
-
-fn all_have_units(drifted: [Drift], output: Drift) -> Bool {
-  output.tolerance > 0.0 and drifted.all(input => input.tolerance > 0.0)
-}
-
-// Whether there's drift to count in tolerances, and the result's is at most `times` each input's.
-fn grew_at_most(times: F64, drifted: [Drift], output: Drift) -> Bool {
-  not drifted.is_empty() and all_have_units(drifted, output) and not drifted.any(input => {
-    is_product_over((output.error, input.tolerance), (times, input.error, output.tolerance))
-  })
-}
-
-// Compares two products of positive numbers with no rounding. An infinite one is over any that's
-// finite. The powers of 2 all go into one factor, so that only it can overflow or underflow.
-internal fn is_product_over(left: (F64, F64), right: (F64, F64, F64)) -> Bool {
-  (a, a_power) = left.0.frexp()
-  (b, b_power) = left.1.frexp()
-  (x, x_power) = right.0.frexp()
-  (y, y_power) = right.1.frexp()
-  (z, z_power) = right.2.frexp()
-  scaled = a.ldexp(a_power + b_power - x_power - y_power - z_power)
-
-  // x * y is exactly `rounded + lost`.
-  rounded = x * y
-  lost = x.mul_add(y, -rounded)
-  math.exact_dot([scaled, -rounded, -lost], [b, z, z]) > 0.0
-}
-
-// `factor` times 2 to the `exponent`. An error that's counted in tolerances can be too large or too
-// small for an F64, even where the gain isn't.
-data Magnitude { factor: F64, exponent: i16 }
-
-fn magnitude_of(drift: Drift, has_units: Bool) -> Magnitude {
-  (error, error_exponent) = drift.error.frexp()
-  (unit, unit_exponent) = (if has_units { drift.tolerance } else { 1.0 }).frexp()
-  Magnitude { factor: error / unit, exponent: i16(error_exponent - unit_exponent) }
 }
 
 fn label_for(

@@ -1,5 +1,6 @@
 // Sums up the findings of the stages that are calls of one routine.
-import ./crossing { Finding, is_product_over }
+import ./crossing { Finding }
+import ./drift { Drift }
 import ./meaning { has_true_error_alone, is_standard }
 import ./mixing { CompareError, Implementation }
 import ./search { Search }
@@ -167,12 +168,14 @@ fn worst_of<Name: Copy + Owned>(findings: [Finding<Name>]) -> Finding<Name>? {
   findings[worst]
 }
 
-// Compares two own errors above 0, each in its own tolerances. Dividing would make false ties, by
-// rounding or by leaving F64's range.
+// Compares two own errors above 0, each in its own tolerances.
 fn is_worse<Name: Owned>(a: Finding<Name>, b: Finding<Name>) -> Bool {
   if counts_as_infinite(b) { return false }
-  counts_as_infinite(a)
-    or is_product_over((a.own_error, b.tolerance), (1.0, b.own_error, a.tolerance))
+  counts_as_infinite(a) or own_drift(a).is_over(own_drift(b))
+}
+
+fn own_drift<Name: Owned>(finding: Finding<Name>) -> Drift {
+  Drift { error: finding.own_error, tolerance: finding.tolerance }
 }
 
 fn counts_as_infinite<Name: Owned>(finding: Finding<Name>) -> Bool {
