@@ -154,41 +154,62 @@ fn feed_drift<Name: Owned + Shown, Value: Owned, E>(
 
   if node.inputs.any(input => baselines.ported[input] is none) { return none }
 
-  tolerance = node.stage.tolerance
   outcome = run_stage(node, baselines.ported, trusted)
   inherited_error = measure(node.stage, baselines.trusted[at], outcome)
   disagreement = disagreement_of(node.stage, outcome, baselines.ported[at])
+
   drifted = node.inputs.filter(input => earlier[input].total_error > 0.0)
-  drifts = drifted.map(input => drift_of(earlier[input]))
-  came_out = Drift { error: inherited_error, tolerance }
-  var gain = gain_of(drifts, came_out)
+  went_in = drifted.map(input => drift_of(earlier[input]))
+  came_out = Drift { error: inherited_error, tolerance: node.stage.tolerance }
+  alone = gain_alone(node, at, baselines, earlier, drifted, inherited_error, edit scratch, trusted)
+  gain = greater(gain_of(went_in, came_out), alone)
+    .map(found => without_false_excess(found, amplifier_gain, went_in, came_out))
 
-  // A large drift in an input that hardly matters would hide a small one that's magnified, so each
-  // drifted input is also fed alone.
+  OnDrift { inherited_error, disagreement, gain }
+}
+
+// A large drift in an input that hardly matters would hide a small one that's magnified. So if a
+// stage inherits too much error from several `drifted` inputs, this feeds it each one alone, and
+// returns the greatest gain.
+fn gain_alone<Name: Owned + Shown, Value: Owned, E>(
+  node: Node<Name, Value>,
+  at: Size,
+  baselines: Baselines<Value>,
+  earlier: [Finding<Name>],
+  drifted: [Size],
+  inherited_error: F64,
+  edit scratch: List<Outcome<Value>>,
+  trusted: Implementation<Name, Value, E>,
+) -> F64? fails CompareError | E {
+  proved require at < baselines.trusted.size and at < baselines.ported.size
+  proved require every input in node.inputs { input < at }
+  proved require identical(scratch[..], baselines.trusted)
+  claim never fails CompareError.not_repeatable(_)
+  claim if succeeds { identical(scratch[..], baselines.trusted) }
+
+  tolerance = node.stage.tolerance
+  if inherited_error <= tolerance { return none }
   uses_of = drifted.group_by(input => input)
-  if inherited_error > tolerance and uses_of.size > 1 {
-    for input, uses in uses_of {
-      // So each run here has just one drifted input.
-      invariant identical(scratch[..], baselines.trusted)
+  if uses_of.size < 2 { return none }
 
-      scratch[input] = baselines.ported[input]
-      error = measure(node.stage, baselines.trusted[at], run_stage(node, scratch, trusted))
-      scratch[input] = baselines.trusted[input]
+  var gain: F64? = none
+  for input, uses in uses_of {
+    // So each run here has just one drifted input.
+    invariant identical(scratch[..], baselines.trusted)
 
-      // Rounding alone can multiply a tiny drift, so one that stays within tolerance is left out.
-      if error <= tolerance { continue }
+    scratch[input] = baselines.ported[input]
+    error = measure(node.stage, baselines.trusted[at], run_stage(node, scratch, trusted))
+    scratch[input] = baselines.trusted[input]
 
-      // Inputs that drift together can cancel, and only error that's really inherited counts.
-      counted = Drift { error: min(error, inherited_error), tolerance }
-      gain = greater(gain, gain_of(uses.map(_ => drift_of(earlier[input])), counted))
-    }
+    // Rounding alone can multiply a tiny drift, so one that stays within tolerance is left out.
+    if error <= tolerance { continue }
+
+    // Inputs that drift together can cancel, and only error that's really inherited counts.
+    counted = Drift { error: min(error, inherited_error), tolerance }
+    gain = greater(gain, gain_of(uses.map(_ => drift_of(earlier[input])), counted))
   }
 
-  OnDrift {
-    inherited_error,
-    disagreement,
-    gain: gain.map(found => without_false_excess(found, amplifier_gain, drifts, came_out)),
-  }
+  gain
 }
 
 // Only trusted results are known to match themselves. A drifted one, such as a NaN, may not, so two
