@@ -7,7 +7,6 @@ import ./search { Replacement, RoutineReplacement }
 
 const usual_digits = 3
 const all_digits = 17  // These are enough to tell any two F64s apart.
-const limit_line = "\nThe search reached a limit, so there may be other sets."
 
 pub data Report<Name: Copy + Owned + Shown> {
   // A finding for each stage, in the order that they run.
@@ -59,24 +58,6 @@ pub fn Report.amplifiers(self) -> List<Name> {
   @findings.filter(finding => finding.label.is_amplifier).map(finding => finding.stage)
 }
 
-// A table of the findings, and then the verdict, what was kept and each replacement set.
-Report<Name: Copy + Owned + Shown> is Shown {
-  fn text(self) -> Text {
-    var rows: List<List<Text>> = [
-      ["stage", "label", "tolerance", "own", "inherited", "total", "gain"],
-    ]
-    for finding in @findings { rows.push(row_for(finding)) }
-
-    var out = unicode.format_table(rows, [:left, :left, :right, :right, :right, :right, :right])
-    digits = digits_for(@answer)
-    out.add(verdict_line(@answer, @passes(), digits))
-    if not @kept.is_empty() { out.add(kept_line(@kept)) }
-    for found in @replacements { out.add(set_line(found.stages, found.answer_error, digits)) }
-    if @stopped_early { out.add(limit_line) }
-    out
-  }
-}
-
 // What a comparison by routine found.
 pub data RoutineReport<Name: Key + Copy + Owned + Shown> {
   // These two are just as in a Report.
@@ -96,36 +77,101 @@ pub data RoutineReport<Name: Key + Copy + Owned + Shown> {
 // Whether the ported pipeline's final answer is within tolerance as it stands.
 pub fn RoutineReport.passes(self) -> Bool { @answer.total_error <= @answer.tolerance }
 
-table RoutineColumn | align: unicode.Align {
-  routine           | :left
-  label             | :left
-  stages            | :right
-  sources           | :right
-  amplifiers        | :right
-  fragile           | :right
-  worst             | :left
-  tolerance         | :right
-  own               | :right
-  alone             | :right
+table Column | align: unicode.Align {
+  stage      | :left
+  routine    | :left
+  label      | :left
+  worst      | :left
+  stages     | :right
+  sources    | :right
+  amplifiers | :right
+  fragile    | :right
+  tolerance  | :right
+  own        | :right
+  inherited  | :right
+  total      | :right
+  gain       | :right
+  alone      | :right
 }
 
-// A table of the routines, and then the verdict, what was kept and each replacement set.
+const stage_columns: List<Column> = [:stage, :label, :tolerance, :own, :inherited, :total, :gain]
+
+const routine_columns: List<Column> = [
+  :routine,
+  :label,
+  :stages,
+  :sources,
+  :amplifiers,
+  :fragile,
+  :worst,
+  :tolerance,
+  :own,
+  :alone,
+]
+
+Report<Name: Copy + Owned + Shown> is Shown {
+  fn text(self) -> Text {
+    sets = @replacements.map(found => (found.stages[..], found.answer_error))
+    table_of(stage_columns, @findings.map(row_for))
+      + ending(@answer, @passes(), @kept, sets, @stopped_early, digits_for(@answer))
+  }
+}
+
 RoutineReport<Name: Key + Copy + Owned + Shown> is Shown {
   fn text(self) -> Text {
-    var rows: List<List<Text>> = [RoutineColumn.all.map(column => "{column.name}")]
-    for routine in @routines { rows.push(@row_for(routine)) }
-
-    var out = unicode.format_table(rows, RoutineColumn.all.map(column => column.align))
-    digits = @digits_for_answer()
-    out.add(verdict_line(@answer, @passes(), digits))
-    if not @kept.is_empty() { out.add(kept_line(@kept)) }
-    for found in @replacements {
-      out.add(set_line(found.routines, found.answer_error, digits))
-    }
-
-    if @stopped_early { out.add(limit_line) }
-    out
+    sets = @replacements.map(found => (found.routines[..], found.answer_error))
+    table_of(routine_columns, @routines.map(routine => @row_for(routine)))
+      + ending(@answer, @passes(), @kept, sets, @stopped_early, @digits_for_answer())
   }
+}
+
+fn table_of(columns: [Column], take rows: List<List<Text>>) -> Text {
+  rows.insert(0, columns.map(column => "{column.name}"))
+  unicode.format_table(rows, columns.map(column => column.align))
+}
+
+// The lines below a table: the verdict, what was kept, each set with the answer's error, and
+// whether there may be more.
+fn ending<Name: Owned, Part: Shown>(
+  answer: Finding<Name>,
+  passes: Bool,
+  kept: [Part],
+  sets: [([Part], F64)],
+  stopped_early: Bool,
+  digits: Size,
+) -> Text {
+  verdict = if passes { "within" } else { "outside" }
+  error = number(answer.total_error, digits)
+  tolerance = number(answer.tolerance, digits)
+  var out = "\nThe answer is off by {error}, which is {verdict} its tolerance of {tolerance}."
+  if not kept.is_empty() { out.add("\nKept ported: {joined(kept, ", ")}.") }
+  for (parts, answer_error) in sets {
+    out.add("\nWith trusted {joined(parts, " + ")}, it's off by {number(answer_error, digits)}.")
+  }
+
+  if stopped_early {
+    out.add("\nThe search reached a limit, so there may be other sets.")
+  }
+
+  out
+}
+
+// Shows each name as a table does, which replaces or drops the characters that could break a line.
+fn joined<Part: Shown>(names: [Part], separator: Str) -> Text {
+  names.map(name => "{unicode.format_table([["{name}"]], []).trim_suffix("\n")}").join(separator)
+}
+
+fn row_for<Name: Owned + Shown>(finding: Finding<Name>) -> List<Text> {
+  digits = digits_for(finding)
+  [
+    "{finding.stage}",
+    finding.label.name.replace("_", " "),
+    number(finding.tolerance, digits),
+    number(finding.own_error, digits),
+    number(finding.on_drift?.inherited_error, digits),
+    number(finding.total_error, digits),
+    number(finding.on_drift?.gain),
+  ]
 }
 
 fn RoutineReport.row_for(self, routine: RoutineFinding<Name>) -> List<Text> {
@@ -150,38 +196,6 @@ fn RoutineReport.digits_for_answer(self) -> Size {
 
 fn RoutineReport.text_alone(self, routine: RoutineFinding<Name>) -> Text {
   number(routine.error_alone, fewest_digits([routine.error_alone], @answer.tolerance))
-}
-
-fn verdict_line<Name: Owned>(answer: Finding<Name>, passes: Bool, digits: Size) -> Text {
-  verdict = if passes { "within" } else { "outside" }
-  error = number(answer.total_error, digits)
-  tolerance = number(answer.tolerance, digits)
-  "\nThe answer is off by {error}, which is {verdict} its tolerance of {tolerance}."
-}
-
-fn kept_line<Name: Shown>(names: [Name]) -> Text {
-  "\nKept ported: {names.map(name => as_in_table("{name}")).join(", ")}."
-}
-
-fn set_line<Name: Shown>(names: [Name], answer_error: F64, digits: Size) -> Text {
-  joined = names.map(name => as_in_table("{name}")).join(" + ")
-  "\nWith trusted {joined}, it's off by {number(answer_error, digits)}."
-}
-
-// A table replaces or drops the characters that could break its lines.
-fn as_in_table(take name: Text) -> Text { unicode.format_table([[name]], []).trim_suffix("\n") }
-
-fn row_for<Name: Owned + Shown>(finding: Finding<Name>) -> List<Text> {
-  digits = digits_for(finding)
-  [
-    "{finding.stage}",
-    finding.label.name.replace("_", " "),
-    number(finding.tolerance, digits),
-    number(finding.own_error, digits),
-    number(finding.on_drift?.inherited_error, digits),
-    number(finding.total_error, digits),
-    number(finding.on_drift?.gain),
-  ]
 }
 
 fn digits_for<Name: Owned>(finding: Finding<Name>, taken: [Text] = []) -> Size {
