@@ -111,17 +111,21 @@ const routine_columns: List<Column> = [
 
 Report<Name: Copy + Owned + Shown> is Shown {
   fn text(self) -> Text {
+    digits = fewest_digits(@answer.tolerance, errors_of(@answer))
     sets = @replacements.map(found => (found.stages[..], found.answer_error))
     table_of(stage_columns, @findings.map(row_for))
-      + ending(@answer, @passes(), @kept, sets, @stopped_early, digits_for(@answer))
+      + ending(@answer, @passes(), @kept, sets, @stopped_early, digits)
   }
 }
 
 RoutineReport<Name: Key + Copy + Owned + Shown> is Shown {
   fn text(self) -> Text {
+    // The answer's tolerance is also that of every error alone.
+    errors = errors_of(@answer) + @routines.map(routine => @error_alone(routine))
+    digits = fewest_digits(@answer.tolerance, errors)
     sets = @replacements.map(found => (found.routines[..], found.answer_error))
-    table_of(routine_columns, @routines.map(routine => @row_for(routine)))
-      + ending(@answer, @passes(), @kept, sets, @stopped_early, @digits_for_answer())
+    table_of(routine_columns, @routines.map(routine => @row_for(routine, answer_digits: digits)))
+      + ending(@answer, @passes(), @kept, sets, @stopped_early, digits)
   }
 }
 
@@ -162,7 +166,7 @@ fn joined<Part: Shown>(names: [Part], separator: Str) -> Text {
 }
 
 fn row_for<Name: Owned + Shown>(finding: Finding<Name>) -> List<Text> {
-  digits = digits_for(finding)
+  digits = fewest_digits(finding.tolerance, errors_of(finding))
   [
     "{finding.stage}",
     finding.label.name.replace("_", " "),
@@ -174,45 +178,47 @@ fn row_for<Name: Owned + Shown>(finding: Finding<Name>) -> List<Text> {
   ]
 }
 
-fn RoutineReport.row_for(self, routine: RoutineFinding<Name>) -> List<Text> {
+fn RoutineReport.row_for(self, routine: RoutineFinding<Name>, answer_digits: Size) -> List<Text> {
   counts = [routine.stages.size, routine.sources, routine.amplifiers, routine.fragile]
   [routine.routine, routine.label.name.replace("_", " ")]
     + counts.map(count => "{count}")
-    + @cells_for_worst(routine.worst)
-    + [@text_alone(routine)]
+    + @cells_for_worst(routine.worst, answer_digits)
+    + [@error_alone(routine).text(answer_digits)]
 }
 
-fn RoutineReport.cells_for_worst(self, finding: Finding<Name>?) -> List<Text> {
+fn RoutineReport.cells_for_worst(self, finding: Finding<Name>?, answer_digits: Size) -> List<Text> {
   worst = finding else return ["-", "-", "-"]
-  digits = if worst.stage == @answer.stage { @digits_for_answer() } else { digits_for(worst) }
+  digits = if worst.stage == @answer.stage {
+    answer_digits
+  } else {
+    fewest_digits(worst.tolerance, errors_of(worst))
+  }
+
   ["{worst.stage}", number(worst.tolerance, digits), number(worst.own_error, digits)]
 }
 
-// The answer's tolerance is also that of every error alone, so it can't look like one that's over.
-fn RoutineReport.digits_for_answer(self) -> Size {
-  too_large = @routines.filter(routine => routine.error_alone > @answer.tolerance)
-  digits_for(@answer, taken: too_large.map(routine => @text_alone(routine)))
+// An error that a reader will hold against a tolerance. It's printed with as many digits as that
+// is, unless it has its own.
+data PrintedError { size: F64, own_digits: Size? = none }
+
+fn PrintedError.text(self, digits: Size) -> Text { number(@size, @own_digits else digits) }
+
+fn errors_of<Name: Owned>(finding: Finding<Name>) -> List<PrintedError> {
+  sizes: List<F64?> = [finding.own_error, finding.on_drift?.inherited_error, finding.total_error]
+  sizes.filter_map(size => PrintedError { size: try size })
 }
 
-fn RoutineReport.text_alone(self, routine: RoutineFinding<Name>) -> Text {
-  number(routine.error_alone, fewest_digits([routine.error_alone], @answer.tolerance))
-}
-
-fn digits_for<Name: Owned>(finding: Finding<Name>, taken: [Text] = []) -> Size {
-  errors: List<F64?> = [finding.own_error, finding.on_drift?.inherited_error, finding.total_error]
-  fewest_digits(errors, finding.tolerance, taken)
+fn RoutineReport.error_alone(self, routine: RoutineFinding<Name>) -> PrintedError {
+  error = PrintedError { size: routine.error_alone }
+  PrintedError { ..error, own_digits: fewest_digits(@answer.tolerance, [error]) }
 }
 
 // The fewest digits at which no error that's out of tolerance looks equal to the tolerance. Numbers
 // that look different can look equal again with one more digit, so the errors are tried together.
-// The tolerance can't be printed as one of `taken` either.
-fn fewest_digits(errors: [F64?], tolerance: F64, taken: [Text] = []) -> Size {
-  too_large = errors.filter(error => error is some(size) and size > tolerance)
+fn fewest_digits(tolerance: F64, errors: [PrintedError]) -> Size {
+  too_large = errors.filter(error => error.size > tolerance)
   for digits in usual_digits..all_digits {
-    if too_large.all(error => number(error, digits) != number(tolerance, digits))
-        and not taken.any(text => text == number(tolerance, digits)) {
-      return digits
-    }
+    if too_large.all(error => error.text(digits) != number(tolerance, digits)) { return digits }
   }
 
   all_digits
