@@ -3,7 +3,6 @@ import printf
 import unicode
 import ./crossing { Finding }
 import ./routines { RoutineFinding }
-import ./search { Replacement, RoutineReplacement }
 
 const usual_digits = 3
 const all_digits = 17  // These are enough to tell any two F64s apart.
@@ -58,6 +57,17 @@ pub fn Report.amplifiers(self) -> List<Name> {
   @findings.filter(finding => finding.label.is_amplifier).map(finding => finding.stage)
 }
 
+// With the trusted versions of these stages, and the ported versions of the rest, the final answer
+// is within tolerance. If any one of them is put back, it isn't.
+pub data Replacement<Name: Owned> {
+  // In the order that they run.
+  stages: List<Name>,
+  // The final answer's distance from the trusted one.
+  answer_error: F64,
+  // For each of `stages`, what that distance was with just that stage put back.
+  put_back_errors: List<F64>,
+}
+
 // What a comparison by routine found.
 pub data RoutineReport<Name: Key + Copy + Owned + Shown> {
   // These two are just as in a Report.
@@ -76,6 +86,17 @@ pub data RoutineReport<Name: Key + Copy + Owned + Shown> {
 
 // Whether the ported pipeline's final answer is within tolerance as it stands.
 pub fn RoutineReport.passes(self) -> Bool { @answer.total_error <= @answer.tolerance }
+
+// With the trusted versions of all these routines' stages, and the ported versions of the rest, the
+// final answer is within tolerance. If any one whole routine is put back, it isn't.
+pub data RoutineReplacement {
+  // In the order that their first stages run.
+  routines: List<Text>,
+  // The final answer's distance from the trusted one.
+  answer_error: F64,
+  // For each of `routines`, what that distance was with just that routine put back.
+  put_back_errors: List<F64>,
+}
 
 table Column | align: unicode.Align {
   stage      | :left

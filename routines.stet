@@ -1,9 +1,9 @@
 // Sums up the findings of the stages that are calls of one routine.
+import ./comparison { Comparison }
 import ./crossing { Finding }
 import ./drift { Drift }
 import ./meaning { has_true_error_alone, is_standard }
 import ./mixing { CompareError, Implementation }
-import ./search { Search }
 import ./wiring { Graph }
 
 // A routine's part in the error. The first that applies is chosen.
@@ -50,49 +50,51 @@ internal fn in_running_order(parts: [Text]) -> List<Text> {
 
 // Returns a finding for each routine, at the cost of one mixed run each.
 internal fn label_routines<Name: Key + Copy + Owned + Shown, Value: Owned, E>(
-  search: Search<Name, Value, Text>,
+  comparison: Comparison<Name, Value, Text>,
   trusted: Implementation<Name, Value, E>,
   ported: Implementation<Name, Value, E>,
 ) -> List<RoutineFinding<Name>> fails CompareError | E {
-  spec is_ready = is_standard(search.graph, search.parts, search.standard, trusted)
+  spec is_ready = is_standard(comparison.graph, comparison.parts, comparison.standard, trusted)
 
-  proved require search.findings.size == search.parts.size
+  proved require comparison.findings.size == comparison.parts.size
   claim never fails CompareError.not_repeatable(_)
   claim if succeeds {
-    result.size == search.standard.replaced.size
-      and every at, found in result { found.routine == search.standard.replaced[at] }
+    result.size == comparison.standard.replaced.size
+      and every at, found in result { found.routine == comparison.standard.replaced[at] }
   }
 
   claim if succeeds {
     every found in result {
-      (found.label == :source) == has_source(found.routine, search.parts, search.findings)
+      (found.label == :source) == has_source(found.routine, comparison.parts, comparison.findings)
     }
   }
 
   claim if succeeds and is_ready {
     every found in result {
-      has_true_error_alone(search.graph, search.parts, found, trusted, ported)
+      has_true_error_alone(comparison.graph, comparison.parts, found, trusted, ported)
     }
   }
 
-  tolerance = search.graph.nodes[search.graph.answer].stage.tolerance
-  findings_of = by_routine(search.parts, search.findings)
+  tolerance = comparison.graph.nodes[comparison.graph.answer].stage.tolerance
+  findings_of = by_routine(comparison.parts, comparison.findings)
   var labeled = List<RoutineFinding<Name>>()
-  for at, routine in search.standard.replaced {
+  for at, routine in comparison.standard.replaced {
     invariant labeled.size == at
-    invariant every done, found in labeled { found.routine == search.standard.replaced[done] }
+    invariant every done, found in labeled { found.routine == comparison.standard.replaced[done] }
     invariant every found in labeled {
-      (found.label == :source) == has_source(found.routine, search.parts, search.findings)
+      (found.label == :source) == has_source(found.routine, comparison.parts, comparison.findings)
     }
 
     invariant if is_ready {
       every found in labeled {
-        has_true_error_alone(search.graph, search.parts, found, trusted, ported)
+        has_true_error_alone(comparison.graph, comparison.parts, found, trusted, ported)
       }
     }
 
     findings = findings_of.get(routine) else panic("every routine has a stage")
-    labeled.push(sum_up(routine, findings, search.error_alone(routine, trusted, ported), tolerance))
+    labeled.push(
+      sum_up(routine, findings, comparison.error_alone(routine, trusted, ported), tolerance)
+    )
   }
 
   labeled

@@ -3,6 +3,7 @@
 
 pub module
 
+import ./comparison { Comparison, Found }
 import ./crossing
 import ./keeping
 import ./meaning {
@@ -14,7 +15,6 @@ import ./meaning {
 import ./mixing
 import ./report
 import ./routines
-import ./search
 import ./wiring
 
 pub type Stage<Name: Owned, Value: Owned> = wiring.Stage<Name, Value>
@@ -26,11 +26,11 @@ pub type Report<Name: Copy + Owned + Shown> = report.Report<Name>
 pub type Finding<Name: Owned> = crossing.Finding<Name>
 pub type Label = crossing.Label
 pub type OnDrift = crossing.OnDrift
-pub type Replacement<Name: Owned> = search.Replacement<Name>
+pub type Replacement<Name: Owned> = report.Replacement<Name>
 pub type RoutineReport<Name: Key + Copy + Owned + Shown> = report.RoutineReport<Name>
 pub type RoutineFinding<Name: Owned> = routines.RoutineFinding<Name>
 pub type RoutineLabel = routines.RoutineLabel
-pub type RoutineReplacement = search.RoutineReplacement
+pub type RoutineReplacement = report.RoutineReplacement
 
 pub data Options {
   // A stage is an amplifier only if it magnifies drift more than this many times.
@@ -225,7 +225,7 @@ pub fn compare_keeping<Name: Key + Copy + Owned + Shown, Value: Owned, E>(
     return Report { findings, answer, replacements: [], stopped_early: false, kept }
   }
 
-  searcher = search.Search { graph, parts: standard.replaced, standard, drifted, findings }
+  searcher = Comparison { graph, parts: standard.replaced, standard, drifted, findings }
   found = searcher.find(keep, options.max_replacements, options.max_attempts, trusted, ported)
   if found.mends.is_empty() { fail KeepError.no_set_found }
 
@@ -387,12 +387,12 @@ pub fn compare_by_routine_keeping<Name: Key + Copy + Owned + Shown, Value: Owned
   }
 
   standard = mixing.Run<Text, Value> { replaced: every_routine, outcomes }
-  searcher = search.Search { graph, parts, standard, drifted, findings }
+  searcher = Comparison { graph, parts, standard, drifted, findings }
   labeled = routines.label_routines(searcher, trusted, ported)
   prove labeled.map(found => found.routine) == standard.replaced
 
   found = if answer.total_error <= answer.tolerance {
-    search.Found<Text> { mends: [], stopped_early: false }
+    Found<Text> { mends: [], stopped_early: false }
   } else {
     searcher.find(keep, options.max_replacements, options.max_attempts, trusted, ported)
   }
