@@ -4,24 +4,125 @@
 part search, shrinking
 
 import random
-import ./crossing { Finding }
+import ./crossing { Baselines, Finding, cross }
+import ./keeping { KeepError }
 import ./meaning {
-  answer_error_with, has_true_answer_errors, hides_lone_mend, is_as_from_scratch, is_genuine,
-  is_minimal_mend, is_standard, is_unmixed, only_sides_matter, passes_with, standard_is_genuine,
+  answer_error_with, given, has_true_answer_errors, has_true_errors, hides_lone_mend,
+  is_as_from_scratch, is_genuine, is_minimal_mend, is_rightly_labeled, is_standard, is_unmixed,
+  matches_on_trusted_inputs, only_inputs_matter, only_sides_matter, passes_with,
+  standard_is_genuine, unmixed,
 }
-import ./mixing { CompareError, Implementation, Run, measure, run_mixed }
+import ./mixing { CompareError, Implementation, Run, measure, run_mixed, run_trusted, run_whole }
 import ./wiring { Graph }
 
-// What every trial is judged against.
 internal data Comparison<Name: Key + Copy + Owned + Shown, Value: Owned, Part: Key + Copy + Owned> {
   graph: read Graph<Name, Value>,
   // The part that each node belongs to.
   parts: [Part],
   // The run in which every part was trusted. It lists each once, in the order that sets do.
-  standard: read Run<Part, Value>,
+  standard: Run<Part, Value>,
   // The run in which every part was ported.
-  drifted: read Run<Part, Value>,
-  findings: [Finding<Name>],
+  drifted: Run<Part, Value>,
+  findings: List<Finding<Name>>,
+}
+
+// Runs both pipelines, and crosses them. `parts` has each node's part, and `every_part` has each of
+// those once, in running order.
+internal fn Comparison.new<Name: Key + Copy + Owned + Shown, Value: Owned, Part: Key + Copy + Owned, E>(
+  graph: Graph<Name, Value>,
+  parts: [Part],
+  take every_part: List<Part>,
+  amplifier_gain: F64,
+  trusted: Implementation<Name, Value, E>,
+  ported: Implementation<Name, Value, E>,
+) -> Comparison<Name, Value, Part> fails CompareError | E {
+  spec expected = unmixed(graph, graph.nodes.size, trusted)
+  spec actual = unmixed(graph, graph.nodes.size, ported)
+
+  proved require parts.size == graph.nodes.size and every part in parts { every_part.has(part) }
+  claim never fails CompareError.not_repeatable(_)
+  claim if succeeds {
+    identical(result.graph, graph)
+      and result.parts == parts
+      and result.standard.replaced == old every_part
+  }
+
+  claim if succeeds { result.is_true(trusted, ported) }
+  claim if succeeds {
+    result.findings.size == graph.nodes.size and every at, finding in result.findings {
+      finding.stage == graph.nodes[at].stage.name
+        and has_true_errors(finding, graph.nodes[at], at, expected, actual, trusted, ported)
+        and is_rightly_labeled(finding, amplifier_gain)
+    }
+  }
+
+  claim if succeeds {
+    every at, finding in result.findings {
+      finding.label.is_source == not matches_on_trusted_inputs(graph, at, trusted, ported)
+    }
+  }
+
+  // On just the trusted inputs, a stage inherits nothing, and its total error is its own.
+  claim if succeeds {
+    every at, finding in result.findings {
+      if identical(given(graph.nodes[at], actual), given(graph.nodes[at], expected)) {
+        finding.total_error == finding.own_error
+          and finding.on_drift is some(drift)
+          and drift.inherited_error <= finding.tolerance
+      }
+    }
+  }
+
+  standard = Run<Part, Value> { replaced: every_part, outcomes: run_trusted(graph, trusted) }
+  drifted = Run<Part, Value> { replaced: [], outcomes: run_whole(graph, ported) }
+  baselines = Baselines { trusted: standard.outcomes, ported: drifted.outcomes }
+  findings = cross(graph, baselines, amplifier_gain, trusted, ported)
+
+  proof is_unmixed(graph, standard.outcomes, graph.nodes.size, trusted)
+  proof is_unmixed(graph, drifted.outcomes, graph.nodes.size, ported)
+  prove every at, finding in findings {
+    finding.label.is_source == not matches_on_trusted_inputs(graph, at, trusted, ported)
+  } by {
+    is_unmixed(graph, standard.outcomes, at, trusted)
+    only_inputs_matter(graph.nodes[at], standard.outcomes[..at], standard.outcomes)
+  }
+
+  prove every at, finding in findings {
+    if identical(given(graph.nodes[at], actual), given(graph.nodes[at], expected)) {
+      finding.total_error == finding.own_error
+        and finding.on_drift is some(drift)
+        and drift.inherited_error <= finding.tolerance
+    }
+  } by {
+    only_inputs_matter(graph.nodes[at], standard.outcomes[..at], standard.outcomes)
+    only_inputs_matter(graph.nodes[at], drifted.outcomes[..at], drifted.outcomes)
+  }
+
+  prove (findings[graph.answer].total_error <= findings[graph.answer].tolerance)
+      == passes_with(graph, parts, [], trusted, ported) by {
+    is_unmixed(graph, standard.outcomes, graph.answer + 1, trusted)
+    is_as_from_scratch(graph, parts, drifted, graph.answer + 1, trusted, ported)
+  }
+
+  Comparison { graph, parts, standard, drifted, findings }
+}
+
+// Whether the ported pipeline's answer is within tolerance as it stands.
+fn Comparison.port_passes(self) -> Bool {
+  answer = @findings[@graph.answer]
+  answer.total_error <= answer.tolerance
+}
+
+// Whether both whole runs, and the verdict, are those of these implementations.
+internal spec fn Comparison.is_true<Name: Key + Copy + Owned + Shown, Value: Owned, Part: Key + Copy + Owned, E>(
+  self,
+  trusted: Implementation<Name, Value, E>,
+  ported: Implementation<Name, Value, E>,
+) -> Bool {
+  is_standard(@graph, @parts, @standard, trusted)
+    and is_genuine(@graph, @parts, @drifted, trusted, ported)
+    and @findings.size == @graph.nodes.size
+    and @port_passes() == passes_with(@graph, @parts, [], trusted, ported)
 }
 
 // A mixed run, and how far its answer was from the trusted one.

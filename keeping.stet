@@ -25,6 +25,8 @@ internal fn in_order<Part: Key + Copy + Owned>(keep: [Part], parts: [Part]) -> L
 
 // Returns the first name in `keep` that isn't in `known`.
 internal fn first_unknown<Part: Key + Copy + Owned>(keep: [Part], known: [Part]) -> Part? {
+  claim (result is none) == every name in keep { known.has(name) }
+
   is_known = Set.of(known)
   keep.first_where(name => not is_known.has(name))
 }

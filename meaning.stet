@@ -292,11 +292,19 @@ internal spec fn is_standard<Name: Key + Copy + Owned + Shown, Value: Owned, Par
 ) -> Bool {
   parts.size == graph.nodes.size
     and (every part in parts { run.replaced.has(part) })
-    and run.outcomes.size == graph.nodes.size
-    and every at, node in graph.nodes {
-      follows(node, run.outcomes[..at], run.outcomes[at], trusted)
-        and is_match(node.stage, value_of(run.outcomes[at]), value_of(run.outcomes[at]))
-    }
+    and can_be_standard(graph, run.outcomes, trusted)
+}
+
+// Whether these are the trusted pipeline's outcomes, and each matches itself.
+internal spec fn can_be_standard<Name: Key + Copy + Owned + Shown, Value: Owned, E>(
+  graph: Graph<Name, Value>,
+  outcomes: [Outcome<Value>],
+  trusted: Implementation<Name, Value, E>,
+) -> Bool {
+  outcomes.size == graph.nodes.size and every at, node in graph.nodes {
+    follows(node, outcomes[..at], outcomes[at], trusted)
+      and is_match(node.stage, value_of(outcomes[at]), value_of(outcomes[at]))
+  }
 }
 
 // A genuine run has the results that it would have had if nothing had been reused.
@@ -334,21 +342,6 @@ internal proof fn is_unmixed<Name: Key + Copy + Owned + Shown, Value: Owned, E>(
   claim identical(unmixed(graph, count, implementation), outcomes[..count].map(value_of))
 
   if count > 0 { is_unmixed(graph, outcomes, count - 1, implementation) }
-}
-
-internal proof fn nothing_replaced_is_unmixed<Name: Key + Copy + Owned + Shown, Value: Owned, Part: Key + Copy + Owned, E>(
-  graph: Graph<Name, Value>,
-  parts: [Part],
-  count: Int,
-  trusted: Implementation<Name, Value, E>,
-  ported: Implementation<Name, Value, E>,
-) {
-  require parts.size == graph.nodes.size
-  claim identical(pipeline(graph, parts, [], count, trusted, ported), unmixed(graph, count, ported))
-
-  if count > 0 {
-    nothing_replaced_is_unmixed(graph, parts, count - 1, trusted, ported)
-  }
 }
 
 // Two lists that replace the same stages give the same results.

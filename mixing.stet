@@ -3,8 +3,7 @@
 // A part is what's replaced as a whole: one stage, or all the stages of a routine. A list named
 // `parts` has the part that each node belongs to.
 import ./meaning {
-  error_between, every_name, follows, is_genuine, is_match, is_standard, only_inputs_matter,
-  value_of,
+  can_be_standard, error_between, follows, is_genuine, is_match, only_inputs_matter, value_of,
 }
 import ./wiring { Graph, Node, Stage }
 
@@ -160,10 +159,9 @@ internal fn measure<Name: Owned + Shown, Value: Owned>(
 internal fn run_trusted<Name: Key + Copy + Owned + Shown, Value: Owned, E>(
   graph: Graph<Name, Value>,
   trusted: Implementation<Name, Value, E>,
-) -> Run<Name, Value> fails CompareError | E {
+) -> List<Outcome<Value>> fails CompareError | E {
   claim never fails CompareError.not_repeatable(_)
-  claim if succeeds { is_standard(graph, every_name(graph), result, trusted) }
-  claim if succeeds { result.replaced == every_name(graph) }
+  claim if succeeds { can_be_standard(graph, result, trusted) }
 
   outcomes = run_whole(graph, trusted)
   for at, node in graph.nodes {
@@ -173,5 +171,5 @@ internal fn run_trusted<Name: Key + Copy + Owned + Shown, Value: Owned, E>(
     }
   }
 
-  Run { replaced: graph.names(), outcomes }
+  outcomes
 }

@@ -48,7 +48,7 @@ test "a mixed run repeats only the stages that the change reaches, up to the ans
   run = run_mixed(
     graph,
     graph.names(),
-    run_trusted(graph, spelled),
+    Run { replaced: graph.names(), outcomes: run_trusted(graph, spelled) },
     ["a", "c", "d"],
     (name, inputs) => {
       trusted_calls.push(name)

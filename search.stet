@@ -11,60 +11,38 @@ internal data Mend<Part: Owned> { parts: List<Part>, answer_error: F64, put_back
 // The sets that a search found, and whether a limit stopped it before it ran out of things to try.
 internal data Found<Part: Owned> { mends: List<Mend<Part>>, stopped_early: Bool }
 
-// Returns replacement sets that have no part in `keep`, for a port whose answer is out of
-// tolerance. Fails if the port turns out to pass with nothing replaced.
+type Limit = Size where it >= 1
+
+// Returns replacement sets that have no part in `keep`, or none if the port passes. Fails if it
+// needs a set and none is found, or if it turns out to pass with nothing replaced.
 internal fn Comparison.find<Name: Key + Copy + Owned + Shown, Value: Owned, Part: Key + Copy + Owned, E>(
   self,
   keep: [Part],
-  max_replacements: Size,
-  max_attempts: Size,
+  max_replacements: Limit,
+  max_attempts: Limit,
   trusted: Implementation<Name, Value, E>,
   ported: Implementation<Name, Value, E>,
-) -> Found<Part> fails CompareError | E {
-  spec is_ready = is_standard(@graph, @parts, @standard, trusted)
-    and is_genuine(@graph, @parts, @drifted, trusted, ported)
-  spec not_kept = @standard.replaced.filter(part => not keep.has(part))
-  spec can_mend = keep.is_empty() or passes_with(@graph, @parts, not_kept, trusted, ported)
-
-  claim if succeeds and is_ready {
-    every found in result.mends {
-      @is_mend(found, trusted, ported)
-        and not hides_lone_mend(@graph, @parts, found.parts, trusted, ported)
-    }
-  }
-
+) -> Found<Part> fails CompareError | KeepError | E {
   claim if succeeds {
-    every found in result.mends { not found.parts.is_empty() }
+    @may_propose(result.mends, keep, max_replacements, trusted, ported)
   }
 
-  claim if succeeds {
-    every found in result.mends {
-      every part in found.parts { not keep.has(part) }
-    }
-  }
-
-  claim if is_ready and fails CompareError.not_repeatable(_) {
-    passes_with(@graph, @parts, [], trusted, ported)
-  }
-
-  claim if succeeds { result.mends.size <= max_replacements }
-  claim if succeeds {
-    every at in 1..result.mends.size {
-      result.mends[at - 1].parts.size <= result.mends[at].parts.size
-    }
-  }
-
-  claim if succeeds and is_ready and can_mend and max_replacements > 0 and max_attempts > 0 {
-    result.mends.size > 0
+  claim if succeeds { result.mends.is_empty() == @port_passes() }
+  claim if @is_true(trusted, ported) { never fails CompareError.not_repeatable(_) }
+  claim never fails KeepError.not_a_stage(_)
+  claim never fails KeepError.not_a_routine(_)
+  claim if @is_true(trusted, ported) and fails KeepError.no_set_found {
+    not @port_passes() and not @can_mend(keep, trusted, ported)
   }
 
   // A list never costs the caller every set, if one that's found with no list does without it.
-  claim if succeeds and result.mends.is_empty() {
+  claim if fails KeepError.no_set_found {
     every found in @explore([], max_replacements, max_attempts, trusted, ported).mends {
       any part in found.parts { keep.has(part) }
     }
   }
 
+  if @port_passes() { return Found { mends: [], stopped_early: false } }
   keeping = @explore(keep, max_replacements, max_attempts, trusted, ported)
   if not keeping.mends.is_empty() { return keeping }
 
@@ -72,10 +50,9 @@ internal fn Comparison.find<Name: Key + Copy + Owned + Shown, Value: Owned, Part
   // may still reach sets that this one couldn't.
   plain = @explore([], max_replacements, max_attempts, trusted, ported)
   is_kept = Set.of(keep)
-  Found {
-    mends: plain.mends.filter(mend => not mend.parts.any(part => is_kept.has(part))),
-    stopped_early: plain.stopped_early,
-  }
+  mends = plain.mends.filter(mend => not mend.parts.any(part => is_kept.has(part)))
+  if mends.is_empty() { fail KeepError.no_set_found }
+  Found { mends, stopped_early: plain.stopped_early }
 }
 
 // Searches with the parts in `keep` ported throughout. It finds at least one set if replacing all
@@ -87,50 +64,33 @@ internal fn Comparison.find<Name: Key + Copy + Owned + Shown, Value: Owned, Part
 fn Comparison.explore<Name: Key + Copy + Owned + Shown, Value: Owned, Part: Key + Copy + Owned, E>(
   self,
   keep: [Part],
-  max_replacements: Size,
-  max_attempts: Size,
+  max_replacements: Limit,
+  max_attempts: Limit,
   trusted: Implementation<Name, Value, E>,
   ported: Implementation<Name, Value, E>,
 ) -> Found<Part> fails CompareError | E {
-  spec is_ready = is_standard(@graph, @parts, @standard, trusted)
-    and is_genuine(@graph, @parts, @drifted, trusted, ported)
+  spec is_ready = @is_true(trusted, ported)
   spec not_kept = @standard.replaced.filter(part => not keep.has(part))
-  spec can_mend = keep.is_empty() or passes_with(@graph, @parts, not_kept, trusted, ported)
-
-  claim if succeeds and is_ready {
-    every found in result.mends {
-      @is_mend(found, trusted, ported)
-        and not hides_lone_mend(@graph, @parts, found.parts, trusted, ported)
-    }
-  }
+  spec can_mend = @can_mend(keep, trusted, ported)
 
   claim if succeeds {
-    every found in result.mends { not found.parts.is_empty() }
+    @may_propose(result.mends, keep, max_replacements, trusted, ported)
   }
 
-  claim if succeeds {
-    every found in result.mends {
-      every part in found.parts { not keep.has(part) }
-    }
-  }
-
-  claim if is_ready and fails CompareError.not_repeatable(_) {
-    passes_with(@graph, @parts, [], trusted, ported)
-  }
-
-  claim if succeeds { result.mends.size <= max_replacements }
-  claim if succeeds {
-    every at in 1..result.mends.size {
-      result.mends[at - 1].parts.size <= result.mends[at].parts.size
-    }
-  }
-
-  claim if succeeds and is_ready and can_mend and max_replacements > 0 and max_attempts > 0 {
-    result.mends.size > 0
-  }
+  claim if succeeds and is_ready and can_mend { result.mends.size > 0 }
+  claim if is_ready and fails CompareError.not_repeatable(_) { @port_passes() }
 
   proof if is_ready {
     standard_is_genuine(@graph, @parts, @standard, trusted, ported)
+    only_sides_matter(
+      @graph,
+      @parts,
+      not_kept,
+      @parts.filter(part => not keep.has(part)),
+      @graph.answer + 1,
+      trusted,
+      ported,
+    )
   }
 
   widest = @put_back(@standard, keep, trusted, ported)
@@ -209,6 +169,40 @@ fn Attempts.branch(edit self, kept: [Part], choices: [Part]) {
     @seen.add(wider)
     @waiting.push_back(wider)
   }
+}
+
+// Whether these sets are fit to propose: few enough, smallest first, and each a true one with
+// nothing that's kept.
+spec fn Comparison.may_propose<Name: Key + Copy + Owned + Shown, Value: Owned, Part: Key + Copy + Owned, E>(
+  self,
+  mends: [Mend<Part>],
+  keep: [Part],
+  max_replacements: Int,
+  trusted: Implementation<Name, Value, E>,
+  ported: Implementation<Name, Value, E>,
+) -> Bool {
+  mends.size <= max_replacements
+    and (every at in 1..mends.size { mends[at - 1].parts.size <= mends[at].parts.size })
+    and (every found in mends {
+      not found.parts.is_empty() and every part in found.parts { not keep.has(part) }
+    })
+    and if @is_true(trusted, ported) {
+      every found in mends {
+        @is_mend(found, trusted, ported)
+          and not hides_lone_mend(@graph, @parts, found.parts, trusted, ported)
+      }
+    }
+}
+
+// Whether nothing is kept, or replacing all the other parts mends the answer.
+spec fn Comparison.can_mend<Name: Key + Copy + Owned + Shown, Value: Owned, Part: Key + Copy + Owned, E>(
+  self,
+  keep: [Part],
+  trusted: Implementation<Name, Value, E>,
+  ported: Implementation<Name, Value, E>,
+) -> Bool {
+  not_kept = @parts.filter(part => not keep.has(part))
+  keep.is_empty() or passes_with(@graph, @parts, not_kept, trusted, ported)
 }
 
 // Whether a set passes, needs each of its parts, and has the errors of runs from scratch.

@@ -3,14 +3,13 @@
 
 pub module
 
-import ./comparison { Comparison, Found }
+import ./comparison { Comparison }
 import ./crossing
 import ./keeping
 import ./meaning {
-  applied, every_name, given, has_true_answer_errors, has_true_errors, is_as_from_scratch, is_match,
-  is_minimal_mend, is_rightly_labeled, matches_on_trusted_inputs, nothing_replaced_is_unmixed,
-  only_inputs_matter, only_sides_matter, passes_with, is_unmixed, unmixed, has_true_error_alone,
-  hides_lone_mend,
+  applied, every_name, given, has_true_answer_errors, has_true_error_alone, has_true_errors,
+  hides_lone_mend, is_match, is_minimal_mend, is_rightly_labeled, matches_on_trusted_inputs,
+  passes_with, unmixed,
 }
 import ./mixing
 import ./report
@@ -185,57 +184,26 @@ pub fn compare_keeping<Name: Key + Copy + Owned + Shown, Value: Owned, E>(
       and not passes_with(graph, names, names.filter(name => not keep.has(name)), trusted, ported)
   }
 
-  kept = keeping.in_order(keep, graph.names())
+  parts = graph.names()
+  kept = keeping.in_order(keep, parts)
   if keeping.first_unknown(keep, kept) is some(name) { fail KeepError.not_a_stage("{name}") }
 
-  standard = mixing.run_trusted(graph, trusted)
-  drifted = mixing.Run<Name, Value> { replaced: [], outcomes: mixing.run_whole(graph, ported) }
-  baselines = crossing.Baselines { trusted: standard.outcomes, ported: drifted.outcomes }
-  findings = crossing.cross(graph, baselines, options.amplifier_gain, trusted, ported)
-  prove every at, finding in findings {
-    finding.label.is_source == not matches_on_trusted_inputs(graph, at, trusted, ported)
-  } by {
-    is_unmixed(graph, standard.outcomes, at, trusted)
-    only_inputs_matter(graph.nodes[at], standard.outcomes[..at], standard.outcomes)
-  }
-
-  proof is_unmixed(graph, standard.outcomes, graph.nodes.size, trusted)
-  proof is_unmixed(graph, drifted.outcomes, graph.nodes.size, ported)
-
-  // On just the trusted inputs, a stage inherits nothing, and its total error is its own.
-  prove every at, finding in findings {
-    if identical(given(graph.nodes[at], actual), given(graph.nodes[at], expected)) {
-      finding.total_error == finding.own_error
-        and finding.on_drift is some(drift)
-        and drift.inherited_error <= finding.tolerance
-    }
-  } by {
-    only_inputs_matter(graph.nodes[at], standard.outcomes[..at], standard.outcomes)
-    only_inputs_matter(graph.nodes[at], drifted.outcomes[..at], drifted.outcomes)
-  }
-
-  answer = findings[graph.answer]
-  prove (answer.total_error <= answer.tolerance)
-      == passes_with(graph, names, [], trusted, ported) by {
-    is_unmixed(graph, standard.outcomes, graph.answer + 1, trusted)
-    is_as_from_scratch(graph, names, drifted, graph.answer + 1, trusted, ported)
-  }
-
-  if answer.total_error <= answer.tolerance {
-    return Report { findings, answer, replacements: [], stopped_early: false, kept }
-  }
-
-  searcher = Comparison { graph, parts: standard.replaced, standard, drifted, findings }
-  found = searcher.find(keep, options.max_replacements, options.max_attempts, trusted, ported)
-  if found.mends.is_empty() { fail KeepError.no_set_found }
-
+  compared = Comparison.new(graph, parts, parts, options.amplifier_gain, trusted, ported)
+  found = compared.find(keep, options.max_replacements, options.max_attempts, trusted, ported)
   replacements = found.mends.map(mend => Replacement<Name> {
     stages: mend.parts,
     answer_error: mend.answer_error,
     put_back_errors: mend.put_back_errors,
   })
 
-  Report { findings, answer, replacements, stopped_early: found.stopped_early, kept }
+  answer = compared.findings[graph.answer]
+  Report {
+    findings: take compared.findings,
+    answer,
+    replacements,
+    stopped_early: found.stopped_early,
+    kept,
+  }
 }
 
 // Compares two implementations routine by routine, for a calculation that calls each routine many
@@ -363,62 +331,23 @@ pub fn compare_by_routine_keeping<Name: Key + Copy + Owned + Shown, Value: Owned
   parts = routines.of_stages(graph, routine_of)
   every_routine = routines.in_running_order(parts)
   kept = keeping.in_order(keep, every_routine)
+  prove every name in keep { kept.has(name) == owners.has(name) }
   if keeping.first_unknown(keep, kept) is some(name) { fail KeepError.not_a_routine(name) }
 
-  outcomes = mixing.run_trusted(graph, trusted).outcomes
-  drifted = mixing.Run<Text, Value> { replaced: [], outcomes: mixing.run_whole(graph, ported) }
-  baselines = crossing.Baselines { trusted: outcomes, ported: drifted.outcomes }
-  findings = crossing.cross(graph, baselines, options.amplifier_gain, trusted, ported)
-  proof is_unmixed(graph, outcomes, graph.nodes.size, trusted)
-  proof is_unmixed(graph, drifted.outcomes, graph.nodes.size, ported)
-  prove every at, finding in findings {
-    finding.label.is_source == not matches_on_trusted_inputs(graph, at, trusted, ported)
-  } by {
-    is_unmixed(graph, outcomes, at, trusted)
-    only_inputs_matter(graph.nodes[at], outcomes[..at], outcomes)
-  }
+  compared = Comparison.new(graph, parts, every_routine, options.amplifier_gain, trusted, ported)
+  labeled = routines.label_routines(compared, trusted, ported)
+  prove labeled.map(found => found.routine) == compared.standard.replaced
 
-  answer = findings[graph.answer]
-  prove (answer.total_error <= answer.tolerance)
-      == passes_with(graph, parts, [], trusted, ported) by {
-    is_unmixed(graph, outcomes, graph.answer + 1, trusted)
-    is_unmixed(graph, drifted.outcomes, graph.answer + 1, ported)
-    nothing_replaced_is_unmixed(graph, parts, graph.answer + 1, trusted, ported)
-  }
-
-  standard = mixing.Run<Text, Value> { replaced: every_routine, outcomes }
-  searcher = Comparison { graph, parts, standard, drifted, findings }
-  labeled = routines.label_routines(searcher, trusted, ported)
-  prove labeled.map(found => found.routine) == standard.replaced
-
-  found = if answer.total_error <= answer.tolerance {
-    Found<Text> { mends: [], stopped_early: false }
-  } else {
-    searcher.find(keep, options.max_replacements, options.max_attempts, trusted, ported)
-  }
-
-  proof only_sides_matter(
-    graph,
-    parts,
-    standard.replaced.filter(name => not keep.has(name)),
-    parts.filter(name => not keep.has(name)),
-    graph.answer + 1,
-    trusted,
-    ported,
-  )
-
-  if answer.total_error > answer.tolerance and found.mends.is_empty() {
-    fail KeepError.no_set_found
-  }
-
+  found = compared.find(keep, options.max_replacements, options.max_attempts, trusted, ported)
   replacements = found.mends.map(mend => RoutineReplacement {
     routines: mend.parts,
     answer_error: mend.answer_error,
     put_back_errors: mend.put_back_errors,
   })
 
+  answer = compared.findings[graph.answer]
   RoutineReport {
-    findings,
+    findings: take compared.findings,
     answer,
     routines: labeled,
     replacements,
