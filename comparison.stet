@@ -196,6 +196,56 @@ fn Comparison.run_with<Name: Key + Copy + Owned + Shown, Value: Owned, Part: Key
   Trial { run, answer_error }
 }
 
+// The run in which just the parts in `keep` are ported.
+fn Comparison.replace_all_but<Name: Key + Copy + Owned + Shown, Value: Owned, Part: Key + Copy + Owned, E>(
+  self,
+  keep: [Part],
+  trusted: Implementation<Name, Value, E>,
+  ported: Implementation<Name, Value, E>,
+) -> Trial<Part, Value> fails CompareError | E {
+  spec is_ready = is_standard(@graph, @parts, @standard, trusted)
+  spec not_kept = @parts.filter(part => not keep.has(part))
+
+  claim never fails CompareError.not_repeatable(_)
+  claim if succeeds {
+    every part in result.run.replaced { not keep.has(part) }
+  }
+
+  claim if succeeds and is_ready {
+    @is_sound(result, trusted, ported)
+      and result.answer_error == answer_error_with(@graph, @parts, not_kept, trusted, ported)
+      and @passes(result) == passes_with(@graph, @parts, not_kept, trusted, ported)
+  }
+
+  // With nothing kept, this is the trusted run, whose answer matches itself.
+  claim if succeeds and is_ready and keep.is_empty() { @passes(result) }
+
+  proof if is_ready {
+    standard_is_genuine(@graph, @parts, @standard, trusted, ported)
+  }
+
+  trial = @put_back(@standard, keep, trusted, ported)
+  proof if is_ready {
+    only_sides_matter(
+      @graph,
+      @parts,
+      trial.run.replaced,
+      not_kept,
+      @graph.answer + 1,
+      trusted,
+      ported,
+    )
+  }
+
+  prove if is_ready and keep.is_empty() { @passes(trial) } by {
+    prove trial.run.replaced == @standard.replaced
+    is_as_from_scratch(@graph, @parts, @standard, @graph.answer + 1, trusted, ported)
+    is_unmixed(@graph, @standard.outcomes, @graph.answer + 1, trusted)
+  }
+
+  trial
+}
+
 // The answer's error when this part is ported, and all the others are trusted.
 internal fn Comparison.error_alone<Name: Key + Copy + Owned + Shown, Value: Owned, Part: Key + Copy + Owned, E>(
   self,
@@ -213,24 +263,8 @@ internal fn Comparison.error_alone<Name: Key + Copy + Owned + Shown, Value: Owne
       and (result > tolerance) == not passes_with(@graph, @parts, others, trusted, ported)
   }
 
-  proof if is_ready {
-    standard_is_genuine(@graph, @parts, @standard, trusted, ported)
-  }
-
-  trial = @put_back(@standard, [part], trusted, ported)
-  proof if is_ready {
-    only_sides_matter(
-      @graph,
-      @parts,
-      trial.run.replaced,
-      others,
-      @graph.answer + 1,
-      trusted,
-      ported,
-    )
-  }
-
-  trial.answer_error
+  prove others == @parts.filter(other => not [part].has(other))
+  @replace_all_but([part], trusted, ported).answer_error
 }
 
 // Names the first stage whose error in `rerun` isn't its error in the first ported run.

@@ -11,6 +11,7 @@ internal data Mend<Part: Owned> { parts: List<Part>, answer_error: F64, put_back
 // The sets that a search found, and whether a limit stopped it before it ran out of things to try.
 internal data Found<Part: Owned> { mends: List<Mend<Part>>, stopped_early: Bool }
 
+// A limit from Options.
 type Limit = Size where it >= 1
 
 // Returns replacement sets that have no part in `keep`, or none if the port passes. Fails if it
@@ -58,9 +59,9 @@ internal fn Comparison.find<Name: Key + Copy + Owned + Shown, Value: Owned, Part
 // Searches with the parts in `keep` ported throughout. It finds at least one set if replacing all
 // the other parts mends the answer, or just the sources among them.
 //
-// A new set has to leave out a part of each set that's been found. So each attempt keeps some more
-// parts ported, and leads on to attempts that also keep one part of a set that it has to avoid.
-// This is Reiter's hitting-set tree.
+// A new set has to leave out a part of each set that's been found. So each attempt after the first
+// excludes some more parts, and leads on to attempts that also exclude one part of a set that it
+// has to avoid. This is Reiter's hitting-set tree.
 fn Comparison.explore<Name: Key + Copy + Owned + Shown, Value: Owned, Part: Key + Copy + Owned, E>(
   self,
   keep: [Part],
@@ -70,79 +71,48 @@ fn Comparison.explore<Name: Key + Copy + Owned + Shown, Value: Owned, Part: Key 
   ported: Implementation<Name, Value, E>,
 ) -> Found<Part> fails CompareError | E {
   spec is_ready = @is_true(trusted, ported)
-  spec not_kept = @standard.replaced.filter(part => not keep.has(part))
-  spec can_mend = @can_mend(keep, trusted, ported)
 
   claim if succeeds {
     @may_propose(result.mends, keep, max_replacements, trusted, ported)
   }
 
-  claim if succeeds and is_ready and can_mend { result.mends.size > 0 }
+  claim if succeeds and is_ready and @can_mend(keep, trusted, ported) { result.mends.size > 0 }
   claim if is_ready and fails CompareError.not_repeatable(_) { @port_passes() }
 
-  proof if is_ready {
-    standard_is_genuine(@graph, @parts, @standard, trusted, ported)
-    only_sides_matter(
-      @graph,
-      @parts,
-      not_kept,
-      @parts.filter(part => not keep.has(part)),
-      @graph.answer + 1,
-      trusted,
-      ported,
-    )
-  }
+  // The sources may pass even if this fails, since another part's error may cancel a kept one's.
+  widest = @replace_all_but(keep, trusted, ported)
+  start = @prefer_sources(widest, trusted, ported)
+  if not @passes(start) { return Found { mends: [], stopped_early: false } }
 
-  widest = @put_back(@standard, keep, trusted, ported)
-  var mends = List<Mend<Part>>(), attempts = Attempts<Part>.new(@standard.replaced)
-  var fail_alone = Set<Part>()
-  for attempt in 0..max_attempts {
-    invariant if is_ready {
-      every found in mends {
-        @is_mend(found, trusted, ported)
-          and not hides_lone_mend(@graph, @parts, found.parts, trusted, ported)
-      }
-    }
-
+  var fail_alone = Set<Part>(), attempts = Attempts<Part>.new(@standard.replaced)
+  var mends: List<Mend<Part>> = [@shrink(start, edit fail_alone, trusted, ported)]
+  attempts.branch([], mends[0].parts)
+  for _ in 1..max_attempts {
+    invariant 0 < mends.size <= max_replacements
+    invariant every found in mends { @is_fit(found, keep, trusted, ported) }
     invariant if is_ready { @all_fail_alone(fail_alone, trusted, ported) }
 
-    invariant if is_ready and can_mend and mends.size == 0 {
-      attempt == 0 and attempts.waiting.size == 1 and attempts.waiting[0].size == 0
-    }
-
     if mends.size >= max_replacements { break }
-    kept = attempts.next() else break
-    if mends.first_where(found => not kept.any(part => found.parts.has(part))) is some(found) {
-      attempts.branch(kept, found.parts)
+    excluded = attempts.next() else break
+    if mends.first_where(found => not excluded.any(part => found.parts.has(part))) is some(found) {
+      attempts.branch(excluded, found.parts)
       continue
     }
 
-    start = @put_back(widest.run, kept, trusted, ported)
-
-    // With nothing kept, this is the trusted run, whose answer matches itself.
-    prove if kept.size == 0 { start.run.replaced == not_kept }
-    prove if is_ready and keep.size == 0 and kept.size == 0 { @passes(start) } by {
-      prove start.run.replaced == @standard.replaced
-      is_as_from_scratch(@graph, @parts, @standard, @graph.answer + 1, trusted, ported)
-      is_unmixed(@graph, @standard.outcomes, @graph.answer + 1, trusted)
-    }
-
-    // The first attempt tries just the sources even if replacing more fails, since another part's
-    // error may cancel that of one in `keep`.
-    if attempt > 0 and not @passes(start) { continue }
-    narrowed = @narrow(start, trusted, ported)
-    if not @passes(narrowed) { continue }
-    minimal = @minimize(narrowed, trusted, ported)
-    mend = @prefer_lone_part(minimal, edit fail_alone, trusted, ported)
-    attempts.branch(kept, mend.parts)
+    trial = @put_back(widest.run, excluded, trusted, ported)
+    if not @passes(trial) { continue }
+    mend = @shrink(@prefer_sources(trial, trusted, ported), edit fail_alone, trusted, ported)
+    attempts.branch(excluded, mend.parts)
     mends.push(mend)
   }
 
   mends.sort_by(mend => mend.parts.size)
+  prove every found in mends { @is_fit(found, keep, trusted, ported) }
   Found { mends, stopped_early: not attempts.waiting.is_empty() }
 }
 
-// The sets of parts to keep ported besides the caller's, smallest first. Each is offered once.
+// The sets of parts to exclude besides those that the caller keeps, smallest first. Each is offered
+// once.
 type Attempts<Part: Key + Copy + Owned> {
   // A set is always listed in this order, so that it has only one spelling.
   ranks: Map<Part, Size>,
@@ -150,29 +120,26 @@ type Attempts<Part: Key + Copy + Owned> {
   seen: Set<List<Part>>,
 }
 
-// The first attempt keeps nothing more ported.
 fn Attempts.new(parts: [Part]) -> Attempts<Part> {
   var attempts = Attempts<Part> { ranks: Map(), waiting: Deque(), seen: Set() }
   for rank, part in parts { attempts.ranks[part] = rank }
-  attempts.waiting.push_back([])
   attempts
 }
 
 fn Attempts.next(edit self) -> List<Part>? { @waiting.pop_front() }
 
-// Adds an attempt for each of `choices`, which keeps that part as well as those in `kept`.
-fn Attempts.branch(edit self, kept: [Part], choices: [Part]) {
+// Adds an attempt for each of `choices`, which excludes that part as well as those in `excluded`.
+fn Attempts.branch(edit self, excluded: [Part], choices: [Part]) {
   for choice in choices {
     wider =
-      (kept + [choice]).sorted_by(part => @ranks.get(part) else panic("a set holds only parts"))
+      (excluded + [choice]).sorted_by(part => @ranks.get(part) else panic("a set holds only parts"))
     if @seen.has(wider) { continue }
     @seen.add(wider)
     @waiting.push_back(wider)
   }
 }
 
-// Whether these sets are fit to propose: few enough, smallest first, and each a true one with
-// nothing that's kept.
+// Whether there are few enough of these sets, the smallest is first, and each is fit to propose.
 spec fn Comparison.may_propose<Name: Key + Copy + Owned + Shown, Value: Owned, Part: Key + Copy + Owned, E>(
   self,
   mends: [Mend<Part>],
@@ -183,15 +150,20 @@ spec fn Comparison.may_propose<Name: Key + Copy + Owned + Shown, Value: Owned, P
 ) -> Bool {
   mends.size <= max_replacements
     and (every at in 1..mends.size { mends[at - 1].parts.size <= mends[at].parts.size })
-    and (every found in mends {
-      not found.parts.is_empty() and every part in found.parts { not keep.has(part) }
-    })
-    and if @is_true(trusted, ported) {
-      every found in mends {
-        @is_mend(found, trusted, ported)
-          and not hides_lone_mend(@graph, @parts, found.parts, trusted, ported)
-      }
-    }
+    and every found in mends { @is_fit(found, keep, trusted, ported) }
+}
+
+// Whether a set has some parts and none that's kept, and is a good one unless the port varies.
+spec fn Comparison.is_fit<Name: Key + Copy + Owned + Shown, Value: Owned, Part: Key + Copy + Owned, E>(
+  self,
+  mend: Mend<Part>,
+  keep: [Part],
+  trusted: Implementation<Name, Value, E>,
+  ported: Implementation<Name, Value, E>,
+) -> Bool {
+  not mend.parts.is_empty()
+    and (every part in mend.parts { not keep.has(part) })
+    and if @is_true(trusted, ported) { @is_good_set(mend, trusted, ported) }
 }
 
 // Whether nothing is kept, or replacing all the other parts mends the answer.
@@ -203,17 +175,4 @@ spec fn Comparison.can_mend<Name: Key + Copy + Owned + Shown, Value: Owned, Part
 ) -> Bool {
   not_kept = @parts.filter(part => not keep.has(part))
   keep.is_empty() or passes_with(@graph, @parts, not_kept, trusted, ported)
-}
-
-// Whether a set passes, needs each of its parts, and has the errors of runs from scratch.
-spec fn Comparison.is_mend<Name: Key + Copy + Owned + Shown, Value: Owned, Part: Key + Copy + Owned, E>(
-  self,
-  mend: Mend<Part>,
-  trusted: Implementation<Name, Value, E>,
-  ported: Implementation<Name, Value, E>,
-) -> Bool {
-  is_minimal_mend(@graph, @parts, mend.parts, trusted, ported)
-    and has_true_answer_errors(
-      @graph, @parts, mend.parts, mend.answer_error, mend.put_back_errors, trusted, ported,
-    )
 }

@@ -9,9 +9,61 @@ const seed = 0
 // Where groups never pass, trying one after every part that's needed would double the runs.
 const parts_per_group = 4
 
+// Returns `start` with just its sources replaced if that passes, and otherwise as it is.
+fn Comparison.prefer_sources<Name: Key + Copy + Owned + Shown, Value: Owned, Part: Key + Copy + Owned, E>(
+  self,
+  take start: Trial<Part, Value>,
+  trusted: Implementation<Name, Value, E>,
+  ported: Implementation<Name, Value, E>,
+) -> Trial<Part, Value> fails CompareError | E {
+  claim never fails CompareError.not_repeatable(_)
+  claim if succeeds and @is_sound(old start, trusted, ported) { @is_sound(result, trusted, ported) }
+  claim if succeeds and @passes(old start) { @passes(result) }
+  claim if succeeds {
+    every part in result.run.replaced { (old start).run.replaced.has(part) }
+  }
+
+  var sources = Set<Part>()
+  for at, finding in @findings {
+    if finding.label.is_source { sources.add(@parts[at]) }
+  }
+
+  others = @standard.replaced.filter(part => not sources.has(part))
+  only_sources = @put_back(start.run, others, trusted, ported)
+  if @passes(only_sources) { only_sources } else { start }
+}
+
+// Returns a set to propose, from among the parts of a trial that passes. Sets often overlap, so
+// `fail_alone` has the parts that are already known not to mend the answer alone.
+fn Comparison.shrink<Name: Key + Copy + Owned + Shown, Value: Owned, Part: Key + Copy + Owned, E>(
+  self,
+  take start: Trial<Part, Value>,
+  edit fail_alone: Set<Part>,
+  trusted: Implementation<Name, Value, E>,
+  ported: Implementation<Name, Value, E>,
+) -> Mend<Part> fails CompareError | E {
+  spec is_ready = @is_true(trusted, ported)
+    and @is_sound(old start, trusted, ported)
+    and @all_fail_alone(old fail_alone, trusted, ported)
+
+  require @passes(start)
+  claim if succeeds {
+    not result.parts.is_empty()
+      and every part in result.parts { (old start).run.replaced.has(part) }
+  }
+
+  claim if succeeds and is_ready {
+    @is_good_set(result, trusted, ported) and @all_fail_alone(fail_alone, trusted, ported)
+  }
+
+  claim if is_ready and fails CompareError.not_repeatable(_) { @port_passes() }
+
+  minimal = @minimize(@narrow(start, trusted, ported), trusted, ported)
+  @prefer_lone_part(minimal, edit fail_alone, trusted, ported)
+}
+
 // Puts back ever smaller groups of parts while the answer still passes, which finds k parts among
-// n in about k log n runs. The first group is every part that has no source. If the answer fails
-// both with and without that group, this returns `start`.
+// n in about k log n runs.
 fn Comparison.narrow<Name: Key + Copy + Owned + Shown, Value: Owned, Part: Key + Copy + Owned, E>(
   self,
   take start: Trial<Part, Value>,
@@ -20,27 +72,24 @@ fn Comparison.narrow<Name: Key + Copy + Owned + Shown, Value: Owned, Part: Key +
 ) -> Trial<Part, Value> fails CompareError | E {
   spec is_ready = @is_sound(old start, trusted, ported)
 
+  require @passes(start)
   claim never fails CompareError.not_repeatable(_)
-  claim if succeeds and is_ready { @is_sound(result, trusted, ported) }
-  claim if succeeds and @passes(old start) { @passes(result) }
+  claim if succeeds {
+    @passes(result) and if is_ready { @is_sound(result, trusted, ported) }
+  }
+
   claim if succeeds {
     every part in result.run.replaced { (old start).run.replaced.has(part) }
   }
 
-  var sources = Set<Part>(), suspicions = Map<Part, F64>()
+  var suspicions = Map<Part, F64>()
   for at, finding in @findings {
-    if finding.label.is_source { sources.add(@parts[at]) }
     edit greatest = suspicions.get_or_insert(@parts[at], 0.0)
     greatest = max(greatest, suspicion(finding))
   }
 
-  others = @standard.replaced.filter(part => not sources.has(part))
-  only_sources = @put_back(start.run, others, trusted, ported)
-  var best = if @passes(only_sources) { only_sources } else { start }
-  if not @passes(best) { return best }
-
   likeliest_last = suspicions.entry_list().sorted_by(entry => entry.value).map(entry => entry.key)
-  var group_size = best.run.replaced.size, rng = random.new(seed)
+  var best = start, group_size = best.run.replaced.size, rng = random.new(seed)
   while group_size > 1 {
     invariant @passes(best) and if is_ready { @is_sound(best, trusted, ported) }
 
@@ -59,7 +108,8 @@ fn Comparison.narrow<Name: Key + Copy + Owned + Shown, Value: Owned, Part: Key +
   best
 }
 
-// A stage's own error, counted in its tolerances.
+// A stage's own error, counted in its tolerances. A tolerance may be -0.0, and without `abs` an
+// error over that would be the least suspicious of all.
 fn suspicion<Name: Owned>(finding: Finding<Name>) -> F64 {
   if finding.own_error == 0.0 { 0.0 } else { finding.own_error / finding.tolerance.abs() }
 }
@@ -176,7 +226,7 @@ spec fn Comparison.is_needed<Name: Key + Copy + Owned + Shown, Value: Owned, Par
 
 // Returns the first of a set's parts that mends the answer alone, or else the whole set. Putting
 // back one part at a time can't get there if the others only work together, as when two change
-// units. Sets often overlap, so `fail_alone` has the parts that needn't be tried again.
+// units.
 fn Comparison.prefer_lone_part<Name: Key + Copy + Owned + Shown, Value: Owned, Part: Key + Copy + Owned, E>(
   self,
   take mend: Mend<Part>,
@@ -195,9 +245,7 @@ fn Comparison.prefer_lone_part<Name: Key + Copy + Owned + Shown, Value: Owned, P
   }
 
   claim if succeeds and is_ready {
-    @is_mend(result, trusted, ported)
-      and not hides_lone_mend(@graph, @parts, result.parts, trusted, ported)
-      and @all_fail_alone(fail_alone, trusted, ported)
+    @is_good_set(result, trusted, ported) and @all_fail_alone(fail_alone, trusted, ported)
   }
 
   claim if is_ready and fails CompareError.not_repeatable(_) {
@@ -225,4 +273,28 @@ spec fn Comparison.all_fail_alone<Name: Key + Copy + Owned + Shown, Value: Owned
   ported: Implementation<Name, Value, E>,
 ) -> Bool {
   every part in parts { not passes_with(@graph, @parts, [part], trusted, ported) }
+}
+
+// Whether a set passes, needs each of its parts, and has the errors of runs from scratch.
+spec fn Comparison.is_mend<Name: Key + Copy + Owned + Shown, Value: Owned, Part: Key + Copy + Owned, E>(
+  self,
+  mend: Mend<Part>,
+  trusted: Implementation<Name, Value, E>,
+  ported: Implementation<Name, Value, E>,
+) -> Bool {
+  is_minimal_mend(@graph, @parts, mend.parts, trusted, ported)
+    and has_true_answer_errors(
+      @graph, @parts, mend.parts, mend.answer_error, mend.put_back_errors, trusted, ported,
+    )
+}
+
+// Whether a set is such a one, and isn't several parts of which one would do.
+spec fn Comparison.is_good_set<Name: Key + Copy + Owned + Shown, Value: Owned, Part: Key + Copy + Owned, E>(
+  self,
+  mend: Mend<Part>,
+  trusted: Implementation<Name, Value, E>,
+  ported: Implementation<Name, Value, E>,
+) -> Bool {
+  @is_mend(mend, trusted, ported)
+    and not hides_lone_mend(@graph, @parts, mend.parts, trusted, ported)
 }
