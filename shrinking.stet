@@ -116,10 +116,6 @@ fn suspicion<Name: Owned>(finding: Finding<Name>) -> F64 {
 
 // Puts back single parts until none can be. Once one has been, a part that was needed before may
 // not be any more, so they're all tried again, starting with those that have waited longest.
-//
-// After `narrow`, that only happens where errors cancel or a run passes by luck. Then a large group
-// may be about as likely to pass as one part, so some of the parts that are needed are also tried
-// in a group.
 fn Comparison.minimize<Name: Key + Copy + Owned + Shown, Value: Owned, Part: Key + Copy + Owned, E>(
   self,
   take start: Trial<Part, Value>,
@@ -142,72 +138,126 @@ fn Comparison.minimize<Name: Key + Copy + Owned + Shown, Value: Owned, Part: Key
   var best = start, order = copy best.run.replaced, rng = random.new(seed), has_shrunk = false
   rng.shuffle(edit order)
 
-  // How many of `order` have been tried since `best` last changed, and the error without each.
-  var tried = 0, errors = Map<Part, F64>()
-  while tried < order.size {
-    decreases (best.run.replaced.size, order.size - tried)
+  loop {
+    decreases best.run.replaced.size
     invariant if is_ready { @is_sound(best, trusted, ported) and @passes(best) }
+    invariant best.run.replaced.size <= (old start).run.replaced.size
     invariant every part in best.run.replaced { (old start).run.replaced.has(part) }
     invariant every part in order { best.run.replaced.has(part) }
-    invariant 0 <= tried <= order.size and every done in 0..tried { errors.has(order[done]) }
 
-    // Each part that's been tried is needed.
-    invariant if is_ready {
-      every part, error in errors { @is_needed(part, best.run.replaced, error, trusted, ported) }
-    }
+    // After `narrow`, a set only shrinks where errors cancel or a run passes by luck. Then a large
+    // group may be about as likely to pass as one part.
+    match take @sweep(best, order, tries_groups: has_shrunk, edit rng, trusted, ported) {
+      :all_needed(errors) => {
+        mend = @mend_from(best, errors)
 
-    part = order[tried]
-    var trial = @put_back(best.run, [part], trusted, ported)
-    prove trial.run.replaced == best.run.replaced.filter(other => other != part)
+        // The prover can do without this, but takes far longer.
+        prove if is_ready {
+          every at, part in mend.parts {
+            @is_needed(part, mend.parts, mend.put_back_errors[at], trusted, ported)
+          }
+        }
 
-    tried += 1
-    if not @passes(trial) {
-      errors[part] = trial.answer_error
-      if not has_shrunk or tried % parts_per_group != 0 { continue }
-      others = some_of(order, turn: tried / parts_per_group, edit rng)
-      trial = @put_back(best.run, [part] + others, trusted, ported)
-      if not @passes(trial) { continue }
-    }
-
-    // So the loop can only start over as many times as there are parts.
-    prove trial.run.replaced.size < best.run.replaced.size
-
-    best = trial
-    is_replaced = Set.of(best.run.replaced)
-    order = (order[tried..] + order[..tried]).filter(other => is_replaced.has(other))
-    has_shrunk = true
-    tried = 0
-    errors.clear()
-  }
-
-  // The search only began because the wholly ported pipeline failed, and now it has passed.
-  if best.run.replaced.is_empty() { fail CompareError.not_repeatable(@first_to_vary(best.run)) }
-
-  var put_back_errors = List<F64>()
-  for at, part in best.run.replaced {
-    invariant put_back_errors.size == at
-    invariant if is_ready {
-      every done in 0..at {
-        @is_needed(
-          best.run.replaced[done],
-          best.run.replaced,
-          put_back_errors[done],
-          trusted,
-          ported,
-        )
+        return mend
+      }
+      :smaller(trial, tried) => {
+        best = trial
+        is_replaced = Set.of(best.run.replaced)
+        order = (order[tried..] + order[..tried]).filter(part => is_replaced.has(part))
+        has_shrunk = true
       }
     }
+  }
+}
 
-    put_back_errors.push(errors.get(part) else panic("each part was tried"))
+// How one pass over a set's parts ended.
+type Sweep<Part: Key + Copy + Owned, Value: Owned> =
+  | all_needed(Map<Part, F64>)         // The answer's error with each part put back.
+  | smaller(Trial<Part, Value>, Size)  // A run that passes, and how many parts had been tried.
+
+// Puts back each of `order` in turn, until a run passes. With `tries_groups`, some of the parts
+// that are needed are also tried in a random group.
+fn Comparison.sweep<Name: Key + Copy + Owned + Shown, Value: Owned, Part: Key + Copy + Owned, E>(
+  self,
+  base: Trial<Part, Value>,
+  order: [Part],
+  tries_groups: Bool,
+  edit rng: random.Rng,
+  trusted: Implementation<Name, Value, E>,
+  ported: Implementation<Name, Value, E>,
+) -> Sweep<Part, Value> fails CompareError | E {
+  spec is_ready = @is_sound(base, trusted, ported)
+  spec replaced = base.run.replaced
+
+  claim never fails CompareError.not_repeatable(_)
+  claim if succeeds and is_ready and result is :all_needed(errors) {
+    every part, error in errors { @is_needed(part, replaced, error, trusted, ported) }
   }
 
-  Mend { parts: best.run.replaced, answer_error: best.answer_error, put_back_errors }
+  claim if succeeds and result is :smaller(trial, _) {
+    @passes(trial)
+      and (if is_ready { @is_sound(trial, trusted, ported) })
+      and every part in trial.run.replaced { replaced.has(part) }
+  }
+
+  // So `minimize` can only start over as many times as there are parts.
+  claim if succeeds
+      and result is :smaller(trial, _)
+      and (every part in order { replaced.has(part) }) {
+    trial.run.replaced.size < replaced.size
+  }
+
+  var errors = Map<Part, F64>()
+  for at, part in order {
+    invariant if is_ready {
+      every done, error in errors { @is_needed(done, replaced, error, trusted, ported) }
+    }
+
+    tried = at + 1
+    single = @put_back(base.run, [part], trusted, ported)
+    prove single.run.replaced == replaced.filter(other => other != part)
+    if @passes(single) { return :smaller(single, tried) }
+    errors[part] = single.answer_error
+
+    if tries_groups and tried % parts_per_group == 0 {
+      others = some_of(order, turn: tried / parts_per_group, edit rng)
+      group = @put_back(base.run, [part] + others, trusted, ported)
+      if @passes(group) { return :smaller(group, tried) }
+    }
+  }
+
+  :all_needed(errors)
 }
 
 // Draws half of the parts on every second turn, a quarter on every fourth, and so on. Large groups
 // gain the most, but only small ones are likely to miss all of the parts that are really wrong.
 fn some_of<Part: Copy + Owned>(parts: [Part], turn: Int, edit rng: random.Rng) -> List<Part> {
   rng.sample(parts, parts.size >> (1 + turn.trailing_zeros()))
+}
+
+// Makes a set of a trial that passes, given the answer's error with each of its parts put back.
+fn Comparison.mend_from(self, take trial: Trial<Part, Value>, errors: Map<Part, F64>) -> Mend<Part>
+    fails CompareError {
+  spec parts = (old trial).run.replaced
+
+  claim if succeeds {
+    not parts.is_empty()
+      and result.parts == parts
+      and identical(result.answer_error, (old trial).answer_error)
+      and result.put_back_errors.size == parts.size
+      and every at, part in parts {
+        identical(errors.get(part), some(result.put_back_errors[at]))
+      }
+  }
+
+  claim if fails CompareError.not_repeatable(_) { parts.is_empty() }
+
+  // The search only began because the wholly ported pipeline failed, and now it has passed.
+  if trial.run.replaced.is_empty() { fail CompareError.not_repeatable(@first_to_vary(trial.run)) }
+
+  put_back_errors =
+    trial.run.replaced.map(part => errors.get(part) else panic("each part was tried"))
+  Mend { parts: trial.run.replaced, answer_error: trial.answer_error, put_back_errors }
 }
 
 // Whether the answer fails, and has this error, when one part of a set is put back.
@@ -258,6 +308,9 @@ fn Comparison.prefer_lone_part<Name: Key + Copy + Owned + Shown, Value: Owned, P
 
     if fail_alone.has(part) { continue }
     trial = @run_with(@drifted, [part], trusted, ported)
+
+    // A set of one can't shrink, but its part still has to be put back, to measure that error and
+    // to notice a port that now passes as it is.
     if @passes(trial) { return @minimize(trial, trusted, ported) }
     fail_alone.add(part)
   }
