@@ -5,7 +5,7 @@
 pub type KeepError =
   | not_a_stage(Text)
   | not_a_routine(Text)
-  | no_set_found  // The answer is out of tolerance, and each set that was tried left it so.
+  | no_set_found  // The answer needs a set, and none was found that has nothing kept.
 
 KeepError is Shown {
   fn text(self) -> Text {

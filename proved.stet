@@ -15,6 +15,16 @@ pub port Unknown {
   routine(name: Int) pure -> Text
 }
 
+fn routine_of(name: Int) -> Text { Unknown.routine(name) }
+
+fn by_trusted(name: Int, inputs: [read Int]) -> Int? fails Broke {
+  unwrap(Unknown.trusted(name, inputs))
+}
+
+fn by_ported(name: Int, inputs: [read Int]) -> Int? fails Broke {
+  unwrap(Unknown.ported(name, inputs))
+}
+
 fn unwrap(answer: Answer) -> Int? fails Broke {
   match answer {
     :value(number) => number
@@ -39,12 +49,7 @@ pub fn stage_with_any_distance(
 pub fn compare_any(stages: [Stage<Int, Int>], answer: Int, options: Options) -> Report<Int> {
   claim terminates
 
-  compare(
-    Graph.new(stages, answer),
-    (name, inputs) => unwrap(Unknown.trusted(name, inputs)),
-    (name, inputs) => unwrap(Unknown.ported(name, inputs)),
-    options,
-  )
+  compare(Graph.new(stages, answer), by_trusted, by_ported, options)
 }
 
 pub fn compare_any_by_routine(
@@ -54,13 +59,7 @@ pub fn compare_any_by_routine(
 ) -> RoutineReport<Int> {
   claim terminates
 
-  compare_by_routine(
-    Graph.new(stages, answer),
-    name => Unknown.routine(name),
-    (name, inputs) => unwrap(Unknown.trusted(name, inputs)),
-    (name, inputs) => unwrap(Unknown.ported(name, inputs)),
-    options,
-  )
+  compare_by_routine(Graph.new(stages, answer), routine_of, by_trusted, by_ported, options)
 }
 
 pub fn compare_any_keeping(
@@ -71,13 +70,7 @@ pub fn compare_any_keeping(
 ) -> Report<Int> {
   claim terminates
 
-  compare_keeping(
-    Graph.new(stages, answer),
-    keep,
-    (name, inputs) => unwrap(Unknown.trusted(name, inputs)),
-    (name, inputs) => unwrap(Unknown.ported(name, inputs)),
-    options,
-  )
+  compare_keeping(Graph.new(stages, answer), keep, by_trusted, by_ported, options)
 }
 
 pub fn compare_any_by_routine_keeping(
@@ -90,10 +83,10 @@ pub fn compare_any_by_routine_keeping(
 
   compare_by_routine_keeping(
     Graph.new(stages, answer),
-    name => Unknown.routine(name),
+    routine_of,
     keep,
-    (name, inputs) => unwrap(Unknown.trusted(name, inputs)),
-    (name, inputs) => unwrap(Unknown.ported(name, inputs)),
+    by_trusted,
+    by_ported,
     options,
   )
 }
@@ -132,14 +125,4 @@ pub proof fn keeping_loses_no_set_of_routines(
       }
     }
   }
-}
-
-fn routine_of(name: Int) -> Text { Unknown.routine(name) }
-
-fn by_trusted(name: Int, inputs: [read Int]) -> Int? fails Broke {
-  unwrap(Unknown.trusted(name, inputs))
-}
-
-fn by_ported(name: Int, inputs: [read Int]) -> Int? fails Broke {
-  unwrap(Unknown.ported(name, inputs))
 }
