@@ -194,19 +194,26 @@ fn gap(expected: Traced, actual: Traced, gauge: Gauge) -> F64 {
   gauged(gauge, expected.number, actual.number)
 }
 
-fn traced(steps: [Step], is_trusted: Bool, stage: Int, inputs: [read Traced]) -> Traced? {
-  expect inputs.map(input => input.stage) == inputs_of(steps, stage)
-
-  var trusted = Set<Int>()
-  if is_trusted { trusted.add(stage) }
-  for input in inputs { trusted.add_all(input.trusted) }
-  number = try compute(steps[stage], is_trusted, inputs.map(input => input.number))
-  Traced { number, stage, trusted }
+// One of the two implementations, which records what it's asked.
+type Tracer {
+  steps: [Step],
+  answer: Int,
+  is_trusted: Bool,
+  computed: List<Set<Int>> = [],
+  calls: Int = 0,
 }
 
-// A report, the trusted stages behind each answer that was really computed, and how many times an
-// implementation was called.
-data Observed { report: Report<Int>, computed: List<Set<Int>>, calls: Int }
+fn Tracer.call(edit self, stage: Int, inputs: [read Traced]) -> Traced? {
+  expect inputs.map(input => input.stage) == inputs_of(@steps, stage)
+
+  @calls += 1
+  var trusted = Set<Int>()
+  if @is_trusted { trusted.add(stage) }
+  for input in inputs { trusted.add_all(input.trusted) }
+  number = try compute(@steps[stage], @is_trusted, inputs.map(input => input.number))
+  if stage == @answer { @computed.push(trusted) }
+  Traced { number, stage, trusted }
+}
 
 fn graph_of(steps: [Step], answer: Int) -> Graph<Int, Traced> {
   stages = all_stages(steps).reversed().map(stage => Stage<Int, Traced> {
@@ -219,27 +226,35 @@ fn graph_of(steps: [Step], answer: Int) -> Graph<Int, Traced> {
   Graph.new(stages, answer) catch e { panic("{e}") }
 }
 
-fn run_comparison(steps: [Step], answer: Int, options: Options) -> Observed {
-  var by_trusted = List<Set<Int>>(), by_ported = List<Set<Int>>()
-  var trusted_calls = 0, ported_calls = 0
-  report = compare(
+// A report, the trusted stages behind each answer that was really computed, and how many times an
+// implementation was called.
+data Observed<R: Owned> { report: R, computed: List<Set<Int>>, calls: Int }
+
+type Implementation = fn(Int, [read Traced]) -> Traced?
+
+// `run` is given the graph, and the trusted and ported implementations.
+fn observe<R: Owned, E>(
+  steps: [Step],
+  answer: Int,
+  run: fn(Graph<Int, Traced>, Implementation, Implementation) -> R fails E,
+) -> Observed<R> fails E {
+  var trusted = Tracer { steps, answer, is_trusted: true }
+  var ported = Tracer { steps, answer, is_trusted: false }
+  report = run(
     graph_of(steps, answer),
-    (stage, inputs) => {
-      trusted_calls += 1
-      value = try traced(steps, true, stage, inputs)
-      if stage == answer { by_trusted.push(value.trusted) }
-      value
-    },
-    (stage, inputs) => {
-      ported_calls += 1
-      value = try traced(steps, false, stage, inputs)
-      if stage == answer { by_ported.push(value.trusted) }
-      value
-    },
-    options,
+    (stage, inputs) => trusted.call(stage, inputs),
+    (stage, inputs) => ported.call(stage, inputs),
   )
 
-  Observed { report, computed: by_trusted + by_ported, calls: trusted_calls + ported_calls }
+  Observed {
+    report,
+    computed: trusted.computed + ported.computed,
+    calls: trusted.calls + ported.calls,
+  }
+}
+
+fn run_comparison(steps: [Step], answer: Int, options: Options) -> Observed<Report<Int>> {
+  observe(steps, answer, (graph, trusted, ported) => compare(graph, trusted, ported, options))
 }
 
 fn check_findings(steps: [Step], answer: Int, options: Options, report: Report<Int>) {
@@ -453,39 +468,26 @@ fn routine_finding_of(
   }
 }
 
-// Also returns the trusted stages behind each answer that was really computed.
 fn run_by_routine(
   steps: [Step],
   routines: [Text],
   answer: Int,
   options: Options,
-) -> (RoutineReport<Int>, List<Set<Int>>) {
-  var by_trusted = List<Set<Int>>(), by_ported = List<Set<Int>>(), asked = List<Int>()
-  report = compare_by_routine(
-    graph_of(steps, answer),
-    stage => {
+) -> Observed<RoutineReport<Int>> {
+  var asked = List<Int>()
+  observed = observe(steps, answer, (graph, trusted, ported) => {
+    compare_by_routine(graph, stage => {
       asked.push(stage)
       routines[stage]
-    },
-    (stage, inputs) => {
-      value = try traced(steps, true, stage, inputs)
-      if stage == answer { by_trusted.push(value.trusted) }
-      value
-    },
-    (stage, inputs) => {
-      value = try traced(steps, false, stage, inputs)
-      if stage == answer { by_ported.push(value.trusted) }
-      value
-    },
-    options,
-  )
+    }, trusted, ported, options)
+  })
 
   expect asked.sorted() == all_stages(steps)
-  (report, by_trusted + by_ported)
+  observed
 }
 
 fn check_routine_sets(steps: [Step], routines: [Text], answer: Int, options: Options) {
-  (report, computed) = run_by_routine(steps, routines, answer, options)
+  Observed { report, computed, .. } = run_by_routine(steps, routines, answer, options)
   tolerance = F64(steps[answer].tolerance)
   names = report.routines.map(found => found.routine)
   expect report.replacements.is_empty() == (error_of(steps, [], answer) <= tolerance)
@@ -512,7 +514,7 @@ fn check_routine_sets(steps: [Step], routines: [Text], answer: Int, options: Opt
     expect report.replacements.any(found => found.routines.all(name => sources.has(name)))
   }
 
-  full = run_by_routine(steps, routines, answer, unlimited).0
+  full = run_by_routine(steps, routines, answer, unlimited).report
   expect not full.stopped_early
     and (report.stopped_early or report.replacements == full.replacements)
 }
@@ -534,7 +536,7 @@ fn checked_routine_report(
     panic("it wasn't refused")
   }
 
-  report = run_by_routine(steps, routines, answer, options).0
+  report = run_by_routine(steps, routines, answer, options).report
   expect report.findings == by_stage.findings and report.answer == by_stage.answer
   expect report.passes() == by_stage.passes()
 
@@ -600,22 +602,9 @@ data Kept {
 
 // Returns none if no set was found. Nothing but the sets may differ from a report with no list.
 fn run_keeping(steps: [Step], answer: Int, keep: [Int], options: Options) -> Kept? {
-  var by_trusted = List<Set<Int>>(), by_ported = List<Set<Int>>()
-  report = compare_keeping(
-    graph_of(steps, answer),
-    keep,
-    (stage, inputs) => {
-      value = try traced(steps, true, stage, inputs)
-      if stage == answer { by_trusted.push(value.trusted) }
-      value
-    },
-    (stage, inputs) => {
-      value = try traced(steps, false, stage, inputs)
-      if stage == answer { by_ported.push(value.trusted) }
-      value
-    },
-    options,
-  ) catch KeepError.no_set_found {
+  Observed { report, computed, .. } = observe(steps, answer, (graph, trusted, ported) => {
+    compare_keeping(graph, keep, trusted, ported, options)
+  }) catch KeepError.no_set_found {
     return none
   }
 
@@ -628,12 +617,7 @@ fn run_keeping(steps: [Step], answer: Int, keep: [Int], options: Options) -> Kep
     put_back_errors: found.put_back_errors,
   })
 
-  Kept {
-    kept: as_texts(report.kept),
-    sets,
-    stopped_early: report.stopped_early,
-    computed: by_trusted + by_ported,
-  }
+  Kept { kept: as_texts(report.kept), sets, stopped_early: report.stopped_early, computed }
 }
 
 fn as_texts(stages: [Int]) -> List<Text> { stages.map(stage => "{stage}") }
@@ -645,27 +629,13 @@ fn run_keeping_routines(
   keep: [Text],
   options: Options,
 ) -> Kept? {
-  var by_trusted = List<Set<Int>>(), by_ported = List<Set<Int>>()
-  report = compare_by_routine_keeping(
-    graph_of(steps, answer),
-    stage => routines[stage],
-    keep,
-    (stage, inputs) => {
-      value = try traced(steps, true, stage, inputs)
-      if stage == answer { by_trusted.push(value.trusted) }
-      value
-    },
-    (stage, inputs) => {
-      value = try traced(steps, false, stage, inputs)
-      if stage == answer { by_ported.push(value.trusted) }
-      value
-    },
-    options,
-  ) catch KeepError.no_set_found {
+  Observed { report, computed, .. } = observe(steps, answer, (graph, trusted, ported) => {
+    compare_by_routine_keeping(graph, stage => routines[stage], keep, trusted, ported, options)
+  }) catch KeepError.no_set_found {
     return none
   }
 
-  plain = run_by_routine(steps, routines, answer, options).0
+  plain = run_by_routine(steps, routines, answer, options).report
   expect report.findings == plain.findings and report.answer == plain.answer
   expect report.routines == plain.routines
   expect report == plain or not keep.is_empty()
@@ -673,7 +643,7 @@ fn run_keeping_routines(
     kept: report.kept,
     sets: report.replacements,
     stopped_early: report.stopped_early,
-    computed: by_trusted + by_ported,
+    computed,
   }
 }
 
