@@ -3,8 +3,8 @@
 import random
 import stagecross {
   CompareError, Finding, Graph, KeepError, Label, OnDrift, Options, Report, RoutineFinding,
-  RoutineLabel, RoutineReplacement, RoutineReport, Stage, compare, compare_by_routine,
-  compare_by_routine_keeping, compare_keeping,
+  RoutineLabel, RoutineReport, Stage, compare, compare_by_routine, compare_by_routine_keeping,
+  compare_keeping,
 }
 
 type Formula = sum | difference | product | remainder | not_negative
@@ -81,6 +81,10 @@ fn distance_of(step: Step, expected: Int?, actual: Int?) -> F64 {
 
 fn error_of(steps: [Step], replaced: [Int], stage: Int) -> F64 {
   distance_of(steps[stage], trusted_result(steps, stage), result_of(steps, replaced, stage))
+}
+
+fn own_error_of(steps: [Step], stage: Int) -> F64 {
+  error_of(steps, all_stages(steps).filter(other => other != stage), stage)
 }
 
 // The trusted stage's error when only the inputs in `fed` come from the ported pipeline.
@@ -160,7 +164,7 @@ table label_of(
 
 fn finding_of(steps: [Step], stage: Int, amplifier_gain: F64) -> Finding<Int> {
   tolerance = F64(steps[stage].tolerance)
-  own_error = error_of(steps, all_stages(steps).filter(other => other != stage), stage)
+  own_error = own_error_of(steps, stage)
   total_error = error_of(steps, [], stage)
   on_drift = on_drift_of(steps, stage)
   label = label_of(
@@ -187,6 +191,24 @@ fn refusal_at(steps: [Step], stage: Int) -> CompareError? {
 
 fn leads_to(steps: [Step], stage: Int, goal: Int) -> Bool {
   stage == goal or inputs_of(steps, goal).any(input => leads_to(steps, stage, input))
+}
+
+// A part is a routine, or a stage whose name is written as a text. `parts` has each stage's part.
+fn stages_in(parts: [Text], chosen: [Text]) -> List<Int> {
+  List.filled_by(parts.size, stage => stage).filter(stage => chosen.has(parts[stage]))
+}
+
+// Whether the answer is within tolerance with the `chosen` parts replaced.
+fn passes_with(steps: [Step], parts: [Text], answer: Int, chosen: [Text]) -> Bool {
+  error_of(steps, stages_in(parts, chosen), answer) <= F64(steps[answer].tolerance)
+}
+
+// The parts that have a source, apart from those in `keep`.
+fn source_parts(steps: [Step], parts: [Text], keep: [Text]) -> List<Text> {
+  all_stages(steps)
+    .filter(stage => own_error_of(steps, stage) > F64(steps[stage].tolerance))
+    .map(stage => parts[stage])
+    .filter(part => not keep.has(part))
 }
 
 // The package's side.
@@ -257,9 +279,43 @@ fn run_comparison(steps: [Step], answer: Int, options: Options) -> Observed<Repo
   observe(steps, answer, (graph, trusted, ported) => compare(graph, trusted, ported, options))
 }
 
+// What a report of either kind proposes, and which answers were really computed.
+data Proposal {
+  kept: List<Text>,
+  sets: List<PartSet>,
+  stopped_early: Bool,
+  computed: List<Set<Int>>,
+}
+
+data PartSet { parts: List<Text>, answer_error: F64, put_back_errors: List<F64> }
+
+fn as_texts(stages: [Int]) -> List<Text> { stages.map(stage => "{stage}") }
+
+fn stages_proposed(observed: Observed<Report<Int>>) -> Proposal {
+  Observed { report, computed, .. } = observed
+  sets = report.replacements.map(found => PartSet {
+    parts: as_texts(found.stages),
+    answer_error: found.answer_error,
+    put_back_errors: found.put_back_errors,
+  })
+
+  Proposal { kept: as_texts(report.kept), sets, stopped_early: report.stopped_early, computed }
+}
+
+fn routines_proposed(observed: Observed<RoutineReport<Int>>) -> Proposal {
+  Observed { report, computed, .. } = observed
+  sets = report.replacements.map(found => PartSet {
+    parts: found.routines,
+    answer_error: found.answer_error,
+    put_back_errors: found.put_back_errors,
+  })
+
+  Proposal { kept: report.kept, sets, stopped_early: report.stopped_early, computed }
+}
+
 fn check_findings(steps: [Step], answer: Int, options: Options, report: Report<Int>) {
   order = report.findings.map(finding => finding.stage)
-  expect order.sorted() == all_stages(steps)
+  expect order.sorted() == all_stages(steps) and order == graph_of(steps, answer).names()
   for stage in report.amplifiers() { check_magnifies(steps, stage, options.amplifier_gain) }
   expected = order.map(stage => finding_of(steps, stage, options.amplifier_gain))
   expect report.findings == expected
@@ -291,51 +347,51 @@ fn named(findings: [Finding<Int>], labels: [Label]) -> List<Int> {
   findings.filter(finding => labels.has(finding.label)).map(finding => finding.stage)
 }
 
-// `set` has the stages of each part of a proposed set.
-fn check_none_mends_alone(steps: [Step], answer: Int, set: [List<Int>]) {
-  expect set.size == 1
-    or set.all(part => error_of(steps, part, answer) > F64(steps[answer].tolerance))
-}
-
-fn check_replacements(steps: [Step], answer: Int, report: Report<Int>, computed: [Set<Int>]) {
+// What makes a report's sets right, of either kind, with any list to keep and any limits.
+fn check_sets(steps: [Step], parts: [Text], answer: Int, keep: [Text], proposal: Proposal) {
+  Proposal { kept, sets, computed, .. } = proposal
   tolerance = F64(steps[answer].tolerance)
-  expect report.passes() == (error_of(steps, [], answer) <= tolerance)
-  expect report.replacements.is_empty() == report.passes() and not report.stopped_early
-  for found in report.replacements {
-    expect report.replacements.count(other => other.stages == found.stages) == 1
-    expect found.answer_error == error_of(steps, found.stages, answer)
-    expect found.answer_error <= tolerance
-    expect computed.has(Set.of(found.stages))
-    expect found.stages.all(stage => leads_to(steps, stage, answer))
-    expect found.put_back_errors == found.stages.map(stage => {
-      error_of(steps, found.stages.filter(other => other != stage), answer)
+  in_order = Set.of(graph_of(steps, answer).names().map(stage => parts[stage])).keys()
+  expect kept == in_order.filter(part => keep.has(part))
+  expect sets.is_empty() == passes_with(steps, parts, answer, [])
+  expect sets.map(found => found.parts.size).is_sorted()
+  for found in sets {
+    replaced = stages_in(parts, found.parts)
+    needed = replaced.filter(stage => leads_to(steps, stage, answer))
+
+    // Its parts are in running order, and the answer needs a stage of each.
+    expect found.parts == in_order.filter(part => needed.any(stage => parts[stage] == part))
+    expect found.parts.all(part => not keep.has(part))
+    expect sets.count(other => other.parts == found.parts) == 1
+    expect computed.has(Set.of(needed))
+    expect found.answer_error == error_of(steps, replaced, answer)
+    expect found.put_back_errors == found.parts.map(part => {
+      error_of(steps, replaced.filter(stage => parts[stage] != part), answer)
     })
 
-    expect found.put_back_errors.all(error => error > tolerance)
-    check_none_mends_alone(steps, answer, found.stages.map(stage => [stage]))
-    expect report.findings.map(finding => finding.stage).filter(stage => found.stages.has(stage))
-      == found.stages
+    expect found.answer_error <= tolerance and found.put_back_errors.all(error => error > tolerance)
+    expect found.parts.size == 1
+      or not found.parts.any(part => passes_with(steps, parts, answer, [part]))
   }
 
-  expect report.replacements.map(found => found.stages.size).is_sorted()
+  sources = source_parts(steps, parts, keep)
+  if not sets.is_empty() and passes_with(steps, parts, answer, sources) {
+    expect sets.any(found => found.parts.all(part => sources.has(part)))
+  }
 }
 
 // A search that's cut short proposes some of the full search's sets, and says if it left any out.
 fn check_limits(steps: [Step], answer: Int, full: Report<Int>) {
   for limit in 1..=3 {
-    few_sets =
-      run_comparison(steps, answer, Options { ..unlimited, max_replacements: limit }).report
-    few_tries = run_comparison(steps, answer, Options { ..unlimited, max_attempts: limit }).report
-    expect few_sets.replacements.size == min(limit, full.replacements.size)
-    expect 1 <= few_tries.replacements.size <= limit
-    for report in [few_sets, few_tries] {
+    few_sets = run_comparison(steps, answer, Options { ..unlimited, max_replacements: limit })
+    few_tries = run_comparison(steps, answer, Options { ..unlimited, max_attempts: limit })
+    expect few_sets.report.replacements.size == min(limit, full.replacements.size)
+    expect 1 <= few_tries.report.replacements.size <= limit
+    for observed in [few_sets, few_tries] {
+      report = observed.report
       expect report.replacements.all(found => full.replacements.has(found))
       expect report.stopped_early or report.replacements == full.replacements
-
-      sources = report.sources()
-      if error_of(steps, sources, answer) <= F64(steps[answer].tolerance) {
-        expect report.replacements.any(found => found.stages.all(stage => sources.has(stage)))
-      }
+      check_sets(steps, as_texts(all_stages(steps)), answer, [], stages_proposed(observed))
     }
   }
 }
@@ -346,19 +402,22 @@ const unlimited = Options { max_replacements: 1000, max_attempts: 1000 }
 fn checked_report(steps: [Step], answer: Int, amplifier_gain: F64) -> Report<Int>? {
   options = Options { ..unlimited, amplifier_gain }
   refusals = all_stages(steps).filter_map(stage => refusal_at(steps, stage))
-  Observed { report, computed, calls } = run_comparison(steps, answer, options) catch e {
+  observed = run_comparison(steps, answer, options) catch e {
     expect refusals.has(e)
     return none
   }
 
-  expect refusals.is_empty()
+  report = observed.report
+  expect refusals.is_empty() and not report.stopped_early
+  expect report.passes() == (error_of(steps, [], answer) <= F64(steps[answer].tolerance))
   check_findings(steps, answer, options, report)
-  check_replacements(steps, answer, report, computed)
+  check_sets(steps, as_texts(all_stages(steps)), answer, [], stages_proposed(observed))
   if not report.passes() { check_limits(steps, answer, report) }
 
   // A port that passes needs no search, so this is the cost of labeling.
   if report.passes() {
-    expect calls <= 4 * steps.size + all_stages(steps).sum(stage => fed_alone(steps, stage).size)
+    expect observed.calls
+      <= 4 * steps.size + all_stages(steps).sum(stage => fed_alone(steps, stage).size)
   }
 
   report
@@ -427,10 +486,6 @@ test "when errors only add up, every minimal set is found" (biases: Biases, tole
 }
 
 // Comparing by routine. `routines` has each stage's routine.
-fn stages_in(routines: [Text], chosen: [Text]) -> List<Int> {
-  List.filled_by(routines.size, stage => stage).filter(stage => chosen.has(routines[stage]))
-}
-
 // These numbers are small, so dividing makes no false tie.
 fn in_tolerances(finding: Finding<Int>) -> F64 {
   if finding.tolerance == 0.0 { F64.infinity() } else { finding.own_error / finding.tolerance }
@@ -486,34 +541,12 @@ fn run_by_routine(
   observed
 }
 
-fn check_routine_sets(steps: [Step], routines: [Text], answer: Int, options: Options) {
-  Observed { report, computed, .. } = run_by_routine(steps, routines, answer, options)
-  tolerance = F64(steps[answer].tolerance)
-  names = report.routines.map(found => found.routine)
-  expect report.replacements.is_empty() == (error_of(steps, [], answer) <= tolerance)
+fn check_routine_search(steps: [Step], routines: [Text], answer: Int, options: Options) {
+  observed = run_by_routine(steps, routines, answer, options)
+  check_sets(steps, routines, answer, [], routines_proposed(observed))
+
+  report = observed.report
   expect report.replacements.size <= min(options.max_replacements, options.max_attempts)
-  expect report.replacements.map(found => found.routines.size).is_sorted()
-  for found in report.replacements {
-    replaced = stages_in(routines, found.routines)
-    needed = replaced.filter(stage => leads_to(steps, stage, answer))
-    expect found.routines == names.filter(name => needed.any(stage => routines[stage] == name))
-    expect report.replacements.count(other => other.routines == found.routines) == 1
-    expect computed.has(Set.of(needed))
-    expect found.answer_error == error_of(steps, replaced, answer)
-      and found.answer_error <= tolerance
-    expect found.put_back_errors == found.routines.map(name => {
-      error_of(steps, replaced.filter(stage => routines[stage] != name), answer)
-    })
-
-    expect found.put_back_errors.all(error => error > tolerance)
-    check_none_mends_alone(steps, answer, found.routines.map(name => stages_in(routines, [name])))
-  }
-
-  sources = report.routines.filter(found => found.label == :source).map(found => found.routine)
-  if not report.passes() and error_of(steps, stages_in(routines, sources), answer) <= tolerance {
-    expect report.replacements.any(found => found.routines.all(name => sources.has(name)))
-  }
-
   full = run_by_routine(steps, routines, answer, unlimited).report
   expect not full.stopped_early
     and (report.stopped_early or report.replacements == full.replacements)
@@ -553,7 +586,7 @@ fn checked_routine_report(
   })
 
   for limits in [options, Options { max_replacements: 1 }, Options { max_attempts: 2 }] {
-    check_routine_sets(steps, routines, answer, limits)
+    check_routine_search(steps, routines, answer, limits)
   }
 
   report
@@ -592,35 +625,21 @@ test "reports by routine with every label agree with the model" {
   expect refused >= 20 and with_several_sets >= 20
 }
 
-// Keeping some parts ported. A part is a routine, or a stage whose name is written as a text.
-data Kept {
-  kept: List<Text>,
-  sets: List<RoutineReplacement>,
-  stopped_early: Bool,
-  computed: List<Set<Int>>,
-}
-
+// Keeping some parts ported.
 // Returns none if no set was found. Nothing but the sets may differ from a report with no list.
-fn run_keeping(steps: [Step], answer: Int, keep: [Int], options: Options) -> Kept? {
-  Observed { report, computed, .. } = observe(steps, answer, (graph, trusted, ported) => {
+fn run_keeping(steps: [Step], answer: Int, keep: [Int], options: Options) -> Proposal? {
+  observed = observe(steps, answer, (graph, trusted, ported) => {
     compare_keeping(graph, keep, trusted, ported, options)
   }) catch KeepError.no_set_found {
     return none
   }
 
+  report = observed.report
   plain = run_comparison(steps, answer, options).report
   expect report.findings == plain.findings and report.answer == plain.answer
   expect report == plain or not keep.is_empty()
-  sets = report.replacements.map(found => RoutineReplacement {
-    routines: as_texts(found.stages),
-    answer_error: found.answer_error,
-    put_back_errors: found.put_back_errors,
-  })
-
-  Kept { kept: as_texts(report.kept), sets, stopped_early: report.stopped_early, computed }
+  stages_proposed(observed)
 }
-
-fn as_texts(stages: [Int]) -> List<Text> { stages.map(stage => "{stage}") }
 
 fn run_keeping_routines(
   steps: [Step],
@@ -628,23 +647,19 @@ fn run_keeping_routines(
   answer: Int,
   keep: [Text],
   options: Options,
-) -> Kept? {
-  Observed { report, computed, .. } = observe(steps, answer, (graph, trusted, ported) => {
+) -> Proposal? {
+  observed = observe(steps, answer, (graph, trusted, ported) => {
     compare_by_routine_keeping(graph, stage => routines[stage], keep, trusted, ported, options)
   }) catch KeepError.no_set_found {
     return none
   }
 
+  report = observed.report
   plain = run_by_routine(steps, routines, answer, options).report
   expect report.findings == plain.findings and report.answer == plain.answer
   expect report.routines == plain.routines
   expect report == plain or not keep.is_empty()
-  Kept {
-    kept: report.kept,
-    sets: report.replacements,
-    stopped_early: report.stopped_early,
-    computed,
-  }
+  routines_proposed(observed)
 }
 
 type Ending = passes | has_sets | only_sources_mend | only_plain_sets | no_set_found
@@ -656,45 +671,22 @@ fn check_kept(
   parts: [Text],
   answer: Int,
   keep: [Text],
-  outcome: Kept?,
-  with_no_list: Kept?,
+  outcome: Proposal?,
+  with_no_list: Proposal?,
 ) -> Ending {
   plain = with_no_list else panic("only a list can leave no set")
-  spared = plain.sets.filter(found => found.routines.all(part => not keep.has(part)))
-  tolerance = F64(steps[answer].tolerance)
-  free = parts.filter(part => not keep.has(part))
-  sources = all_stages(steps)
-    .filter(stage => finding_of(steps, stage, 2.0).own_error > F64(steps[stage].tolerance))
-    .map(stage => parts[stage])
-    .filter(part => free.has(part))
-  passes = error_of(steps, [], answer) <= tolerance
-  all_mend = error_of(steps, stages_in(parts, free), answer) <= tolerance
-  sources_mend = error_of(steps, stages_in(parts, sources), answer) <= tolerance
+  spared = plain.sets.filter(found => found.parts.all(part => not keep.has(part)))
+  passes = passes_with(steps, parts, answer, [])
+  all_mend = passes_with(steps, parts, answer, parts.filter(part => not keep.has(part)))
+  sources_mend = passes_with(steps, parts, answer, source_parts(steps, parts, keep))
   expect (outcome is not none) == (passes or all_mend or sources_mend or not spared.is_empty())
-  Kept { kept, sets, stopped_early, computed } = outcome else return :no_set_found
 
-  in_order = Set.of(graph_of(steps, answer).names().map(stage => parts[stage])).keys()
-  expect kept == in_order.filter(part => keep.has(part))
-  expect sets.is_empty() == passes and sets.map(found => found.routines.size).is_sorted()
-  for found in sets {
-    replaced = stages_in(parts, found.routines)
-    expect found.routines.all(part => not keep.has(part))
-    expect sets.count(other => other.routines == found.routines) == 1
-    expect computed.has(Set.of(replaced.filter(stage => leads_to(steps, stage, answer))))
-    expect found.answer_error == error_of(steps, replaced, answer)
-    expect found.put_back_errors == found.routines.map(part => {
-      error_of(steps, replaced.filter(stage => parts[stage] != part), answer)
-    })
-
-    expect found.answer_error <= tolerance and found.put_back_errors.all(error => error > tolerance)
-    check_none_mends_alone(steps, answer, found.routines.map(part => stages_in(parts, [part])))
-  }
-
+  proposal = outcome else return :no_set_found
+  check_sets(steps, parts, answer, keep, proposal)
   if passes { return :passes }
-  expect not sources_mend or sets.any(found => found.routines.all(part => sources.has(part)))
   if all_mend { return :has_sets }
   if sources_mend { return :only_sources_mend }
-  expect sets == spared and stopped_early == plain.stopped_early
+  expect proposal.sets == spared and proposal.stopped_early == plain.stopped_early
   :only_plain_sets
 }
 
@@ -777,8 +769,8 @@ test "when errors only add up, every minimal set without a kept stage is found" 
   wanted = plain.replacements.filter(found => found.stages.all(stage => not keep.has(stage)))
   outcome = run_keeping(steps, steps.size - 1, keep, unlimited)
   expect (outcome is none) == (wanted.is_empty() and not plain.passes())
-  if outcome is some(kept) {
-    expect kept.sets.map(found => found.routines).sorted()
+  if outcome is some(proposal) {
+    expect proposal.sets.map(found => found.parts).sorted()
       == wanted.map(found => as_texts(found.stages)).sorted()
   }
 }
