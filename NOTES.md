@@ -21,40 +21,35 @@ A *part* is what's replaced as a whole: one stage, or by routine all the stages 
 13. The same comparison of a repeatable port always gives the same report.
 
 ## Other rules
-- An amplifier is a stage whose trusted version, fed drifted inputs, ends out of tolerance with a gain over `amplifier_gain`, which is 2 by default. Drift is counted in each result's own tolerances.
-- In a replacement, the trusted stage stands in for the ported one, and "putting back" restores the ported one.
-- The search is bounded. There can be exponentially many sets, so it proposes a few, and the caller sets how hard it looks.
-- If the search reaches a set in which several stages or routines each mend the answer alone, the first in running order takes its place. The others are only proposed if a later attempt reaches them.
-- A graph is refused if it has a cycle, two stages with one name, an input or an answer that isn't a stage, or a tolerance that's negative, infinite or NaN.
-- Options with an `amplifier_gain` under 1 or NaN, or a limit of 0, are the caller's mistake, and making them panics.
-- A comparison fails if a trusted stage gives no result for trusted inputs, if a trusted result doesn't match itself, or if a distance is negative.
-- If the search finds that the wholly ported pipeline passes, after its first run failed, the comparison fails with `not_repeatable`. That names the first stage, in running order, whose distance from the trusted result isn't the same in those two runs. No runs are added to look for this, and no other port is refused for varying.
-- A distance is given the expected result first. One that's NaN is reported as infinite, as is a missing result.
-- A stage isn't run if one of its inputs has no result. A panic in a stage isn't caught.
+### Running stages
 - A stage may list the same input twice, and then receives it twice.
-- Findings are in running order. Stages that the answer doesn't need come last, and are labeled but never proposed for replacement.
-- A port whose answer is within tolerance gets no replacement sets, even if it has sources.
-- If replacing all the sources that aren't kept mends the answer, one proposed set has only those, however low the limits are.
-- If a stage inherits too much error from several drifted inputs, each is also fed to it alone, and the smaller of that run's error and the inherited error counts. Its gain is the greatest of these, leaving out any that end within tolerance. Groups of inputs aren't tried.
-- If a stage or one of its drifted inputs has a tolerance of 0, its gain compares plain distances, so turning km into m can count as amplifying.
-- A trusted stage that gives no result for drifted inputs has an infinite inherited error, so it's an amplifier unless their drift was infinite too.
-- If neither version gives a result for drifted inputs, their disagreement is 0, so the stage isn't fragile. Its total error is still infinite.
-- A disagreement that's out of tolerance is reported as 0 if each of the two results is at least that far from itself. So with `abs(a - b)`, the versions agree if both give a NaN or an infinity, of any sign.
-- A stage has an infinite gain if it inherits an error though every one of its inputs is at a distance of 0, since those distances can't see what changed. An input at a distance of 0 is never fed alone.
-- Rounding can put a gain just over the true one, so with an `amplifier_gain` of exactly 1 a plain sum may be labeled an amplifier. If rounding would break rule 9, the gain is reported as `amplifier_gain`.
-- A row's tolerance and three errors are printed with the fewest significant digits, three at least, at which none of its errors that's out of tolerance looks equal to the tolerance. The verdict's error and tolerance, and each set's error, have the digits of the answer's row. Gains have three.
-- A set's line shows a stage's name just as the table does, so a newline or another control character is U+FFFD in both.
-- A comparison by routine has the same findings, verdict and refusals as one by stage, and searches only for sets of routines. The limits and `not_repeatable` apply to that search in the same way. A run for an error alone is no part of the search, so it never causes that refusal.
-- Stages whose routines are equal texts are one routine, wherever they are in the graph. Routines are listed in the running order of their first stages, in sets too.
-- A routine's error alone is the answer's error with all its stages ported and all others trusted. It's a `source` if any of its stages is, even one that the answer doesn't need. Otherwise it `builds up` if its error alone is outside the answer's tolerance, and else it `passes alone`.
-- A routine's worst stage has the greatest own error in its own tolerances, compared with no rounding. An infinite error ties with any error over a tolerance of 0, and a tie goes to the first in running order. If every own error is 0, there's none.
-- A routine with no stage that the answer needs is never proposed. If replacing all the source routines that aren't kept mends the answer, one set has only those. No set is repeated, and those with fewer routines come first.
-- The number of mixed runs in a comparison by routine depends on the number of routines and the limits, and not on how many stages a routine has.
-- A routine's row prints its worst stage's tolerance and own error as that stage's row would. Its error alone has three digits, or, if it's outside the answer's tolerance, the fewest at which the two differ.
-- By routine, if the answer's tolerance would print the same as an error alone that's outside it, as 0.9996 and 1 do, it gets more digits, to keep rule 10. So do the verdict's error, each set's error, and the own error in a row whose worst stage is the answer. Otherwise it keeps the digits of the answer's row, so 0.9996 can print as 1 below a routine that builds up with 0.9998.
-- A kept stage or routine stays ported while sets are tried, so a set's errors include its error. The limits count only the sets and attempts that do without it, except as in the next line.
-- If the answer is out of tolerance, and neither replacing all that isn't kept nor replacing just the sources among those mends it, the search is made as with no list and the same options. Those of its sets that have nothing kept are proposed, in its order and with its `stopped_early`. If there are none, the comparison fails with `no_set_found`, though a set that wasn't tried might pass.
-- The order of the list to keep doesn't matter, a name given twice counts once, and it may have a stage or routine that the answer doesn't need. An empty list changes nothing.
-- The first name in that list that isn't a stage, or by routine isn't a routine, is refused before any stage is run.
-- A report lists what was kept in the order of its table. If anything was, it's printed straight after the verdict, with names as the table shows them.
-- `compare` and `compare_by_routine` take no list and never fail with a `KeepError`, so that a program which matches on every `CompareError` needs no change.
+- A stage isn't run if one of its inputs has no result. A panic in a stage isn't caught.
+- Stages that the answer doesn't need come last. They're labeled and may be kept, but a part that has only such stages is never proposed.
+- Results are shared and never copied, and a mixed run repeats only the stages that its change reaches.
+- Making `Options` with an `amplifier_gain` under 1 or NaN, or a limit of 0, panics.
+- `not_repeatable` names the first stage whose distance from the trusted result differed between the two runs. A run for a routine's error alone never causes it.
+- By `relative` and `relative_by_item`, only 0 is close to an expected 0.
+
+### Labels
+- An input that's fed alone counts for the smaller of that run's error and the inherited error, and is left out if the run stays within tolerance. An input at a distance of 0 is never fed alone.
+- A trusted stage that gives no result for drifted inputs is an amplifier, unless their drift was infinite too.
+- A stage has an infinite gain if it inherits an error though all its inputs are at a distance of 0.
+- Rounding can put a gain just over the true one, so with an `amplifier_gain` of exactly 1 a plain sum may be an amplifier. If rounding would break rule 9, the gain is reported as `amplifier_gain`.
+- The disagreement of two versions is 0 if neither gives a result. One that's out of tolerance is reported as 0 if each result is at least that far from itself, as two NaNs may be.
+
+### Routines
+- Routines are listed in the running order of their first stages, in sets too.
+- A stage that's both a source and an amplifier counts as each. A routine is a source even if the answer doesn't need the stage that makes it one.
+- The worst stage is chosen with no rounding. An infinite error ties with any error over a tolerance of 0, and a tie goes to the first in running order. If every own error is 0, there's none.
+
+### Sets and the list to keep
+- If the search reaches a set in which several parts each mend the answer alone, the first in running order takes its place. The others are only proposed if a later attempt reaches them.
+- If replacing all the sources that aren't kept mends the answer, one set has only those, however low the limits are.
+- If that mends it, or replacing all that isn't kept does, no set with a kept part uses up a limit. Otherwise the search is made as with no list and the same options, and those of its sets that have nothing kept are proposed, in its order and with its `stopped_early`.
+- The order of the list doesn't matter, a name given twice counts once, and an empty list changes nothing. Its first wrong name is refused before any stage is run.
+
+### Printing
+- A row's tolerance and errors have the fewest significant digits that keep rule 10, and three at least. The verdict and the sets have the digits of the answer's row. Gains have three.
+- A routine's row prints its worst stage's tolerance and own error as that stage's row would. Its error alone has the fewest digits that keep rule 10 against the answer's tolerance.
+- By routine, if the answer's tolerance would print the same as an error alone that's outside it, as 0.9996 and 1 do, it gets more digits. So do the verdict's error, each set's error, and the own error in a row whose worst stage is the answer.
+- What was kept is printed straight after the verdict. There and in a set's line, a name is shown as the table shows it, so a newline or another control character is U+FFFD.
