@@ -9,8 +9,7 @@ import ./keeping { KeepError }
 import ./meaning {
   answer_error_with, given, has_true_answer_errors, has_true_errors, hides_lone_mend,
   is_as_from_scratch, is_genuine, is_minimal_mend, is_rightly_labeled, is_standard, is_unmixed,
-  matches_on_trusted_inputs, only_inputs_matter, only_sides_matter, passes_with,
-  standard_is_genuine, unmixed,
+  matches_on_trusted_inputs, only_inputs_matter, only_sides_matter, passes_with, unmixed,
 }
 import ./mixing { CompareError, Implementation, Run, measure, run_mixed, run_trusted, run_whole }
 import ./wiring { Graph }
@@ -219,10 +218,6 @@ fn Comparison.replace_all_but<Name: Key + Copy + Owned + Shown, Value: Owned, Pa
 
   // With nothing kept, this is the trusted run, whose answer matches itself.
   claim if succeeds and is_ready and keep.is_empty() { @passes(result) }
-
-  proof if is_ready {
-    standard_is_genuine(@graph, @parts, @standard, trusted, ported)
-  }
 
   trial = @put_back(@standard, keep, trusted, ported)
   proof if is_ready {

@@ -365,17 +365,6 @@ internal proof fn only_sides_matter<Name: Key + Copy + Owned + Shown, Value: Own
   }
 }
 
-internal proof fn standard_is_genuine<Name: Key + Copy + Owned + Shown, Value: Owned, Part: Key + Copy + Owned, E>(
-  graph: Graph<Name, Value>,
-  parts: [Part],
-  standard: Run<Part, Value>,
-  trusted: Implementation<Name, Value, E>,
-  ported: Implementation<Name, Value, E>,
-) {
-  require is_standard(graph, parts, standard, trusted)
-  claim is_genuine(graph, parts, standard, trusted, ported)
-}
-
 // What a stage is given depends on nothing but its inputs.
 internal proof fn only_inputs_matter<Name: Owned, Value: Owned>(
   node: Node<Name, Value>,

@@ -88,7 +88,6 @@ fn Comparison.explore<Name: Key + Copy + Owned + Shown, Value: Owned, Part: Key 
   var mends: List<Mend<Part>> = [@shrink(start, edit fail_alone, trusted, ported)]
   attempts.branch([], mends[0].parts)
   for _ in 1..max_attempts {
-    invariant 0 < mends.size <= max_replacements
     invariant every found in mends { @is_fit(found, keep, trusted, ported) }
     invariant if is_ready { @all_fail_alone(fail_alone, trusted, ported) }
 
@@ -107,7 +106,6 @@ fn Comparison.explore<Name: Key + Copy + Owned + Shown, Value: Owned, Part: Key 
   }
 
   mends.sort_by(mend => mend.parts.size)
-  prove every found in mends { @is_fit(found, keep, trusted, ported) }
   Found { mends, stopped_early: not attempts.waiting.is_empty() }
 }
 

@@ -209,6 +209,7 @@ fn Comparison.sweep<Name: Key + Copy + Owned + Shown, Value: Owned, Part: Key + 
 
   var errors = Map<Part, F64>()
   for at, part in order {
+    // Each part that's been tried is needed.
     invariant if is_ready {
       every done, error in errors { @is_needed(done, replaced, error, trusted, ported) }
     }
